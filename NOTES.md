@@ -1,0 +1,16 @@
+# Notes
+
+## Open questions
+- **Does developer age by the calendar too?** The spec only measures use, so a bath ages by the film that it has developed and never expires by date.
+- **May one booking's quote go down?** "Never decreases" is read as: from each session to the next in a bath. If an earlier session is canceled, the later ones meet fresher developer, and their quotes drop to match. Keeping the old quote would overdevelop their film.
+- **Who counts as a member?** The spec doesn't say, so anyone who can reach the service and confirm an email address may join.
+- **Is a rare second copy of an email acceptable?** If the relay takes an email and its answer is lost, the service can't tell whether it went. It sends it again with the same Message-ID, since a member who is never told would miss their session.
+
+## What must always hold
+1. A bath is never charged more film than it's rated for.
+2. Each session in a bath is quoted a longer development time than the one before it, and the first in a fresh bath gets the base time.
+3. Nobody has the room while someone else does, or while a bath is being mixed.
+4. If my bookings move, I get one email about that change. If they don't, I get none.
+5. A replacement never loses my booking, shortens it, makes it earlier or lets a later one overtake it.
+6. A session or a mixing period that has begun never changes.
+7. Only I can cancel my booking.
