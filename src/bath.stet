@@ -1,15 +1,73 @@
-// One tankful of developer, which is one page of the ledger.
+// One tankful of developer and the sessions that are charged to it, which is one page of the
+// ledger. Only this module can make or change a Bath, so its claims hold for every one that's
+// saved.
 import server/store
-import ./chemistry { Recipe }
+import ./chemistry { Area, Film, Minutes, Recipe }
 
 // A stretch of time that includes its start and not its end, so one may start as another ends.
 pub data Period { start: Moment, end: Moment } where start <= end
 
+pub fn Period.overlaps(self, other: Period) -> Bool { @start < other.end and other.start < @end }
+
+pub data Booking { id: Text, member_id: Text, start: Moment, minutes: Minutes, film: Film }
+
+pub fn Booking.end(self) -> Moment { @start + @minutes * 1m }
+
+// A booking that has been charged to a bath, with the time that's quoted for it.
+pub data Session { booking: Booking, development_seconds: Int }
+
 // A bath keeps the recipe that it was mixed by.
-pub type Bath { pub readonly recipe: Recipe, pub readonly mixing: Period }
+pub type Bath {
+  pub readonly recipe: Recipe,
+  pub readonly mixing: Period,
+  pub readonly sessions: List<Session> = [],
+  pub readonly charged: Area = 0,
+}
+  // It's charged for all of its sessions' film, and that's within its capacity.
+  claim @charged == @sessions.sum(session => session.booking.film.area())
+  claim @charged <= @recipe.capacity
+
+  // The first session gets the base time, and each later one a longer time than the one before.
+  claim if @sessions.first() is some(first) { first.development_seconds == @recipe.base_seconds }
+  claim every i in 1..@sessions.size {
+    @sessions[i - 1].development_seconds < @sessions[i].development_seconds
+  }
+  claim if @sessions.last() is some(last) {
+    last.development_seconds < @recipe.development_seconds(@charged)
+  }
+
+  // The mixing comes first, and then one session at a time.
+  claim if @sessions.first() is some(first) { @mixing.end <= first.booking.start }
+  claim every i in 1..@sessions.size {
+    @sessions[i - 1].booking.end() <= @sessions[i].booking.start
+  }
+
 pub Bath is store.Row
 
 pub fn Bath.new(recipe: Recipe, mixing_start: Moment) -> Bath {
   mixing = Period { start: mixing_start, end: mixing_start + recipe.mixing_minutes * 1m }
   Bath { recipe, mixing }
+}
+
+pub fn Bath.remaining(self) -> Int { @recipe.capacity - @charged }
+
+pub fn Bath.has_room_for(self, film: Film) -> Bool { film.area() <= @remaining() }
+
+// When the room is free again, after this bath's mixing and all of its sessions.
+pub fn Bath.end(self) -> Moment { @sessions.last()?.booking.end() else @mixing.end }
+
+// Adds the bath's next session, and quotes its time from the film that has gone before it.
+pub fn Bath.charge(edit self, take booking: Booking) {
+  require @has_room_for(booking.film), @end() <= booking.start
+
+  development_seconds = @recipe.development_seconds(@charged)
+  @charged += booking.film.area()
+  @sessions.push(Session { booking, development_seconds })
+}
+
+// Whether its mixing or one of its sessions has the room at any time in `period`.
+pub fn Bath.uses_room_during(self, period: Period) -> Bool {
+  @mixing.overlaps(period) or @sessions.any(session => {
+    Period { start: session.booking.start, end: session.booking.end() }.overlaps(period)
+  })
 }

@@ -1,13 +1,4 @@
-import ./chemistry { Recipe }
-
-const recipe = Recipe {
-  capacity: 240,
-  base_seconds: 480,
-  extra_seconds_per_roll: 20,
-  mixing_minutes: 60,
-}
-
-fn at(minute: Int) -> Moment { Moment.epoch() + minute * 1m }
+import ./samples { at, recipe }
 
 test "a bath leaves the board when the next one's mixing begins" {
   var state = State {}

@@ -1,0 +1,27 @@
+import ./samples { at, booking, recipe }
+
+test "each session is charged, and is quoted by the film that went before it" {
+  var bath = Bath(recipe, at(0))
+  expect bath.end() == at(60) and bath.remaining() == 240
+
+  bath.charge(booking("ann", 60, rolls: 2))
+  expect bath.has_room_for(Film { rolls_120: 1 })
+  expect not bath.has_room_for(Film { rolls_120: 1, sheets_4x5: 1 })
+
+  bath.charge(booking("bo", 200, rolls: 1))
+  expect bath.sessions.map(session => session.development_seconds) == [480, 520]
+  expect bath.end() == at(260) and bath.remaining() == 0
+}
+
+test "the room is in use during the mixing and the sessions, but not at their edges" {
+  var bath = Bath(recipe, at(100))
+  bath.charge(booking("ann", 200, rolls: 1))
+
+  for (start, end) in [(0, 101), (159, 161), (199, 201), (210, 220), (259, 300), (0, 900)] {
+    expect bath.uses_room_during(Period { start: at(start), end: at(end) })
+  }
+
+  for (start, end) in [(0, 100), (160, 200), (260, 300)] {
+    expect not bath.uses_room_during(Period { start: at(start), end: at(end) })
+  }
+}
