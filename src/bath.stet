@@ -13,6 +13,8 @@ pub data Booking { id: Text, member_id: Text, start: Moment, minutes: Minutes, f
 
 pub fn Booking.end(self) -> Moment { @start + @minutes * 1m }
 
+pub fn Booking.has_begun(self, now: Moment) -> Bool { @start <= now }
+
 // A booking that has been charged to a bath, with the time that's quoted for it.
 pub data Session { booking: Booking, development_seconds: Int }
 
@@ -63,6 +65,16 @@ pub fn Bath.charge(edit self, take booking: Booking) {
   development_seconds = @recipe.development_seconds(@charged)
   @charged += booking.film.area()
   @sessions.push(Session { booking, development_seconds })
+}
+
+// The bath without the sessions that have yet to begin.
+pub fn Bath.as_of(self, now: Moment) -> Bath {
+  var so_far = Bath { recipe: @recipe, mixing: @mixing }
+  for session in @sessions {
+    if session.booking.has_begun(now) { so_far.charge(session.booking) }
+  }
+
+  so_far
 }
 
 // Whether its mixing or one of its sessions has the room at any time in `period`.

@@ -25,3 +25,14 @@ test "the room is in use during the mixing and the sessions, but not at their ed
     expect not bath.uses_room_during(Period { start: at(start), end: at(end) })
   }
 }
+
+test "a session counts from the moment that it begins" {
+  var bath = Bath(recipe, at(0))
+  bath.charge(booking("ann", 60, rolls: 2))
+  after_ann = copy bath
+  bath.charge(booking("bo", 200, rolls: 1))
+
+  expect bath.as_of(at(59)) == Bath(recipe, at(0))
+  expect bath.as_of(at(199)) == after_ann
+  expect bath.as_of(at(200)) == bath
+}
