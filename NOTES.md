@@ -14,3 +14,12 @@
 5. A replacement never loses my booking, shortens it, makes it earlier or lets a later one overtake it.
 6. A session or a mixing period that has begun never changes.
 7. Only I can cancel my booking.
+
+## Other rules
+- A new ledger has an empty tank, so the first booking has a mixing period before it.
+- A bath is mixed as late as it can be, just before the first session that needs it. If there's a long enough gap there, nobody moves.
+- Sessions use the bath in the order of their times, and not the order that they were booked in. So a booking can change the quote, the bath and the start of those after it.
+- A session isn't split between baths. What's left of the old one is thrown away.
+- A time that overlaps a planned mixing period is refused, even if the new booking would have moved that period.
+- The member chooses how long their session is. It isn't lengthened when its development time grows.
+- A session is charged for the film that was booked, whether or not its member comes.

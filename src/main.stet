@@ -11,11 +11,13 @@ import server/members
 import server/saved_state
 import ./accounts
 import ./board
+import ./bookings
 import ./state { database }
 
 fn add_routes(edit router: http.Router<Text>) {
   accounts.add_routes(edit router)
   board.add_routes(edit router)
+  bookings.add_routes(edit router)
   router.health("/healthz", () => true)
 }
 

@@ -1,6 +1,8 @@
 // These tests run the real server on a simulated network, disk and clock. Each begins on
 // 2027-03-01, just after 09:00 UTC.
-import server/scenarios { TestClient, anonymous, as_user }
+import json
+import tasks
+import server/scenarios { Reply, TestClient, anonymous, as_user, kill, move_clock, start }
 
 fn with_server(scene: fn()) { scenarios.run(main, scene) }
 
@@ -12,5 +14,122 @@ test "a new ledger's board is empty, and only members see it" with scenarios {
   with_server(() => {
     expect anonymous().get("/board").status() == 401
     expect sign_up("ann").get("/board").int_at("baths.size") == 0
+  })
+}
+
+fn booking_json(start: Str, rolls: Int, minutes: Int = 60) -> Text {
+  film = json.object().put("rolls_35mm", rolls)
+  json.object().put("start", start).put("minutes", minutes).object("film", film).finish()
+}
+
+// A time on the day that the scene begins, as the server writes it.
+fn today(time: Str) -> Text { "2027-03-01T{time}:00.000Z" }
+
+// Asks for an hour today.
+fn book(member: TestClient, time: Str, rolls: Int) -> Reply {
+  member.post("/bookings", booking_json(today(time), rolls))
+}
+
+// The start, bath and development time of each of the member's bookings.
+fn bookings_of(member: TestClient) -> List<Text> {
+  reply = member.get("/bookings")
+  List.filled_by(reply.int_at("bookings.size"), i => {
+    start = reply.text_at("bookings.{i}.start")
+    seconds = reply.int_at("bookings.{i}.development_seconds")
+    "{start[11..16]} bath {reply.int_at("bookings.{i}.bath")} {seconds}s"
+  })
+}
+
+test "a booking is quoted its time, is private to its member, and survives a crash" with scenarios {
+  with_server(() => {
+    (ann, bo) = (sign_up("ann"), sign_up("bo"))
+    expect book(bo, "11:00", rolls: 2).int_at("development_seconds") == 480
+
+    made = ann.post(
+      "/bookings",
+      `{"start":"2027-03-01T14:00:00+01:00","minutes":90,"film":{"rolls_120":1,"sheets_4x5":3}}`,
+    )
+    expect made.status() == 201
+    expect made.text_at("start") == today("13:00") and made.text_at("end") == today("14:30")
+    expect made.int_at("area") == 140 and made.int_at("development_seconds") == 510
+
+    kill()
+    start([])
+    expect ann.get("/bookings/{made.text_at("id")}").body == made.body
+    expect bo.get("/bookings/{made.text_at("id")}").status() == 404
+    expect bookings_of(ann) == ["13:00 bath 1 510s"]
+  })
+}
+
+test "an earlier booking ages the bath for later ones, and may bring a replacement" with scenarios {
+  with_server(() => {
+    (ann, bo) = (sign_up("ann"), sign_up("bo"))
+    for time in ["13:00", "14:00", "15:00"] { _ = book(ann, time, rolls: 4) }
+    expect bookings_of(ann) == ["13:00 bath 1 480s", "14:00 bath 1 540s", "15:00 bath 1 600s"]
+
+    expect book(bo, "11:00", rolls: 20).status() == 201
+    expect bookings_of(ann) == ["13:00 bath 1 780s", "15:00 bath 2 480s", "16:00 bath 2 540s"]
+  })
+}
+
+test "film that has been developed stays charged as time passes" with scenarios {
+  with_server(() => {
+    ann = sign_up("ann")
+    _ = book(ann, "11:00", rolls: 20)
+    move_clock(150m)
+    expect book(ann, "11:45", rolls: 1).status() == 409
+    expect book(ann, "12:00", rolls: 4).status() == 201
+    expect book(ann, "13:00", rolls: 1).text_at("start") == today("14:00")
+
+    move_clock(1h)
+    expect bookings_of(ann) == ["12:00 bath 1 780s", "14:00 bath 2 480s"]
+  })
+}
+
+test "a booking that can't be kept is refused, and changes nothing" with scenarios {
+  with_server(() => {
+    ann = sign_up("ann")
+    _ = book(ann, "12:00", rolls: 1)
+
+    for (body, status, code) in [
+      (booking_json(today("12:59"), 1), 409, "room_in_use"),
+      (booking_json(today("10:01"), 1), 409, "room_in_use"),  // The bath is mixed from 11:00.
+      (booking_json(today("15:00"), 25), 400, "too_much_film"),
+      (booking_json(today("09:00"), 1), 400, "bad_start"),
+      (booking_json("2027-03-01T15:00:30Z", 1), 400, "bad_start"),
+      (booking_json("2028-03-02T15:00:00Z", 1), 400, "bad_start"),
+      (booking_json("9999-12-31T23:59:00Z", 1), 400, "bad_start"),
+      (booking_json(today("15:00"), 0), 400, "at least one roll or sheet"),
+      (booking_json(today("15:00"), -1), 400, "rolls_35mm"),
+      (booking_json(today("15:00"), 1, minutes: 0), 400, "minutes"),
+      (booking_json(today("15:00"), 1, minutes: 1_441), 400, "minutes"),
+    ] {
+      reply = ann.post("/bookings", body)
+      expect reply.status() == status and reply.contains(code)
+    }
+
+    expect bookings_of(ann) == ["12:00 bath 1 480s"]
+  })
+}
+
+test "of two members who ask for the same hour at once, one gets it" with scenarios {
+  with_server(() => {
+    rivals = [sign_up("ann"), sign_up("bo")]
+    replies = simulate(only: [], () => tasks.map_index(2, i => book(rivals[i], "12:00", rolls: 1)))
+    expect replies.map(reply => reply.status()).sorted() == [201, 409]
+  })
+}
+
+test "two members can't both have the last of a bath" with scenarios {
+  with_server(() => {
+    ann = sign_up("ann")
+    rivals = [sign_up("bo"), sign_up("cy")]
+    _ = book(ann, "11:00", rolls: 23)
+    simulate(only: [], () => {
+      _ = tasks.map_index(2, i => book(rivals[i], "{12 + i}:00", 1))
+    })
+
+    expect bookings_of(rivals[0]) == ["12:00 bath 1 825s"]
+    expect bookings_of(rivals[1]) == ["14:00 bath 2 480s"]
   })
 }

@@ -1,10 +1,37 @@
 // The stored ledger, and the rules that every change to it has to follow.
-import server/saved_state
+import error
+import server/saved_state { Tx }
 import server/store
-import ./bath { Bath }
+import ./bath { Bath, Booking, Period, Session }
+import ./chemistry { Film, Minutes, Recipe }
+import ./plan
 
-// Baths are numbered from 1, in the order that they're mixed.
-pub type State { baths: store.Table<Int, Bath> = store.Table() }
+// Each change plans all of the waiting bookings again, so their number is limited.
+const max_waiting = 5_000
+const max_waiting_per_member = 100
+const max_days_ahead = 366
+
+pub const default_recipe = Recipe {
+  capacity: 1_920,
+  base_seconds: 480,
+  extra_seconds_per_roll: 15,
+  mixing_minutes: 60,
+}
+
+data BathIndexes { booking: store.Index<Text> }
+
+BathIndexes is store.Indexes<Int, Bath> {
+  fn add_keys(edit self, _number: Int, bath: Bath) {
+    for session in bath.sessions { @booking.add_unique(session.booking.id) }
+  }
+}
+
+// Baths are numbered from 1, in the order that they're mixed. Only `replan` changes them.
+pub type State {
+  baths: store.Table<Int, Bath, store.InMemory, BathIndexes> = store.Table(),
+  pub readonly recipe: Recipe = default_recipe,  // for the baths that have yet to be mixed
+}
+
 pub State is store.Tables
 
 pub const database = saved_state.Database<State>.new()
@@ -12,8 +39,10 @@ pub const database = saved_state.Database<State>.new()
 pub State is saved_state.Stored {
   keeps_members = true
 
-  fn rules(_before: State, _after: State, edit _tx: saved_state.Tx) {}
+  fn rules(_before: State, _after: State, edit _tx: Tx) {}
 }
+
+// ## Reading
 
 // The number of the bath that's in the tank or being mixed, or 1 if there hasn't been one yet.
 fn State.current_number(self, now: Moment) -> Int {
@@ -27,4 +56,86 @@ fn State.current_number(self, now: Moment) -> Int {
 // The bath that's in the tank and those that are planned after it, each with its number.
 pub fn State.board(self, now: Moment) -> List<(Int, Bath)> {
   @baths.all().from(@current_number(now)).to_list()
+}
+
+// A booking's session, and the number of its bath.
+pub fn State.find_session(self, booking_id: Str) -> (Int, Session)? {
+  (number, bath) = try @baths.find(it => it.booking, booking_id)
+  session = bath.sessions.first_where(each => each.booking.id == booking_id)
+    else panic("the index says that the booking is in this bath")
+  (number, session)
+}
+
+// The bookings that have yet to begin, in order.
+fn State.waiting(self, now: Moment) -> List<Booking> {
+  @board(now)
+    .flat_map(((_, bath)) => bath.sessions.map(session => session.booking))
+    .filter(booking => not booking.has_begun(now))
+}
+
+// ## Changing
+
+// Books a session for the member who is making the change, and returns its id. It starts later than
+// `start` if a bath has to be mixed for it and there isn't time for that.
+pub fn State.book(edit self, edit tx: Tx, start: Moment, minutes: Minutes, film: Film) -> Text {
+  booking = Booking { id: tx.new_id(), member_id: tx.user_id, start, minutes, film }
+  var waiting = @waiting(tx.now)
+  @check_booking(booking, tx.now)
+  check_quotas(waiting, tx.user_id)
+
+  waiting.insert(waiting.partition_point(other => other.start < start), booking)
+  @replan(tx, waiting)
+  booking.id
+}
+
+fn State.check_booking(self, booking: Booking, now: Moment) {
+  is_whole_minute = booking.start == booking.start.round_down(1m)
+  error.check(is_whole_minute, "a session starts on a whole minute", code: "bad_start")
+  error.check(not booking.has_begun(now), "that time has passed", code: "bad_start")
+  error.check(
+    booking.start <= now + max_days_ahead * 24h,
+    "the room can be booked up to {max_days_ahead} days ahead",
+    code: "bad_start",
+  )
+
+  error.check(
+    booking.film.area() <= @recipe.capacity,
+    "a whole bath only takes {@recipe.capacity} square inches of film",
+    code: "too_much_film",
+  )
+
+  period = Period { start: booking.start, end: booking.end() }
+  if @board(now).any(((_, bath)) => bath.uses_room_during(period)) {
+    fail error.conflict("the room is booked then, or a bath is being mixed", code: "room_in_use")
+  }
+}
+
+fn check_quotas(waiting: [Booking], member_id: Str) {
+  if waiting.count(booking => booking.member_id == member_id) >= max_waiting_per_member {
+    fail error.conflict(
+      "you already have {max_waiting_per_member} bookings to come",
+      code: "too_many_bookings",
+    )
+  }
+
+  if waiting.size >= max_waiting {
+    fail error.conflict("the board already has {max_waiting} bookings to come", code: "board_full")
+  }
+}
+
+// Keeps all that has begun, and replaces the rest of the ledger with a plan for `waiting`.
+fn State.replan(edit self, tx: Tx, waiting: [Booking]) {
+  first = @current_number(tx.now)
+  in_tank = if @baths.get(first) is some(bath) and bath.mixing.start <= tx.now {
+    some(bath.as_of(tx.now))
+  } else {
+    none
+  }
+
+  planned = plan.lay_out(in_tank, waiting, @recipe, soonest: tx.now.round_up(1m))
+  for offset, bath in planned.baths {
+    if @baths.get(first + offset) != some(bath) { @baths.put(first + offset, bath) }
+  }
+
+  for unneeded in @baths.all().from(first + planned.baths.size).keys() { @baths.remove(unneeded) }
 }

@@ -1,0 +1,73 @@
+// The routes for a member's own bookings.
+import error
+import json { Json }
+import server/http { Created, Request, Response, SignedIn }
+import server/verbs { Verbs }
+import ./bath { Session }
+import ./chemistry { Film, Minutes }
+import ./state { database, State }
+
+pub fn add_routes(edit router: http.Router<Text>) {
+  router.write("POST /bookings", book)
+  router.read("GET /bookings", list)
+  router.read("GET /bookings/:id", show)
+}
+
+data BookingView is Json {
+  id: Text,
+  start: Moment,
+  end: Moment,
+  film: Film,
+  area: Int,
+  bath: Int,
+  development_seconds: Int,
+}
+
+fn booking_view(bath_number: Int, session: Session) -> BookingView {
+  booking = session.booking
+  BookingView {
+    id: booking.id,
+    start: booking.start,
+    end: booking.end(),
+    film: booking.film,
+    area: booking.film.area(),
+    bath: bath_number,
+    development_seconds: session.development_seconds,
+  }
+}
+
+// Someone else's booking gets 404, as if it didn't exist.
+fn own_booking(state: State, member_id: Str, id: Str) -> BookingView {
+  (bath_number, session) = error.found(state.find_session(id))
+  if session.booking.member_id != member_id { fail error.not_found() }
+  booking_view(bath_number, session)
+}
+
+data NewBooking is Json { start: Moment, minutes: Minutes, film: Film }
+
+fn book(caller: SignedIn<Text>, request: Request, new: NewBooking) -> Response {
+  database.write(request, caller, (state, tx) => {
+    id = state.book(edit tx, new.start, new.minutes, new.film)
+    Created(own_booking(state, tx.user_id, id)).respond()
+  })
+}
+
+fn show(caller: SignedIn<Text>, request: Request, id: Str) -> BookingView {
+  database.read(request, state => own_booking(state, caller.id, id))
+}
+
+data BookingList is Json { bookings: List<BookingView> }
+
+// The caller's bookings that haven't ended, soonest first.
+fn list(caller: SignedIn<Text>, request: Request) -> BookingList {
+  now = Clock.now()
+  database.read(request, state => {
+    bookings = state.board(now).flat_map(((number, bath)) => {
+      bath.sessions
+        .filter(session => session.booking.member_id == caller.id and now < session.booking.end())
+        .map(session => booking_view(number, session))
+    })
+
+    BookingList { bookings }
+  })
+}
