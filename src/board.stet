@@ -1,27 +1,80 @@
-// The booking board, which every member may see.
+// The booking board and the ledger of baths, which every member may see. They say when the room is
+// in use and how the developer is doing, but not who has booked.
 import json { Json }
 import server/http { Request, SignedIn }
 import server/verbs { Verbs }
-import ./bath { Bath }
+import ./bath { Bath, Session }
 import ./state { database }
 
-pub fn add_routes(edit router: http.Router<Text>) { router.read("GET /board", show_board) }
+pub fn add_routes(edit router: http.Router<Text>) {
+  router.read("GET /board", show_board)
+  router.read("GET /baths", show_ledger)
+}
 
-data BathView is Json { number: Int, mixing_start: Moment, mixing_end: Moment, capacity: Int }
-data BoardView is Json { baths: List<BathView> }
+data SessionView is Json {
+  start: Moment,
+  end: Moment,
+  area: Int,
+  development_seconds: Int,
+  is_mine: Bool,
+}
 
-fn bath_view(number: Int, bath: Bath) -> BathView {
+fn session_view(session: Session, viewer_id: Str) -> SessionView {
+  booking = session.booking
+  SessionView {
+    start: booking.start,
+    end: booking.end(),
+    area: booking.film.area(),
+    development_seconds: session.development_seconds,
+    is_mine: booking.member_id == viewer_id,
+  }
+}
+
+data BathView is Json {
+  number: Int,
+  mixing_start: Moment,
+  mixing_end: Moment,
+  capacity: Int,
+  charged: Int,
+  remaining: Int,
+  sessions: List<SessionView>,
+}
+
+fn bath_view(number: Int, bath: Bath, viewer_id: Str) -> BathView {
   BathView {
     number,
     mixing_start: bath.mixing.start,
     mixing_end: bath.mixing.end,
     capacity: bath.recipe.capacity,
+    charged: bath.charged,
+    remaining: bath.remaining(),
+    sessions: bath.sessions.map(session => session_view(session, viewer_id)),
   }
 }
 
-fn show_board(_: SignedIn<Text>, request: Request) -> BoardView {
+data BoardView is Json { baths: List<BathView> }
+
+fn show_board(caller: SignedIn<Text>, request: Request) -> BoardView {
   now = Clock.now()
   database.read(request, state => {
-    BoardView { baths: state.board(now).map(((number, bath)) => bath_view(number, bath)) }
+    BoardView {
+      baths: state.board(now).map(((number, bath)) => bath_view(number, bath, caller.id)),
+    }
+  })
+}
+
+const baths_per_page = 10
+
+data Cursor is http.Query { from: Text = "" }
+data LedgerPage { baths: List<BathView>, next: Text? }
+LedgerPage is Json { writes_null = true }
+
+fn show_ledger(caller: SignedIn<Text>, request: Request, cursor: Cursor) -> LedgerPage {
+  database.read(request, state => {
+    page = state.baths.all()
+      .reversed()
+      .page(cursor.from, baths_per_page, (number, bath) => { bath_view(number, bath, caller.id) })
+
+    LedgerPage { baths: page.items, next: page.next }
   })
 }

@@ -133,3 +133,40 @@ test "two members can't both have the last of a bath" with scenarios {
     expect bookings_of(rivals[1]) == ["14:00 bath 2 480s"]
   })
 }
+
+test "the board shows each mixing period and session, but not who booked it" with scenarios {
+  with_server(() => {
+    (ann, bo) = (sign_up("ann"), sign_up("bo"))
+    _ = book(ann, "11:00", rolls: 20)
+    _ = book(bo, "12:00", rolls: 5)
+
+    board = ann.get("/board")
+    expect board.int_at("baths.size") == 2
+    expect board.int_at("baths.0.remaining") == 320
+    expect board.json_at("baths.0.sessions.0.is_mine") == "true"
+    expect board.json_at("baths.1")
+      == `{"number":2,"mixing_start":"2027-03-01T12:00:00.000Z",`
+        + `"mixing_end":"2027-03-01T13:00:00.000Z","capacity":1920,"charged":400,"remaining":1520,`
+        + `"sessions":[{"start":"2027-03-01T13:00:00.000Z","end":"2027-03-01T14:00:00.000Z",`
+        + `"area":400,"development_seconds":480,"is_mine":false}]}`
+  })
+}
+
+test "the ledger keeps the baths that have left the board, newest first" with scenarios {
+  with_server(() => {
+    ann = sign_up("ann")
+    for date in 10..22 {
+      _ = ann.post("/bookings", booking_json("2027-03-{date}T12:00:00Z", 24))
+    }
+
+    move_clock(25 * 24h)
+    expect ann.get("/board").int_at("baths.size") == 1
+
+    first = ann.get("/baths")
+    expect first.int_at("baths.size") == 10 and first.int_at("baths.0.number") == 12
+
+    second = ann.get("/baths?from={first.text_at("next")}")
+    expect second.int_at("baths.size") == 2 and second.json_at("next") == "null"
+    expect second.text_at("baths.1.sessions.0.start") == "2027-03-10T12:00:00.000Z"
+  })
+}

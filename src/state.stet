@@ -18,9 +18,9 @@ pub const default_recipe = Recipe {
   mixing_minutes: 60,
 }
 
-data BathIndexes { booking: store.Index<Text> }
+pub data BathIndexes { booking: store.Index<Text> }
 
-BathIndexes is store.Indexes<Int, Bath> {
+pub BathIndexes is store.Indexes<Int, Bath> {
   fn add_keys(edit self, _number: Int, bath: Bath) {
     for session in bath.sessions { @booking.add_unique(session.booking.id) }
   }
@@ -28,7 +28,7 @@ BathIndexes is store.Indexes<Int, Bath> {
 
 // Baths are numbered from 1, in the order that they're mixed. Only `replan` changes them.
 pub type State {
-  baths: store.Table<Int, Bath, store.InMemory, BathIndexes> = store.Table(),
+  pub readonly baths: store.Table<Int, Bath, store.InMemory, BathIndexes> = store.Table(),
   pub readonly recipe: Recipe = default_recipe,  // for the baths that have yet to be mixed
 }
 
