@@ -23,3 +23,6 @@
 - A time that overlaps a planned mixing period is refused, even if the new booking would have moved that period.
 - The member chooses how long their session is. It isn't lengthened when its development time grows.
 - A session is charged for the film that was booked, whether or not its member comes.
+- A booking that has been pushed stays there, even if a cancellation removes the cause. Its member has been told the new time.
+- A cancellation can put a replacement off to a point where there's no gap for it, and so can push other bookings.
+- When a member leaves, their waiting bookings are canceled. Their past sessions stay in the ledger, without their address.

@@ -1,5 +1,4 @@
 // The routes for a member's own bookings.
-import error
 import json { Json }
 import server/http { Created, Request, Response, SignedIn }
 import server/verbs { Verbs }
@@ -11,6 +10,7 @@ pub fn add_routes(edit router: http.Router<Text>) {
   router.write("POST /bookings", book)
   router.read("GET /bookings", list)
   router.read("GET /bookings/:id", show)
+  router.write("DELETE /bookings/:id", cancel)
 }
 
 data BookingView is Json {
@@ -36,10 +36,8 @@ fn booking_view(bath_number: Int, session: Session) -> BookingView {
   }
 }
 
-// Someone else's booking gets 404, as if it didn't exist.
 fn own_booking(state: State, member_id: Str, id: Str) -> BookingView {
-  (bath_number, session) = error.found(state.find_session(id))
-  if session.booking.member_id != member_id { fail error.not_found() }
+  (bath_number, session) = state.own_session(member_id, id)
   booking_view(bath_number, session)
 }
 
@@ -69,5 +67,12 @@ fn list(caller: SignedIn<Text>, request: Request) -> BookingList {
     })
 
     BookingList { bookings }
+  })
+}
+
+fn cancel(caller: SignedIn<Text>, request: Request, id: Str) -> Response {
+  database.write(request, caller, (state, tx) => {
+    state.cancel(tx, id)
+    http.empty(204)
   })
 }

@@ -2,7 +2,9 @@
 // 2027-03-01, just after 09:00 UTC.
 import json
 import tasks
-import server/scenarios { Reply, TestClient, anonymous, as_user, kill, move_clock, start }
+import server/scenarios {
+  Reply, TestClient, anonymous, as_user, becomes_true, kill, move_clock, start,
+}
 
 fn with_server(scene: fn()) { scenarios.run(main, scene) }
 
@@ -168,5 +170,61 @@ test "the ledger keeps the baths that have left the board, newest first" with sc
     second = ann.get("/baths?from={first.text_at("next")}")
     expect second.int_at("baths.size") == 2 and second.json_at("next") == "null"
     expect second.text_at("baths.1.sessions.0.start") == "2027-03-10T12:00:00.000Z"
+  })
+}
+
+fn cancel(member: TestClient, made: Reply) -> Int {
+  member.delete("/bookings/{made.text_at("id")}").status()
+}
+
+test "canceling gives the film back to the bath, but makes nobody's session earlier"
+    with scenarios {
+  with_server(() => {
+    (ann, bo) = (sign_up("ann"), sign_up("bo"))
+    made = book(ann, "11:00", rolls: 24)
+    _ = book(bo, "12:00", rolls: 1)
+    expect bookings_of(bo) == ["13:00 bath 2 480s"]
+
+    expect cancel(bo, made) == 404
+    expect cancel(ann, made) == 204
+    expect cancel(ann, made) == 404
+    expect bookings_of(bo) == ["13:00 bath 1 480s"]
+    expect bo.get("/board").int_at("baths.size") == 1
+  })
+}
+
+test "a session that has begun can't be canceled" with scenarios {
+  with_server(() => {
+    ann = sign_up("ann")
+    made = book(ann, "11:00", rolls: 1)
+    move_clock(2h)
+    expect cancel(ann, made) == 409
+  })
+}
+
+test "a bath that's being mixed is kept for the next member if its booking is canceled"
+    with scenarios {
+  with_server(() => {
+    ann = sign_up("ann")
+    made = book(ann, "11:00", rolls: 1)
+    move_clock(90m)
+    expect cancel(ann, made) == 204
+    expect book(ann, "10:45", rolls: 1).status() == 409
+    expect book(ann, "11:00", rolls: 1).status() == 201
+    expect bookings_of(ann) == ["11:00 bath 1 480s"]
+  })
+}
+
+test "a member who leaves frees their later times, and their past film stays charged"
+    with scenarios {
+  with_server(() => {
+    (ann, bo) = (sign_up("ann"), sign_up("bo"))
+    for time in ["11:00", "13:00"] { _ = book(ann, time, rolls: 4) }
+    _ = book(bo, "15:00", rolls: 1)
+    move_clock(3h)
+
+    expect ann.delete("/me").status() == 403
+    expect ann.call("DELETE", "/me", `{"password":"ann password"}`).status() == 204
+    expect becomes_true(10s, () => bookings_of(bo) == ["15:00 bath 1 540s"])
   })
 }

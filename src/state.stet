@@ -58,11 +58,16 @@ pub fn State.board(self, now: Moment) -> List<(Int, Bath)> {
   @baths.all().from(@current_number(now)).to_list()
 }
 
-// A booking's session, and the number of its bath.
-pub fn State.find_session(self, booking_id: Str) -> (Int, Session)? {
-  (number, bath) = try @baths.find(it => it.booking, booking_id)
+// The number of a booking's bath, and its session. Someone else's gets 404, as if it didn't exist.
+pub fn State.own_session(self, member_id: Str, booking_id: Str) -> (Int, Session) {
+  claim if succeeds {
+    result.1.booking.member_id == member_id and result.1.booking.id == booking_id
+  }
+
+  (number, bath) = error.found(@baths.find(it => it.booking, booking_id))
   session = bath.sessions.first_where(each => each.booking.id == booking_id)
     else panic("the index says that the booking is in this bath")
+  if session.booking.member_id != member_id { fail error.not_found() }
   (number, session)
 }
 
@@ -121,6 +126,21 @@ fn check_quotas(waiting: [Booking], member_id: Str) {
   if waiting.size >= max_waiting {
     fail error.conflict("the board already has {max_waiting} bookings to come", code: "board_full")
   }
+}
+
+pub fn State.cancel(edit self, tx: Tx, booking_id: Str) {
+  (_, session) = @own_session(tx.user_id, booking_id)
+  if session.booking.has_begun(tx.now) {
+    fail error.conflict("the session has already begun", code: "already_begun")
+  }
+
+  @replan(tx, @waiting(tx.now).filter(booking => booking.id != booking_id))
+}
+
+// Cancels the waiting bookings of a member who has left. Those that have begun stay in the ledger,
+// since their film has used the developer.
+pub fn State.remove_member(edit self, edit tx: Tx, member_id: Str) {
+  @replan(tx, @waiting(tx.now).filter(booking => booking.member_id != member_id))
 }
 
 // Keeps all that has begun, and replaces the rest of the ledger with a plan for `waiting`.
