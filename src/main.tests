@@ -2,6 +2,8 @@
 // 2027-03-01, just after 09:00 UTC.
 import json
 import tasks
+import server/access_test { Customer }
+import server/request_search
 import server/scenarios {
   Reply, TestClient, anonymous, as_user, becomes_true, kill, move_clock, start,
 }
@@ -227,4 +229,30 @@ test "a member who leaves frees their later times, and their past film stays cha
     expect ann.call("DELETE", "/me", `{"password":"ann password"}`).status() == 204
     expect becomes_true(10s, () => bookings_of(bo) == ["15:00 bath 1 540s"])
   })
+}
+
+// The next two tests find each route by themselves, and copy the requests that are made here.
+fn set_up_customer(name: Str) -> Customer {
+  member = sign_up(name)
+  date = 10 + (access_test.names.find(name) else panic("an unknown customer"))
+  for hour in 11..=13 {
+    made = member.post("/bookings", booking_json("2027-03-{date}T{hour}:00:00Z", 8))
+    expect made.status() == 201
+  }
+
+  Customer { people: [member] }
+}
+
+test "each route keeps members apart" with scenarios {
+  set_time_limit(5m)
+
+  // There's one tank, so everyone's film shows in these.
+  access_test.run(with_server, set_up_customer, [
+    :shared_reply("GET /board"),
+    :shared_reply("GET /baths"),
+  ])
+}
+
+test "no sequence of requests breaks a rule" (seed: request_search.Seed) with scenarios {
+  request_search.run(with_server, seed, set_up_customer)
 }

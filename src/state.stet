@@ -39,7 +39,46 @@ pub const database = saved_state.Database<State>.new()
 pub State is saved_state.Stored {
   keeps_members = true
 
-  fn rules(_before: State, _after: State, edit _tx: Tx) {}
+  // A Bath's own claims cover each row. These cover how the rows fit together and may change.
+  fn rules(before: State, after: State, edit tx: Tx) {
+    State { baths, recipe: _ } = after
+    are_baths_unchanged = baths.all_changes(before.baths, (_, _, _) => false)
+    if are_baths_unchanged { return }
+
+    are_in_turn = baths.all_changes(before.baths, (number, _, _) => {
+      after.follows_previous(number) and after.follows_previous(number + 1)
+    })
+
+    tx.guard_rule("a bath is mixed only after the one before it is finished with", are_in_turn)
+
+    is_past_kept = baths.all_changes(before.baths, (_, old_bath, new_bath) => {
+      past_of(old_bath, tx.now) == past_of(new_bath, tx.now)
+    })
+
+    tx.guard_rule("what has begun never changes", is_past_kept)
+
+    was = before.waiting(tx.now).filter(booking => booking.member_id != tx.user_id)
+    now = after.waiting(tx.now).filter(booking => booking.member_id != tx.user_id)
+    tx.guard_rule("other members' bookings can only be pushed later", are_only_pushed(was, now))
+  }
+}
+
+fn State.follows_previous(self, number: Int) -> Bool {
+  bath = @baths.get(number) else return true
+  previous = @baths.get(number - 1) else return number == 1
+  previous.end() <= bath.mixing.start
+}
+
+fn past_of(stored: Bath?, now: Moment) -> (Recipe, Period, List<Session>)? {
+  bath = try stored
+  if now <= bath.mixing.start { return none }
+  (bath.recipe, bath.mixing, bath.sessions.filter(session => session.booking.start < now))
+}
+
+fn are_only_pushed(was: [Booking], now: [Booking]) -> Bool {
+  was.size == now.size and every i in 0..was.size {
+    was[i].start <= now[i].start and now[i] == Booking { ..was[i], start: now[i].start }
+  }
 }
 
 // ## Reading

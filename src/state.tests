@@ -29,3 +29,60 @@ test "the board takes 5,000 bookings to come" {
   check_quotas(waiting[1..], "bo")
   expect check_quotas(waiting, "bo") fails e and e.code == "board_full"
 }
+
+// The rest of these tests break each rule on purpose. The routes never do, so nothing else would
+// notice if a rule were weakened.
+
+fn bath_with(mixing_minute: Int, bookings: [Booking]) -> Bath {
+  var bath = Bath(recipe, at(mixing_minute))
+  for each in bookings { bath.charge(each) }
+  bath
+}
+
+const ann_begun = booking("ann", 60, rolls: 1)
+const bo_waiting = booking("bo", 200, rolls: 1)
+
+// The rule that Ann breaks, if any, by saving these rows while her session is under way.
+fn rule_broken_by(rows: [(Int, Bath)]) -> Text {
+  var before = State {}, after = State {}, tx = saved_state.fake_tx("ann", at(90))
+  before.baths.insert(1, bath_with(0, [ann_begun, bo_waiting]))
+  before.baths.insert(2, bath_with(300, []))
+  for (number, bath) in rows { after.baths.insert(number, bath) }
+  saved_state.run_rules(before, after, edit tx)
+  "{tx.broken_rule else return "none"}"
+}
+
+test "a bath is mixed only after the one before it is finished with" {
+  first = bath_with(0, [ann_begun, bo_waiting])
+  overrunning = bath_with(0, [ann_begun, Booking { ..bo_waiting, start: at(241) }])
+  expect rule_broken_by([(1, first), (2, bath_with(260, []))]) == "none"
+  expect rule_broken_by([(1, first), (2, bath_with(259, []))]).contains("mixed only after")
+  expect rule_broken_by([(1, overrunning), (2, bath_with(300, []))]).contains("mixed only after")
+  expect rule_broken_by([(1, first), (3, bath_with(300, []))]).contains("mixed only after")
+}
+
+test "what has begun never changes" {
+  for bath in [
+    bath_with(0, [bo_waiting]),
+    bath_with(0, [Booking { ..ann_begun, start: at(100) }, bo_waiting]),
+    bath_with(-1, [ann_begun, bo_waiting]),
+  ] {
+    expect rule_broken_by([(1, bath)]).contains("what has begun")
+  }
+}
+
+test "other members' bookings can only be pushed later" {
+  pushed = Booking { ..bo_waiting, start: at(201) }
+  expect rule_broken_by([(1, bath_with(0, [ann_begun, pushed]))]) == "none"
+
+  changes: List<List<Booking>> = [
+    [],
+    [Booking { ..bo_waiting, start: at(199) }],
+    [Booking { ..bo_waiting, minutes: 59 }],
+    [Booking { ..bo_waiting, member_id: "ann" }],
+    [bo_waiting, booking("cy", 900, rolls: 1)],
+  ]
+  for later in changes {
+    expect rule_broken_by([(1, bath_with(0, [ann_begun] + later))]).contains("only be pushed")
+  }
+}
