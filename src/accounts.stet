@@ -1,11 +1,20 @@
-// Signing up, logging in and leaving.
+// Signing up, logging in and leaving. A member is named by their email address, and has to show
+// that it's theirs, so that news of a moved booking reaches them and not a stranger.
+import error
+import json { Json }
+import smtp
 import server/account
+import server/email_codes
 import server/http { Anyone, NoLimit, Request, Response, SignedIn }
 import server/members
 import server/verbs { Verbs }
+import ./mailer
 import ./state { database, State }
 
+pub const options = members.Options { names: :confirmed_emails }
+
 pub fn add_routes(edit router: http.Router<Text>) {
+  router.write("POST /codes", request_code)
   router.write("POST /logout", log_out)
 
   // These hash a password, so they get a longer time limit.
@@ -15,16 +24,50 @@ pub fn add_routes(edit router: http.Router<Text>) {
     group.write("DELETE /me", leave)
   })
 
+  router.background(() => email_codes.send_codes(database, send_code))
   members.on_removed(edit router, database, State.remove_member)
 }
 
-// server/members limits these two itself.
-fn join(_: Anyone<NoLimit>, request: Request) -> Response {
-  members.sign_up_by_name(request, database)
+data CodeRequest is Json { email: Text }
+
+// The library limits the rate of the three public routes itself.
+fn request_code(_: Anyone<NoLimit>, request: Request, form: CodeRequest) -> Response {
+  email_codes.request(request, form.email, database)
+  http.empty(202)
 }
 
-fn log_in(_: Anyone<NoLimit>, request: Request) -> Response {
-  members.log_in_by_name(request, database)
+fn send_code(to: smtp.Address, code: Str) {
+  mailer.send(
+    to,
+    "Your darkroom code",
+    "To join the darkroom, use this code within an hour: {code}",
+  )
+}
+
+data Join is Json { email: Text, password: account.Password, code: Text }
+
+fn join(_: Anyone<NoLimit>, request: Request, form: Join) -> Response {
+  // This comes first, so that only an address's owner can learn whether it has an account.
+  if not email_codes.is_valid(form.email, form.code, database) {
+    fail error.forbidden("that code is wrong or has expired", code: "bad_code")
+  }
+
+  login = members.Login(form.email, form.password)
+  members.sign_up_and_log_in(request, login, database, (draft, member) => {
+    email_codes.confirm(edit draft.tx, member.owner(), form.code, database)
+    http.json_of(201, MemberView { email: member.name })
+  })
+}
+
+// The library adds the session's token to this.
+data MemberView is Json { email: Text }
+
+data LogIn is Json { email: Text, password: account.Password }
+
+fn log_in(_: Anyone<NoLimit>, request: Request, form: LogIn) -> Response {
+  members.log_in(request, members.Login(form.email, form.password), database, (_, member) => {
+    http.json_of(200, MemberView { email: member.name })
+  })
 }
 
 fn log_out(caller: SignedIn<Text>, request: Request) -> Response {

@@ -12,6 +12,7 @@ import server/saved_state
 import ./accounts
 import ./board
 import ./bookings
+import ./mailer
 import ./state { database }
 
 fn add_routes(edit router: http.Router<Text>) {
@@ -33,7 +34,8 @@ fn main() {
 
   // Check the settings first, since opening the data may upgrade it, and that can't be undone.
   http_config.validate(host)
-  with saved_state.Store = database.open() {
+  with settings.Given = settings.give(mailer.from_settings()),
+      saved_state.Store = database.open(saved_state.Options { members: accounts.options }) {
     cores.each(config.core_count(port), _ => {
       http.serve(
         host,

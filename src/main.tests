@@ -5,13 +5,52 @@ import tasks
 import server/access_test { Customer }
 import server/request_search
 import server/scenarios {
-  Reply, TestClient, anonymous, as_user, becomes_true, kill, move_clock, start,
+  Reply, TestClient, anonymous, as_user, becomes_true, checkpoint, kill, last_as_reply,
+  mail_relay_address, move_clock, start,
 }
 
-fn with_server(scene: fn()) { scenarios.run(main, scene) }
+fn with_server(scene: fn()) {
+  settings = ["SMTP={mail_relay_address("smtp")}", "MAIL_FROM=darkroom@example.com"]
+  scenarios.run(main, settings: settings.map(setting => setting[..]), scene)
+}
 
-fn sign_up(name: Str) -> TestClient {
-  as_user(name).with_login(anonymous().post("/join", "name={name}&password={name}+password", :form))
+fn mailed_code(name: Str) -> Text {
+  since = checkpoint()
+  expect anonymous()
+      .post("/codes", json.object().put("email", "{name}@example.com").finish())
+      .status()
+    == 202
+  expect becomes_true(20s, () => not since.outgoing_calls("MAIL {name}@example.com").is_empty())
+  email = last_as_reply(since.outgoing_calls("MAIL {name}@example.com"))
+  email.body.words().last() else panic("the email is empty")
+}
+
+fn login_json(name: Str) -> json.Writer {
+  json.object().put("email", "{name}@example.com").put("password", "{name} password")
+}
+
+fn join(name: Str, code: Str) -> Reply {
+  anonymous().post("/join", login_json(name).put("code", code).finish())
+}
+
+fn sign_up(name: Str) -> TestClient { as_user(name).with_login(join(name, mailed_code(name))) }
+
+fn log_in(name: Str) -> TestClient {
+  as_user(name).with_login(anonymous().post("/login", login_json(name).finish()))
+}
+
+test "only the owner of an address can join with it" with scenarios {
+  with_server(() => {
+    (anns_code, bos_code) = (mailed_code("ann"), mailed_code("bo"))
+    expect join("ann", bos_code).status() == 403
+    expect join("ann", anns_code).status() == 201
+    expect join("ann", bos_code).status() == 403  // not 409, which would show that she has joined
+
+    ann = log_in("ann")
+    expect ann.get("/board").status() == 200
+    expect ann.post("/logout", "").status() == 204
+    expect ann.get("/board").status() == 401
+  })
 }
 
 test "a new ledger's board is empty, and only members see it" with scenarios {
@@ -240,7 +279,8 @@ fn set_up_customer(name: Str) -> Customer {
     expect made.status() == 201
   }
 
-  Customer { people: [member] }
+  spare = log_in(name)
+  Customer { people: [member], leavers: [(spare, spare.new_request("POST", "/logout", ""))] }
 }
 
 test "each route keeps members apart" with scenarios {

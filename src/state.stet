@@ -38,6 +38,7 @@ pub const database = saved_state.Database<State>.new()
 
 pub State is saved_state.Stored {
   keeps_members = true
+  keeps_jobs = true
 
   // A Bath's own claims cover each row. These cover how the rows fit together and may change.
   fn rules(before: State, after: State, edit tx: Tx) {

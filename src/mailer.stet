@@ -1,0 +1,32 @@
+// Sends the service's email through the operator's SMTP relay.
+import settings
+import smtp
+import server/jobs
+import server/mail
+
+pub type Mailer { relay: mail.Relay, sender: smtp.Address }
+
+pub fn from_settings() -> Mailer {
+  sender = settings.parsed("MAIL_FROM", text => smtp.Address.parse(text), "an email address")
+    else fail settings.invalid("MAIL_FROM", "it isn't set")
+  relay = mail.relay("SMTP")
+  if settings.has("SMTP_LOGIN") {
+    Mailer { relay: relay.with_login_from_env("SMTP_LOGIN"), sender }
+  } else {
+    Mailer { relay, sender }
+  }
+}
+
+// Makes one attempt, and fails unless the relay takes the email. Attempts that have the same `key`
+// get the same Message-ID, so pass one only if they all send the same text.
+pub fn send(to: smtp.Address, subject: Str, text: Str, key: Str = "") {
+  mailer = settings.Given<Mailer>.get()
+  email = smtp.Mail {
+    sender: smtp.Mailbox { name: "Darkroom", address: mailer.sender },
+    to: [smtp.Mailbox { name: "", address: to }],
+    subject,
+    text,
+  }
+
+  jobs.require_sent(mail.try_send_smtp(mailer.relay, key, email))
+}
