@@ -26,3 +26,7 @@
 - A booking that has been pushed stays there, even if a cancellation removes the cause. Its member has been told the new time.
 - A cancellation can put a replacement off to a point where there's no gap for it, and so can push other bookings.
 - When a member leaves, their waiting bookings are canceled. Their past sessions stay in the ledger, without their address.
+- A new booking that starts later than was asked counts as moved, so its member gets the email as well as the reply.
+- A change to a booking's development time or bath alone sends no email. The booking always shows its current quote.
+- Emails about different changes can arrive out of order, so each says to go by the latest start.
+- An email is tried until the relay takes it, unless the relay refuses the address or the member has left.

@@ -72,7 +72,7 @@ fn list(caller: SignedIn<Text>, request: Request) -> BookingList {
 
 fn cancel(caller: SignedIn<Text>, request: Request, id: Str) -> Response {
   database.write(request, caller, (state, tx) => {
-    state.cancel(tx, id)
+    state.cancel(edit tx, id)
     http.empty(204)
   })
 }

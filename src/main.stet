@@ -13,12 +13,14 @@ import ./accounts
 import ./board
 import ./bookings
 import ./mailer
+import ./notice_mail
 import ./state { database }
 
 fn add_routes(edit router: http.Router<Text>) {
   accounts.add_routes(edit router)
   board.add_routes(edit router)
   bookings.add_routes(edit router)
+  notice_mail.add_sender(edit router)
   router.health("/healthz", () => true)
 }
 
@@ -35,6 +37,7 @@ fn main() {
   // Check the settings first, since opening the data may upgrade it, and that can't be undone.
   http_config.validate(host)
   with settings.Given = settings.give(mailer.from_settings()),
+      settings.Given = settings.give(notice_mail.zone_from_settings()),
       saved_state.Store = database.open(saved_state.Options { members: accounts.options }) {
     cores.each(config.core_count(port), _ => {
       http.serve(

@@ -5,8 +5,8 @@ import tasks
 import server/access_test { Customer }
 import server/request_search
 import server/scenarios {
-  Reply, TestClient, anonymous, as_user, becomes_true, checkpoint, kill, last_as_reply,
-  mail_relay_address, move_clock, start,
+  Checkpoint, OutgoingCall, Reply, TestClient, anonymous, as_user, becomes_true, checkpoint, kill,
+  last_as_reply, mail_relay_address, move_clock, power_loss, set_peer, start, wait,
 }
 
 fn with_server(scene: fn()) {
@@ -267,6 +267,96 @@ test "a member who leaves frees their later times, and their past film stays cha
     expect ann.delete("/me").status() == 403
     expect ann.call("DELETE", "/me", `{"password":"ann password"}`).status() == 204
     expect becomes_true(10s, () => bookings_of(bo) == ["15:00 bath 1 540s"])
+  })
+}
+
+fn emails_to(name: Str, since: Checkpoint) -> List<OutgoingCall> {
+  since.outgoing_calls("MAIL {name}@example.com")
+}
+
+test "each member whose bookings moved gets one email, and nobody else does" with scenarios {
+  with_server(() => {
+    (ann, bo, cy, di) = (sign_up("ann"), sign_up("bo"), sign_up("cy"), sign_up("di"))
+    since = checkpoint()
+    _ = cy.post("/bookings", booking_json(today("10:30"), rolls: 1, minutes: 30))
+    for time in ["12:00", "14:00"] { _ = book(ann, time, rolls: 1) }
+    _ = book(bo, "13:00", rolls: 1)
+    _ = book(cy, "16:00", rolls: 1)
+
+    expect book(di, "11:00", rolls: 23).status() == 201
+    wait(1m)
+    expect since.outgoing_calls("MAIL").size == 2
+    expect emails_to("ann", since).size == 1 and emails_to("bo", since).size == 1
+
+    anns = last_as_reply(emails_to("ann", since))
+    expect anns.body.count("has moved") == 2
+    expect anns.contains("Starts: Mon 1 Mar 2027 13:00 UTC")
+    expect anns.contains("Starts: Mon 1 Mar 2027 15:00 UTC")
+    expect anns.contains("mixed from Mon 1 Mar 2027 12:00 UTC to Mon 1 Mar 2027 13:00 UTC")
+    expect bookings_of(ann) == ["13:00 bath 2 480s", "15:00 bath 2 510s"]
+    expect last_as_reply(emails_to("bo", since)).contains("Development time: 8 min 15 s")
+  })
+}
+
+test "a cancellation that puts off a replacement emails those whom that pushes" with scenarios {
+  with_server(() => {
+    (ann, bo) = (sign_up("ann"), sign_up("bo"))
+    since = checkpoint()
+    made = book(ann, "11:00", rolls: 4)
+    _ = book(ann, "12:00", rolls: 12)
+    for time in ["14:00", "15:00"] { _ = book(bo, time, rolls: 12) }
+
+    expect cancel(ann, made) == 204
+    wait(1m)
+    expect bookings_of(bo) == ["14:00 bath 1 660s", "16:00 bath 2 480s"]
+    expect since.outgoing_calls("MAIL").size == 1 and emails_to("bo", since).size == 1
+  })
+}
+
+test "an email outlasts a power loss and a long outage of the relay" with scenarios {
+  with_server(() => {
+    ann = sign_up("ann")
+    set_peer("smtp", :down)
+    since = checkpoint()
+    expect book(ann, "09:30", rolls: 1).text_at("start") == today("10:01")
+    power_loss()
+    start(["TIME_ZONE=America/New_York"])
+    wait(4 * 24h)
+
+    set_peer("smtp", :ok)
+    wait(1h)
+    expect emails_to("ann", since).size == 1
+    expect last_as_reply(emails_to("ann", since)).contains("Starts: Mon 1 Mar 2027 05:01 EST")
+  })
+}
+
+test "whatever fails, a retried booking is made once, and there's one email about it"
+    with scenarios {
+  with_server(() => {
+    (ann, bo) = (sign_up("ann"), sign_up("bo").with_header("idempotency-key", "once"))
+    for time in ["11:00", "13:00"] { _ = book(ann, time, rolls: 1) }
+    since = checkpoint()
+
+    first_try = simulate(() => {
+      reply = book(bo, "12:00", rolls: 24)
+      wait(1s)  // The emails are sent in this time.
+      reply
+    })
+
+    if first_try.end is :status(201) { expect bookings_of(bo).size == 1 }
+    expect book(bo, "12:00", rolls: 24).status() == 201
+    expect bookings_of(bo) == ["13:00 bath 2 480s"]
+    expect bookings_of(ann) == ["11:00 bath 1 480s", "15:00 bath 3 480s"]
+
+    // If the relay's answer was lost, the same email is sent again, under the same id.
+    for name in ["ann", "bo"] {
+      expect becomes_true(20m, () => not emails_to(name, since).is_empty())
+    }
+
+    wait(1m)
+    for name in ["ann", "bo"] {
+      expect Set.of(emails_to(name, since).map(email => email.header("message-id"))).size == 1
+    }
   })
 }
 

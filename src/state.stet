@@ -4,6 +4,7 @@ import server/saved_state { Tx }
 import server/store
 import ./bath { Bath, Booking, Period, Session }
 import ./chemistry { Film, Minutes, Recipe }
+import ./notices
 import ./plan
 
 // Each change plans all of the waiting bookings again, so their number is limited.
@@ -129,7 +130,7 @@ pub fn State.book(edit self, edit tx: Tx, start: Moment, minutes: Minutes, film:
   check_quotas(waiting, tx.user_id)
 
   waiting.insert(waiting.partition_point(other => other.start < start), booking)
-  @replan(tx, waiting)
+  @replan(edit tx, waiting)
   booking.id
 }
 
@@ -168,23 +169,24 @@ fn check_quotas(waiting: [Booking], member_id: Str) {
   }
 }
 
-pub fn State.cancel(edit self, tx: Tx, booking_id: Str) {
+pub fn State.cancel(edit self, edit tx: Tx, booking_id: Str) {
   (_, session) = @own_session(tx.user_id, booking_id)
   if session.booking.has_begun(tx.now) {
     fail error.conflict("the session has already begun", code: "already_begun")
   }
 
-  @replan(tx, @waiting(tx.now).filter(booking => booking.id != booking_id))
+  @replan(edit tx, @waiting(tx.now).filter(booking => booking.id != booking_id))
 }
 
 // Cancels the waiting bookings of a member who has left. Those that have begun stay in the ledger,
 // since their film has used the developer.
 pub fn State.remove_member(edit self, edit tx: Tx, member_id: Str) {
-  @replan(tx, @waiting(tx.now).filter(booking => booking.member_id != member_id))
+  @replan(edit tx, @waiting(tx.now).filter(booking => booking.member_id != member_id))
 }
 
-// Keeps all that has begun, and replaces the rest of the ledger with a plan for `waiting`.
-fn State.replan(edit self, tx: Tx, waiting: [Booking]) {
+// Keeps all that has begun, replaces the rest of the ledger with a plan for `waiting`, and queues
+// an email for each member whose booking that moves.
+fn State.replan(edit self, edit tx: Tx, waiting: [Booking]) {
   first = @current_number(tx.now)
   in_tank = if @baths.get(first) is some(bath) and bath.mixing.start <= tx.now {
     some(bath.as_of(tx.now))
@@ -198,4 +200,5 @@ fn State.replan(edit self, tx: Tx, waiting: [Booking]) {
   }
 
   for unneeded in @baths.all().from(first + planned.baths.size).keys() { @baths.remove(unneeded) }
+  notices.queue(edit tx, planned.placements)
 }
