@@ -2,12 +2,14 @@
 // in use and how the developer is doing, but not who has booked.
 import json { Json }
 import server/http { Request, SignedIn }
+import server/updates
 import server/verbs { Verbs }
 import ./bath { Bath, Session }
 import ./state { database }
 
 pub fn add_routes(edit router: http.Router<Text>) {
   router.read("GET /board", show_board)
+  router.stream("GET /board/events", watch_board)
   router.read("GET /baths", show_ledger)
 }
 
@@ -61,6 +63,11 @@ fn show_board(caller: SignedIn<Text>, request: Request) -> BoardView {
       baths: state.board(now).map(((number, bath)) => bath_view(number, bath, caller.id)),
     }
   })
+}
+
+// Sends a `changed` event at once and after each new plan, at which a client reads the board again.
+fn watch_board(caller: SignedIn<Text>, edit out: http.Stream, request: Request) {
+  updates.notify_on_change(request, caller.id, edit out, () => some(database.state().revision))
 }
 
 const baths_per_page = 10

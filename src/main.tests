@@ -360,6 +360,27 @@ test "whatever fails, a retried booking is made once, and there's one email abou
   })
 }
 
+test "an open board is told when sessions shift or are canceled, and not otherwise" with scenarios {
+  with_server(() => {
+    (ann, bo) = (sign_up("ann"), sign_up("bo"))
+    for time in ["11:00", "13:00"] { _ = book(ann, time, rolls: 1) }
+    expect anonymous().get("/board/events").status() == 401
+    live = ann.stream("/board/events")
+    expect live.next(2s).contains("changed")
+
+    made = book(bo, "12:00", rolls: 23)
+    expect live.next(2s).contains("changed")
+    expect ann.get("/board").text_at("baths.1.sessions.0.start") == today("14:00")
+
+    expect book(bo, "12:00", rolls: 1).status() == 409
+    expect live.read_for(5s).is_empty()
+
+    expect cancel(bo, made) == 204
+    expect live.next(2s).contains("changed")
+    live.close()
+  })
+}
+
 // The next two tests find each route by themselves, and copy the requests that are made here.
 fn set_up_customer(name: Str) -> Customer {
   member = sign_up(name)

@@ -31,6 +31,7 @@ pub BathIndexes is store.Indexes<Int, Bath> {
 pub type State {
   pub readonly baths: store.Table<Int, Bath, store.InMemory, BathIndexes> = store.Table(),
   pub readonly recipe: Recipe = default_recipe,  // for the baths that have yet to be mixed
+  pub readonly revision: Int = 0,  // goes up with each new plan, which tells open boards to refresh
 }
 
 pub State is store.Tables
@@ -43,7 +44,7 @@ pub State is saved_state.Stored {
 
   // A Bath's own claims cover each row. These cover how the rows fit together and may change.
   fn rules(before: State, after: State, edit tx: Tx) {
-    State { baths, recipe: _ } = after
+    State { baths, recipe: _, revision: _ } = after
     are_baths_unchanged = baths.all_changes(before.baths, (_, _, _) => false)
     if are_baths_unchanged { return }
 
@@ -200,5 +201,6 @@ fn State.replan(edit self, edit tx: Tx, waiting: [Booking]) {
   }
 
   for unneeded in @baths.all().from(first + planned.baths.size).keys() { @baths.remove(unneeded) }
+  @revision += 1
   notices.queue(edit tx, planned.placements)
 }
