@@ -30,3 +30,4 @@
 - A change to a booking's development time or bath alone sends no email. The booking always shows its current quote.
 - Emails about different changes can arrive out of order, so each says to go by the latest start.
 - An email is tried until the relay takes it, unless the relay refuses the address or the member has left.
+- A new recipe applies from the next bath to be mixed, and may push bookings. The service won't start with a capacity that's too small for a waiting booking.

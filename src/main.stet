@@ -14,6 +14,7 @@ import ./board
 import ./bookings
 import ./mailer
 import ./notice_mail
+import ./recipe_settings
 import ./state { database }
 
 fn add_routes(edit router: http.Router<Text>) {
@@ -36,9 +37,11 @@ fn main() {
 
   // Check the settings first, since opening the data may upgrade it, and that can't be undone.
   http_config.validate(host)
+  recipe = recipe_settings.read()
   with settings.Given = settings.give(mailer.from_settings()),
       settings.Given = settings.give(notice_mail.zone_from_settings()),
       saved_state.Store = database.open(saved_state.Options { members: accounts.options }) {
+    recipe.apply()
     cores.each(config.core_count(port), _ => {
       http.serve(
         host,

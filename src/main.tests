@@ -6,7 +6,7 @@ import server/access_test { Customer }
 import server/request_search
 import server/scenarios {
   Checkpoint, OutgoingCall, Reply, TestClient, anonymous, as_user, becomes_true, checkpoint, kill,
-  last_as_reply, mail_relay_address, move_clock, power_loss, set_peer, start, wait,
+  last_as_reply, mail_relay_address, move_clock, power_loss, send_sigterm, set_peer, start, wait,
 }
 
 fn with_server(scene: fn()) {
@@ -378,6 +378,28 @@ test "an open board is told when sessions shift or are canceled, and not otherwi
     expect cancel(bo, made) == 204
     expect live.next(2s).contains("changed")
     live.close()
+  })
+}
+
+test "a new recipe applies from the next bath, is announced to those it pushes, and is kept"
+    with scenarios {
+  with_server(() => {
+    ann = sign_up("ann")
+    for time in ["11:00", "13:00"] { _ = book(ann, time, rolls: 20) }
+    move_clock(90m)
+    since = checkpoint()
+    send_sigterm()
+    start(["CAPACITY=1600", "BASE_SECONDS=300", "EXTRA_SECONDS_PER_ROLL=10", "MIXING_MINUTES=90"])
+    wait(1m)
+    expect bookings_of(ann) == ["11:00 bath 1 480s", "13:30 bath 2 300s"]
+
+    send_sigterm()
+    start(["CAPACITY=", "BASE_SECONDS=", "EXTRA_SECONDS_PER_ROLL=", "MIXING_MINUTES="])
+    expect book(ann, "18:00", rolls: 21).status() == 400
+    expect book(ann, "18:00", rolls: 2).int_at("development_seconds") == 300
+    expect book(ann, "19:00", rolls: 1).int_at("development_seconds") == 320
+    wait(1m)
+    expect emails_to("ann", since).size == 1
   })
 }
 

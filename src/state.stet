@@ -12,7 +12,7 @@ const max_waiting = 5_000
 const max_waiting_per_member = 100
 const max_days_ahead = 366
 
-pub const default_recipe = Recipe {
+const default_recipe = Recipe {
   capacity: 1_920,
   base_seconds: 480,
   extra_seconds_per_roll: 15,
@@ -183,6 +183,17 @@ pub fn State.cancel(edit self, edit tx: Tx, booking_id: Str) {
 // since their film has used the developer.
 pub fn State.remove_member(edit self, edit tx: Tx, member_id: Str) {
   @replan(edit tx, @waiting(tx.now).filter(booking => booking.member_id != member_id))
+}
+
+// The bath that's in the tank keeps its own recipe, and the later ones are planned by this one.
+pub fn State.change_recipe(edit self, edit tx: Tx, recipe: Recipe) {
+  waiting = @waiting(tx.now)
+  if waiting.map(booking => booking.film.area()).max() is some(area) and area > recipe.capacity {
+    fail error.conflict("the capacity is too small for a booking of {area} square inches")
+  }
+
+  @recipe = recipe
+  @replan(edit tx, waiting)
 }
 
 // Keeps all that has begun, replaces the rest of the ledger with a plan for `waiting`, and queues

@@ -30,6 +30,14 @@ test "the board takes 5,000 bookings to come" {
   expect check_quotas(waiting, "bo") fails e and e.code == "board_full"
 }
 
+test "the capacity can't be lowered below a waiting booking's film" {
+  var state = State {}, tx = saved_state.fake_tx("ann", at(0))
+  _ = state.book(edit tx, at(100), 60, Film { rolls_35mm: 3 })
+  expect state.change_recipe(edit tx, Recipe { ..recipe, capacity: 239 }) fails e
+    and e.status == 409
+  state.change_recipe(edit tx, Recipe { ..recipe, capacity: 240 })
+}
+
 // The rest of these tests break each rule on purpose. The routes never do, so nothing else would
 // notice if a rule were weakened.
 
