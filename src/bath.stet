@@ -13,6 +13,8 @@ pub data Booking { id: Text, member_id: Text, start: Moment, minutes: Minutes, f
 
 pub fn Booking.end(self) -> Moment { @start + @minutes * 1m }
 
+pub fn Booking.period(self) -> Period { Period { start: @start, end: @end() } }
+
 pub fn Booking.has_begun(self, now: Moment) -> Bool { @start <= now }
 
 // A booking that has been charged to a bath, with the time that's quoted for it.
@@ -38,7 +40,8 @@ pub type Bath {
     last.development_seconds < @recipe.development_seconds(@charged)
   }
 
-  // The mixing comes first, and then one session at a time.
+  // The whole mixing period comes first, and then one session at a time.
+  claim @mixing.end == @mixing.start + @recipe.mixing_minutes * 1m
   claim if @sessions.first() is some(first) { @mixing.end <= first.booking.start }
   claim every i in 1..@sessions.size {
     @sessions[i - 1].booking.end() <= @sessions[i].booking.start
@@ -60,7 +63,7 @@ pub fn Bath.end(self) -> Moment { @sessions.last()?.booking.end() else @mixing.e
 
 // Adds the bath's next session, and quotes its time from the film that has gone before it.
 pub fn Bath.charge(edit self, take booking: Booking) {
-  require @has_room_for(booking.film), @end() <= booking.start
+  proved require @has_room_for(booking.film), @end() <= booking.start
 
   development_seconds = @recipe.development_seconds(@charged)
   @charged += booking.film.area()
@@ -69,8 +72,14 @@ pub fn Bath.charge(edit self, take booking: Booking) {
 
 // The bath without the sessions that have yet to begin.
 pub fn Bath.as_of(self, now: Moment) -> Bath {
+  claim result.recipe == @recipe and result.mixing == @mixing
+
   var so_far = Bath { recipe: @recipe, mixing: @mixing }
-  for session in @sessions {
+  for done, session in @sessions {
+    invariant so_far.recipe == @recipe and so_far.mixing == @mixing
+    invariant so_far.charged <= @sessions[..done].sum(each => each.booking.film.area())
+    invariant done == @sessions.size or so_far.end() <= @sessions[done].booking.start
+
     if session.booking.has_begun(now) { so_far.charge(session.booking) }
   }
 
@@ -79,7 +88,17 @@ pub fn Bath.as_of(self, now: Moment) -> Bath {
 
 // Whether its mixing or one of its sessions has the room at any time in `period`.
 pub fn Bath.uses_room_during(self, period: Period) -> Bool {
-  @mixing.overlaps(period) or @sessions.any(session => {
-    Period { start: session.booking.start, end: session.booking.end() }.overlaps(period)
-  })
+  @mixing.overlaps(period) or @sessions.any(session => session.booking.period().overlaps(period))
+}
+
+// Everything that takes the room for this bath.
+pub spec fn periods_of(bath: Bath) -> [Period] {
+  [bath.mixing] + bath.sessions.map(session => session.booking.period())
+}
+
+pub proof fn periods_are_in_turn(bath: Bath, earlier: Int, later: Int) {
+  require 0 <= earlier <= later < periods_of(bath).size
+  claim earlier == later or periods_of(bath)[earlier].end <= periods_of(bath)[later].start
+
+  if earlier < later { periods_are_in_turn(bath, earlier, later - 1) }
 }

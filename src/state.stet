@@ -153,8 +153,7 @@ fn State.check_booking(self, booking: Booking, now: Moment) {
     code: "too_much_film",
   )
 
-  period = Period { start: booking.start, end: booking.end() }
-  if @board(now).any(((_, bath)) => bath.uses_room_during(period)) {
+  if @board(now).any(((_, bath)) => bath.uses_room_during(booking.period())) {
     fail error.conflict("the room is booked then, or a bath is being mixed", code: "room_in_use")
   }
 }
