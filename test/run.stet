@@ -7,7 +7,11 @@ import settings
 import web
 
 data Joined is Json { token: Text }
-data Board is Json { baths: List<json.RawJson> }
+data Booked is Json { id: Text }
+data Bath is Json { mixing_end: Moment }
+data Board is Json { baths: List<Bath> }
+
+const member_count = 50
 
 // Starts the server, and waits until it says that it's ready.
 fn start() -> exec.Child {
@@ -57,14 +61,42 @@ fn sign_up(number: Int) -> web.Client {
   api
 }
 
-fn main() {
-  var server = start()
-  api = sign_up(0)
+// Books half an hour, for a whole bath's worth of film.
+fn book(member: web.Client, at: Moment) -> Booked {
+  film = json.object().put("rolls_35mm", 24)
+  form = json.object().put("start", "{at}").put("minutes", 30).object("film", film)
+  member.post_json<Booked>("/bookings", form.finish())
+}
 
-  // The member is really on the disk.
+// Fills the board with sessions that each take a whole bath, and then makes one booking that pushes
+// all but the first.
+pub fn push_whole_board(board_size: Int) {
+  var server = start()
+  members = List.filled_by(member_count, number => sign_up(number))
+
+  // After the first session there's a half hour to spare, and from then on no gaps.
+  first = Clock.now().round_up(1m) + 24h
+  _ = book(members[0], first)
+  for i in 1..board_size - 1 { _ = book(members[i % member_count], first + 30m + i * 90m) }
+
+  planned = members[0].get_json<Board>("/board").baths
+  began = Clock.monotonic()
+  _ = book(members[member_count - 1], first + 30m)
+  Console.print("pushing a full board took {Clock.monotonic() - began}")
+  if logged_after("Your darkroom booking has moved", member_count).size != member_count {
+    panic("someone got a second email")
+  }
+
+  // The change is really on the disk.
   _ = exec.stop(server, :kill, 0s)
   server = start()
-  if not api.get_json<Board>("/board").baths.is_empty() { panic("the board isn't empty") }
+  pushed = members[0].get_json<Board>("/board").baths
+  if pushed.size != board_size { panic("a bath is lost") }
+  for i in 1..planned.size {
+    if pushed[i + 1].mixing_end != planned[i].mixing_end + 1h { panic("a bath wasn't pushed") }
+  }
 
   if exec.stop(server, :term, 10s) is not :exited(0) { panic("the server didn't stop cleanly") }
 }
+
+fn main() { push_whole_board(1_000) }
