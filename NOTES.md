@@ -31,3 +31,4 @@
 - Emails about different changes can arrive out of order, so each says to go by the latest start.
 - An email is tried until the relay takes it, unless the relay refuses the address or the member has left.
 - A new recipe applies from the next bath to be mixed, and may push bookings. The service won't start with a capacity that's too small for a waiting booking.
+- A forgotten password can't be reset yet.
