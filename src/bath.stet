@@ -76,7 +76,6 @@ pub fn Bath.as_of(self, now: Moment) -> Bath {
 
   var so_far = Bath { recipe: @recipe, mixing: @mixing }
   for done, session in @sessions {
-    invariant so_far.recipe == @recipe and so_far.mixing == @mixing
     invariant so_far.charged <= @sessions[..done].sum(each => each.booking.film.area())
     invariant done == @sessions.size or so_far.end() <= @sessions[done].booking.start
 

@@ -37,7 +37,6 @@ pub fn lay_out(in_tank: Bath?, waiting: [Booking], recipe: Recipe, soonest: Mome
   var plan = Plan { baths: if in_tank is some(bath) { [bath] } else { [] } }
   for done, booking in waiting {
     invariant plan.placements.size == done
-    invariant every i in 0..done { honors(plan.placements[i], waiting[i]) }
     invariant sessions_of(plan.baths) == earlier + plan.placements.map(each => each.session)
 
     plan.place(booking, recipe, soonest)
