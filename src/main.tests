@@ -332,6 +332,7 @@ test "an email outlasts a power loss and a long outage of the relay" with scenar
 
 test "whatever fails, a retried booking is made once, and there's one email about it"
     with scenarios {
+  set_time_limit(5m)
   with_server(() => {
     (ann, bo) = (sign_up("ann"), sign_up("bo").with_header("idempotency-key", "once"))
     for time in ["11:00", "13:00"] { _ = book(ann, time, rolls: 1) }
