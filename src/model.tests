@@ -1,52 +1,92 @@
-// Compares the ledger with a plain model, which is one list of the room's uses in whole minutes. It
-// shares no code with the planner.
+// Compares the ledger and its emails with a plain model, which is one list of the room's uses in
+// whole minutes. It shares no code with the planner.
+import zone { Zone }
 import server/jobs { Queue }
-import server/saved_state
-import ./chemistry { Film }
+import server/saved_state { Tx }
+import ./chemistry { Film, Recipe }
+import ./notice_mail
 import ./notices { Outbox }
-import ./samples { at, recipe }
+import ./samples { at }
 import ./state { State }
 
-// A mixing period has no member.
-data Use { member: Text = "", id: Text = "", start: Int, end: Int, area: Int = 0, seconds: Int = 0 }
-
-data Model { uses: List<Use> = [], now: Int = 0 }
-
-fn Model.waiting(self) -> List<Use> { @uses.filter(use => use.member != "" and use.start > @now) }
-
-// How much of the latest bath has been used, or none if the tank is empty.
-fn Model.used(self) -> Int? {
-  mixed = try @uses.find_last_where(use => use.member == "")
-  @uses[mixed..].sum(use => use.area)
+// A mixing period has no member, and has the recipe that it's mixed by.
+data Use {
+  member: Text = "",
+  id: Text = "",
+  start: Int,
+  end: Int,
+  area: Int = 0,
+  seconds: Int = 0,
+  recipe: Recipe? = none,
 }
 
-// Returns the members whose bookings moved. The numbers are those of the sample recipe.
-fn Model.reschedule(edit self, waiting: [Use]) -> Set<Text> {
-  now = @now
-  @uses.retain(use => use.start <= now)
-  var moved = Set<Text>()
-  for wanted in waiting.sorted_by(use => use.start) {
-    needs_mixing = not (@used() is some(used) and used + wanted.area <= 240)
-    free_from = max(now + 1, @uses.last()?.end else 0)
-    var start = wanted.start
-    while start - (if needs_mixing { 60 } else { 0 }) < free_from { start += 1 }
+data Model { recipe: Recipe, uses: List<Use> = [], now_ms: Int = 0 }
 
-    if needs_mixing { @uses.push(Use { start: start - 60, end: start }) }
-    seconds = 480 + (@used() else panic("a bath has been mixed")) / 4
-    @uses.push(Use { ..wanted, start, end: start + wanted.end - wanted.start, seconds })
-    if start != wanted.start { moved.add(wanted.member) }
+fn Model.minute(self) -> Int { @now_ms / 60_000 }
+
+fn Model.waiting(self) -> List<Use> {
+  @uses.filter(use => use.member != "" and use.start > @minute())
+}
+
+data Tank { mixing: Use, recipe: Recipe, used: Int }
+
+// The latest bath, or none if there hasn't been one.
+fn Model.tank(self) -> Tank? {
+  mixed = try @uses.find_last_where(use => use.member == "")
+  used = @uses[mixed..].sum(use => use.area)
+  Tank { mixing: @uses[mixed], recipe: try @uses[mixed].recipe, used }
+}
+
+// What a member's email has to say about one of their bookings.
+data News { member: Text, paragraph: Text }
+
+fn clock_time(minute: Int) -> Text { Zone.new_utc().format("%a %-d %b %Y %H:%M UTC", at(minute)) }
+
+fn news_of(wanted: Use, placed: Use, mixing: Use) -> News {
+  paragraph = """
+    Your booking for {clock_time(wanted.start)} has moved.
+      Starts: {clock_time(placed.start)}
+      Ends: {clock_time(placed.end)}
+      Development time: {placed.seconds / 60} min {placed.seconds % 60} s
+      Its bath is mixed from {clock_time(mixing.start)} to {clock_time(mixing.end)}.
+    """
+  News { member: placed.member, paragraph }
+}
+
+fn Model.reschedule(edit self, waiting: [Use]) -> List<News> {
+  minute = @minute()
+  @uses.retain(use => use.start <= minute)
+  var news = List<News>()
+  for wanted in waiting.sorted_by(use => use.start) {
+    needs_mixing = not (@tank() is some(tank) and tank.used + wanted.area <= tank.recipe.capacity)
+    lead = if needs_mixing { @recipe.mixing_minutes } else { 0 }
+    free_from = @uses.last()?.end else 0
+    var start = wanted.start
+    while start - lead < free_from or (start - lead) * 60_000 < @now_ms { start += 1 }
+
+    if needs_mixing {
+      @uses.push(Use { start: start - lead, end: start, recipe: @recipe })
+    }
+
+    Tank { mixing, recipe, used } = @tank() else panic("a bath has been mixed")
+    seconds = recipe.base_seconds + used * recipe.extra_seconds_per_roll / 80
+    placed = Use { ..wanted, start, end: start + wanted.end - wanted.start, seconds }
+    @uses.push(placed)
+    if start != wanted.start { news.push(news_of(wanted, placed, mixing)) }
   }
 
-  moved
+  news
 }
 
-fn minute_of(moment: Moment) -> Int { (moment - at(0)) / 1m }
+fn minute_of(moment: Moment) -> Int {
+  expect moment == moment.round_down(1m)
+  (moment - at(0)) / 1m
+}
 
 fn uses_in(state: State) -> List<Use> {
   state.baths.all().values().flat_map(bath => {
-    mixing: List<Use> = [
-      Use { start: minute_of(bath.mixing.start), end: minute_of(bath.mixing.end) },
-    ]
+    (start, end) = (minute_of(bath.mixing.start), minute_of(bath.mixing.end))
+    mixing: List<Use> = [Use { start, end, recipe: bath.recipe }]
     mixing + bath.sessions.map(session => Use {
       member: session.booking.member_id,
       id: session.booking.id,
@@ -58,38 +98,87 @@ fn uses_in(state: State) -> List<Use> {
   })
 }
 
+// ## The steps
+
 type Member = ann | bo | cy
-type Slot = Int where 0 <= it <= 16    // in half hours
-type Length = Int where 1 <= it <= 3   // in half hours
-type Sheets = Int where 1 <= it <= 13  // A bath takes 12.
+type Position = Int where 0 <= it <= 8  // among the room's uses, counting back from the last
+type Nudge = Int where -1 <= it <= 1
+type Delay = Int where 0 <= it <= 480
+type Length = Int where 1 <= it <= 90
 
-type Step = book(Member, Slot, Length, Sheets) | cancel(Member, Slot) | leave(Member) | wait(Slot)
+// Minutes that are drawn at random seldom meet, so a time may also be at the edge of another use.
+type When = after(Delay) | near_start(Position, Nudge) | near_end(Position, Nudge)
 
-// Takes the step in both, and returns the members whose bookings the model moved.
-fn take_step(
-  edit state: State,
-  edit tx: saved_state.Tx,
-  edit model: Model,
-  step: Step,
-) -> Set<Text> {
+fn Model.use_at(self, position: Position) -> Use? {
+  if @uses.is_empty() { none } else { @uses[@uses.size - 1 - position % @uses.size] }
+}
+
+fn Model.minute_for(self, when: When) -> Int {
+  match when {
+    :after(minutes) => @minute() + minutes
+    :near_start(position, nudge) => (@use_at(position)?.start else @minute()) + nudge
+    :near_end(position, nudge) => (@use_at(position)?.end else @minute()) + nudge
+  }
+}
+
+table Format | area: Int {
+  roll_35mm  | 80
+  roll_120   | 80
+  roll_220   | 160
+  sheet_4x5  | 20
+  sheet_5x7  | 35
+  sheet_8x10 | 80
+}
+
+type Pieces = List<Format> where 1 <= it.size <= 3
+
+fn film_of(pieces: Pieces) -> Film {
+  Film {
+    rolls_35mm: pieces.count(piece => piece == :roll_35mm),
+    rolls_120: pieces.count(piece => piece == :roll_120),
+    rolls_220: pieces.count(piece => piece == :roll_220),
+    sheets_4x5: pieces.count(piece => piece == :sheet_4x5),
+    sheets_5x7: pieces.count(piece => piece == :sheet_5x7),
+    sheets_8x10: pieces.count(piece => piece == :sheet_8x10),
+  }
+}
+
+// A bath is small, so that a few bookings use it up.
+type SmallRecipe = Recipe where 100 <= it.capacity <= 400 and it.mixing_minutes <= 120
+
+type Step =
+  | book(Member, When, Length, Pieces)
+  | cancel(Member, Position)
+  | leave(Member)
+  | change_recipe(SmallRecipe)
+  | wait_until(When)
+
+// Takes the step in both, and returns what the model says that its emails have to tell.
+fn take_step(edit state: State, edit tx: Tx, edit model: Model, step: Step) -> List<News> {
   match step {
-    :book(member, slot, length, sheets) => {
-      (start, minutes, film) = (model.now + slot * 30, length * 30, Film { sheets_4x5: sheets })
-      is_taken = model.uses.any(use => use.start < start + minutes and start < use.end)
-      if slot == 0 or sheets > 12 or is_taken {
-        expect state.book(edit tx, at(start), minutes, film) fails _
-        return Set()
+    :book(member, when, minutes, pieces) => {
+      (start, area) = (model.minute_for(when), pieces.sum(piece => piece.area))
+      refusal = if start <= model.minute() {
+        "bad_start"
+      } else if area > model.recipe.capacity {
+        "too_much_film"
+      } else if model.uses.any(use => use.start < start + minutes and start < use.end) {
+        "room_in_use"
+      } else {
+        id = state.book(edit tx, at(start), minutes, film_of(pieces))
+        new = Use { member: member.name, id, start, end: start + minutes, area }
+        return model.reschedule(model.waiting() + [new])
       }
 
-      id = state.book(edit tx, at(start), minutes, film)
-      new = Use { member: member.name, id, start, end: start + minutes, area: sheets * 20 }
-      model.reschedule(model.waiting() + [new])
+      expect state.book(edit tx, at(start), minutes, film_of(pieces)) fails e and e.code == refusal
+      []
     }
     :cancel(member, position) => {
-      target = copy (model.uses.reversed().get(position) else return Set())
-      if target.member != member.name or target.start <= model.now {
-        expect state.cancel(edit tx, target.id) fails _
-        return Set()
+      target = model.use_at(position) else return []
+      if target.member != member.name or target.start <= model.minute() {
+        status = if target.member != member.name { 404 } else { 409 }
+        expect state.cancel(edit tx, target.id) fails e and e.status == status
+        return []
       }
 
       state.cancel(edit tx, target.id)
@@ -99,9 +188,19 @@ fn take_step(
       state.remove_member(edit tx, member.name)
       model.reschedule(model.waiting().filter(use => use.member != member.name))
     }
-    :wait(half_hours) => {
-      model.now += half_hours * 30
-      Set()
+    :change_recipe(recipe) => {
+      if model.waiting().any(use => use.area > recipe.capacity) {
+        expect state.change_recipe(edit tx, recipe) fails e and e.status == 409
+        return []
+      }
+
+      state.change_recipe(edit tx, recipe)
+      model.recipe = recipe
+      model.reschedule(model.waiting())
+    }
+    :wait_until(when) => {
+      model.now_ms = max(model.now_ms, model.minute_for(when) * 60_000)
+      []
     }
   }
 }
@@ -109,28 +208,56 @@ fn take_step(
 fn caller_of(step: Step) -> Text {
   match step {
     :book(member, _, _, _) | :cancel(member, _) | :leave(member) => member.name
-    :wait(_) => ""
+    :change_recipe(_) | :wait_until(_) => ""
   }
 }
 
-test "the ledger and its emails agree with the model, and keep the store's rules" (
-  steps: List<Step>,
-) {
-  var state = State(), model = Model {}, setup = saved_state.fake_tx("", at(0))
+// Expects one email to the member with just these paragraphs, or no email if there are none.
+fn expect_email(tx: Tx, member: Member, paragraphs: [Text]) {
+  expect Outbox {}.count_for(tx, member.name) == min(paragraphs.size, 1)
+  job = Outbox {}.first_for(tx, member.name) else return
+  text = notice_mail.body(job.value.moves, Zone.new_utc())
+  expect job.value.member_id == member.name
+  expect text.contains(paragraphs.join("\n\n")) and text.count("has moved") == paragraphs.size
+}
+
+fn play(recipe: SmallRecipe, steps: [Step]) {
+  var state = State(), model = Model { recipe }, setup = saved_state.fake_tx("", at(0))
   state.change_recipe(edit setup, recipe)
 
-  for number, step in steps {
-    // Each step is a little later within its minute, so that it gets an id of its own.
-    var tx = saved_state.fake_tx(caller_of(step), at(model.now) + (number + 1) * 1ms)
+  for step in steps {
+    var tx = saved_state.fake_tx(caller_of(step), at(0) + model.now_ms * 1ms)
     before = copy state
-    moved = take_step(edit state, edit tx, edit model, step)
+    news = take_step(edit state, edit tx, edit model, step)
 
     expect uses_in(state) == model.uses
     for member in Member.all {
-      expect Outbox {}.count_for(tx, member.name) == if moved.has(member.name) { 1 } else { 0 }
+      theirs = news.filter(each => each.member == member.name)
+      expect_email(tx, member, theirs.map(each => each.paragraph))
     }
 
     saved_state.run_rules(before, state, edit tx)
     expect tx.broken_rule is none
+
+    // The step after a wait is exactly on the minute. Others are later, to get ids of their own.
+    if step is not :wait_until(_) { model.now_ms += 1 }
   }
+}
+
+test "the ledger and its emails agree with the model, and keep the store's rules" (
+  recipe: SmallRecipe,
+  steps: List<Step>,
+) {
+  play(recipe, steps)
+}
+
+data Request { member: Member, when: When, minutes: Length, pieces: Pieces }
+
+test "so do they on a busy board" (
+  recipe: SmallRecipe,
+  requests: [Request; 20],
+  steps: List<Step>,
+) {
+  bookings = requests.map(each => Step.book(each.member, each.when, each.minutes, each.pieces))
+  play(recipe, bookings + steps)
 }

@@ -31,7 +31,7 @@ fn send(job: jobs.Job<Notice>) {
   mailer.send(to, "Your darkroom booking has moved", text, key: job.idempotency_key)
 }
 
-fn body(moves: [Move], local: Zone) -> Text {
+pub fn body(moves: [Move], local: Zone) -> Text {
   paragraphs = moves.map(move => describe(move, local))
   """
     The developer has to be replaced, and the room is out of use while a fresh bath is mixed.
