@@ -20,6 +20,36 @@ pub fn Booking.has_begun(self, now: Moment) -> Bool { @start <= now }
 // A booking that has been charged to a bath, with the time that's quoted for it.
 pub data Session { booking: Booking, development_seconds: Int }
 
+// The quote for the session that comes after `earlier` in a bath.
+spec fn quote_after(earlier: [Session], recipe: Recipe) -> Int {
+  used = earlier.sum(session => session.booking.film.area())
+  recipe.base_seconds + used * recipe.extra_seconds_per_roll / 80
+}
+
+// This runs on each bath that's read from the disk, so it keeps a running total, and can't
+// overflow.
+fn are_quoted_by_use(sessions: [Session], recipe: Recipe) -> Bool {
+  claim never panics
+  claim if sessions.sum(session => session.booking.film.area()) <= recipe.capacity {
+    result == every i in 0..sessions.size {
+      sessions[i].development_seconds == quote_after(sessions[..i], recipe)
+    }
+  }
+
+  var used: Area = 0
+  for done, session in sessions {
+    invariant used == sessions[..done].sum(each => each.booking.film.area())
+    invariant every i in 0..done {
+      sessions[i].development_seconds == quote_after(sessions[..i], recipe)
+    }
+
+    if session.development_seconds != recipe.development_seconds(used) { return false }
+    used = Area.of(used + session.booking.film.area()) else return false
+  }
+
+  true
+}
+
 // A bath keeps the recipe that it was mixed by.
 pub type Bath {
   pub readonly recipe: Recipe,
@@ -30,6 +60,8 @@ pub type Bath {
   // It's charged for all of its sessions' film, and that's within its capacity.
   claim @charged == @sessions.sum(session => session.booking.film.area())
   claim @charged <= @recipe.capacity
+
+  claim are_quoted_by_use(@sessions, @recipe)
 
   // The first session gets the base time, and each later one a longer time than the one before.
   claim if @sessions.first() is some(first) { first.development_seconds == @recipe.base_seconds }
@@ -73,16 +105,31 @@ pub fn Bath.charge(edit self, take booking: Booking) {
 // The bath without the sessions that have yet to begin.
 pub fn Bath.as_of(self, now: Moment) -> Bath {
   claim result.recipe == @recipe and result.mixing == @mixing
+  claim result.sessions == @sessions.filter(session => session.booking.start <= now)
 
   var so_far = Bath { recipe: @recipe, mixing: @mixing }
   for done, session in @sessions {
-    invariant so_far.charged <= @sessions[..done].sum(each => each.booking.film.area())
-    invariant done == @sessions.size or so_far.end() <= @sessions[done].booking.start
+    invariant so_far.sessions == @sessions[..done].filter(each => each.booking.start <= now)
+    invariant so_far.sessions == @sessions[..done]
+      or done > 0 and now < @sessions[done - 1].booking.start
 
-    if session.booking.has_begun(now) { so_far.charge(session.booking) }
+    if session.booking.has_begun(now) {
+      proof follows_on(self, so_far, done)
+      so_far.charge(session.booking)
+    }
   }
 
   so_far
+}
+
+// A bath that has had the first `done` sessions of `whole` can take the next, at the same quote.
+proof fn follows_on(whole: Bath, so_far: Bath, done: Int) {
+  require 0 <= done < whole.sessions.size and so_far.sessions == whole.sessions[..done]
+  require so_far.recipe == whole.recipe and so_far.mixing == whole.mixing
+
+  spec next = whole.sessions[done]
+  claim so_far.has_room_for(next.booking.film) and so_far.end() <= next.booking.start
+  claim next.development_seconds == so_far.recipe.development_seconds(so_far.charged)
 }
 
 // Whether its mixing or one of its sessions has the room at any time in `period`.
