@@ -23,6 +23,55 @@ spec fn honors(placement: Placement, booking: Booking) -> Bool {
     and placed == Booking { ..booking, start: placed.start }
 }
 
+// Whether `later` is `bath`, with any further sessions after those that it has.
+pub spec fn carries_on(later: Bath, bath: Bath) -> Bool {
+  later.recipe == bath.recipe
+    and later.mixing == bath.mixing
+    and bath.sessions.is_prefix_of(later.sessions)
+}
+
+// Whether a new bath follows `recipe`, and is mixed as late as it can be: just before its first
+// session.
+spec fn is_mixed_to_order(bath: Bath, recipe: Recipe, soonest: Moment) -> Bool {
+  bath.recipe == recipe
+    and soonest <= bath.mixing.start
+    and bath.sessions.first() is some(first)
+    and first.booking.start == bath.mixing.end
+}
+
+spec fn had_to_be_replaced(bath: Bath, next: Bath) -> Bool {
+  next.sessions.first() is some(first)
+    and bath.charged + first.booking.film.area() > bath.recipe.capacity
+}
+
+// Whether one of `baths` has the placement's session, and is mixed when the placement says.
+pub spec fn is_in(placement: Placement, baths: [Bath]) -> Bool {
+  any bath in baths {
+    bath.mixing == placement.mixing and bath.sessions.has(placement.session)
+  }
+}
+
+// What a booking is placed after: the latest bath's mixing, and the time that the room is free.
+spec data Ahead { mixing: Period, end: Moment }
+
+spec fn ahead_in(bath: Bath?) -> Ahead? {
+  bath.map(latest => Ahead { mixing: latest.mixing, end: latest.end() })
+}
+
+spec fn ahead_of(i: Int, placements: [Placement], in_tank: Bath?) -> Ahead? {
+  previous = placements.get(i - 1) else return ahead_in(in_tank)
+  Ahead { mixing: previous.mixing, end: previous.session.booking.end() }
+}
+
+// Whether a booking keeps its start, or else it, or the mixing of its fresh bath, begins as soon as
+// the room is free.
+spec fn is_prompt(placement: Placement, ahead: Ahead?, soonest: Moment) -> Bool {
+  opaque
+  start = placement.session.booking.start
+  room_needed = if ahead?.mixing == some(placement.mixing) { start } else { placement.mixing.start }
+  start == placement.old_start or room_needed == max(soonest, ahead?.end else soonest)
+}
+
 // Places the `waiting` bookings, in their order, after the sessions that `in_tank` has had. Nothing
 // is put before `soonest`, and each new bath is mixed by `recipe`.
 pub fn lay_out(in_tank: Bath?, waiting: [Booking], recipe: Recipe, soonest: Moment) -> Plan {
@@ -33,13 +82,45 @@ pub fn lay_out(in_tank: Bath?, waiting: [Booking], recipe: Recipe, soonest: Mome
   claim every i in 0..waiting.size { honors(result.placements[i], waiting[i]) }
   spec earlier = in_tank?.sessions else []
   claim sessions_of(result.baths) == earlier + result.placements.map(each => each.session)
+  claim every placement in result.placements { is_in(placement, result.baths) }
+
+  // None is put in the past, or pushed further than it has to be.
+  claim every placement in result.placements { soonest <= placement.session.booking.start }
+  claim every i in 0..waiting.size {
+    is_prompt(result.placements[i], ahead_of(i, result.placements, in_tank), soonest)
+  }
+
+  // The bath in the tank is used first, and each is replaced only when the next film won't fit.
+  spec first_new = if in_tank is none { 0 } else { 1 }
+  claim if in_tank is some(bath) { result.baths.size > 0 and carries_on(result.baths[0], bath) }
+  claim every i in first_new..result.baths.size {
+    is_mixed_to_order(result.baths[i], recipe, soonest)
+  }
+
+  claim every i in 1..result.baths.size { had_to_be_replaced(result.baths[i - 1], result.baths[i]) }
 
   var plan = Plan { baths: if in_tank is some(bath) { [bath] } else { [] } }
   for done, booking in waiting {
     invariant plan.placements.size == done
     invariant sessions_of(plan.baths) == earlier + plan.placements.map(each => each.session)
+    invariant every placement in plan.placements { is_in(placement, plan.baths) }
+    invariant ahead_in(plan.baths.last()) == ahead_of(done, plan.placements, in_tank)
+    invariant every i in 0..done {
+      is_prompt(plan.placements[i], ahead_of(i, plan.placements, in_tank), soonest)
+    }
 
+    invariant if in_tank is some(bath) { plan.baths.size > 0 and carries_on(plan.baths[0], bath) }
+    invariant every i in first_new..plan.baths.size {
+      is_mixed_to_order(plan.baths[i], recipe, soonest)
+    }
+
+    invariant every i in 1..plan.baths.size { had_to_be_replaced(plan.baths[i - 1], plan.baths[i]) }
+
+    spec so_far = plan.placements
     plan.place(booking, recipe, soonest)
+    prove every i in 0..=done {
+      ahead_of(i, plan.placements, in_tank) == ahead_of(i, so_far, in_tank)
+    }
   }
 
   plan
@@ -61,6 +142,20 @@ fn Plan.place(edit self, booking: Booking, recipe: Recipe, soonest: Moment) {
     and placed.session.booking.start == max(booking.start, ready)
     and @placements == old @placements + [placed]
     and sessions_of(@baths) == sessions_of(old @baths) + [placed.session]
+
+  // Only the last bath changes, and the booking is its last session.
+  claim @baths[..@baths.size - 1] == (old @baths)[..@baths.size - 1]
+  claim @baths.last() is some(bath)
+    and @placements.last() is some(placed)
+    and placed.mixing == bath.mixing
+    and is_prompt(placed, ahead_in((old @baths).last()), soonest)
+    and if fits {
+      (old @baths).last() is some(was)
+        and carries_on(bath, was)
+        and bath.sessions == was.sessions + [placed.session]
+    } else {
+      bath.sessions == [placed.session] and is_mixed_to_order(bath, recipe, soonest)
+    }
 
   free_at = max(soonest, @baths.last()?.end() else soonest)
   if not (@baths.last() is some(last) and last.has_room_for(booking.film)) {
