@@ -260,7 +260,7 @@ test "a member who leaves frees their later times, and their past film stays cha
     with scenarios {
   with_server(() => {
     (ann, bo) = (sign_up("ann"), sign_up("bo"))
-    for time in ["11:00", "13:00"] { _ = book(ann, time, rolls: 4) }
+    for time in ["11:00", "13:00", "14:00"] { _ = book(ann, time, rolls: 4) }
     _ = book(bo, "15:00", rolls: 1)
     move_clock(3h)
 

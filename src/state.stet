@@ -1,8 +1,9 @@
 // The stored ledger, and the rules that every change to it has to follow.
 import error
+import server/jobs { Queue }
 import server/saved_state { Tx }
 import server/store
-import ./bath { Bath, Booking, Period, Session }
+import ./bath { Bath, Booking, Session }
 import ./chemistry { Film, Minutes, Recipe }
 import ./notices
 import ./plan
@@ -46,8 +47,13 @@ pub State is saved_state.Stored {
 
   // A Bath's own claims cover each row. These cover how the rows fit together and may change.
   fn rules(before: State, after: State, edit tx: Tx) {
-    State { baths, recipe: _, revision: _ } = after
+    State { baths, recipe: _, revision } = after
     are_baths_unchanged = baths.all_changes(before.baths, (_, _, _) => false)
+
+    // A second plan would send a second email, and open boards only watch the revision.
+    is_one_plan =
+      revision == before.revision + 1 or (revision == before.revision and are_baths_unchanged)
+    tx.guard_rule("the ledger changes by one new plan at a time", is_one_plan)
     if are_baths_unchanged { return }
 
     are_in_turn = baths.all_changes(before.baths, (number, _, _) => {
@@ -57,14 +63,24 @@ pub State is saved_state.Stored {
     tx.guard_rule("a bath is mixed only after the one before it is finished with", are_in_turn)
 
     is_past_kept = baths.all_changes(before.baths, (_, old_bath, new_bath) => {
-      past_of(old_bath, tx.now) == past_of(new_bath, tx.now)
+      keeps_past(old_bath, new_bath, tx.now)
     })
 
     tx.guard_rule("what has begun never changes", is_past_kept)
 
-    was = before.waiting(tx.now).filter(booking => booking.member_id != tx.user_id)
-    now = after.waiting(tx.now).filter(booking => booking.member_id != tx.user_id)
-    tx.guard_rule("other members' bookings can only be pushed later", are_only_pushed(was, now))
+    (was, now) = (before.waiting(tx.now), after.waiting(tx.now))
+    are_others_kept = are_only_pushed(not_of(tx.user_id, was), not_of(tx.user_id, now))
+    tx.guard_rule("other members' bookings can only be pushed later", are_others_kept)
+
+    has_left =
+      tx.members.get(tx.user_id) is none and now.all(booking => booking.member_id != tx.user_id)
+    are_own_kept = has_left or are_pushed_but_for_one(was, now)
+    tx.guard_rule("a member makes or cancels one booking, and keeps the rest", are_own_kept)
+
+    tx.guard_rule(
+      "a member whose booking moves is owed an email",
+      are_moves_announced(was, now, tx),
+    )
   }
 }
 
@@ -74,16 +90,49 @@ fn State.follows_previous(self, number: Int) -> Bool {
   previous.end() <= bath.mixing.start
 }
 
-fn past_of(stored: Bath?, now: Moment) -> (Recipe, Period, List<Session>)? {
-  bath = try stored
-  if now <= bath.mixing.start { return none }
-  (bath.recipe, bath.mixing, bath.sessions.filter(session => session.booking.start < now))
+// What starts at `now` has begun, so it can't change. But a new bath may be mixed from `now`.
+fn keeps_past(old_bath: Bath?, new_bath: Bath?, now: Moment) -> Bool {
+  if old_bath is some(was) and was.mixing.start <= now {
+    bath = new_bath else return false
+    bath.recipe == was.recipe and bath.mixing == was.mixing and begun(bath, now) == begun(was, now)
+  } else {
+    now <= (new_bath?.mixing.start else now)
+  }
+}
+
+fn begun(bath: Bath, now: Moment) -> List<Session> {
+  bath.sessions.filter(session => session.booking.start <= now)
+}
+
+fn not_of(member_id: Str, bookings: [Booking]) -> List<Booking> {
+  bookings.filter(booking => booking.member_id != member_id)
+}
+
+fn is_only_pushed(was: Booking, now: Booking) -> Bool {
+  was.start <= now.start and now == Booking { ..was, start: now.start }
 }
 
 fn are_only_pushed(was: [Booking], now: [Booking]) -> Bool {
-  was.size == now.size and every i in 0..was.size {
-    was[i].start <= now[i].start and now[i] == Booking { ..was[i], start: now[i].start }
-  }
+  was.size == now.size and every i in 0..was.size { is_only_pushed(was[i], now[i]) }
+}
+
+// The same, except that one booking may have been added or removed.
+fn are_pushed_but_for_one(was: [Booking], now: [Booking]) -> Bool {
+  var same = 0
+  while same < min(was.size, now.size) and is_only_pushed(was[same], now[same]) { same += 1 }
+
+  if now.size > was.size { return are_only_pushed(was[same..], now[same + 1..]) }
+  if now.size < was.size { return are_only_pushed(was[same + 1..], now[same..]) }
+  same == was.size
+}
+
+// A rule can't tell this change's emails from older ones that have yet to be sent.
+fn are_moves_announced(was: [Booking], now: [Booking], tx: Tx) -> Bool {
+  old_starts = Map.of(was, booking => (booking.id, booking.start))
+  now.all(booking => {
+    has_moved = old_starts.get(booking.id) is some(old_start) and old_start != booking.start
+    not has_moved or notices.Outbox {}.count_for(tx, booking.member_id) > 0
+  })
 }
 
 // ## Reading

@@ -1,3 +1,4 @@
+import server/members
 import ./samples { at, booking, recipe }
 
 test "a bath leaves the board when the next one's mixing begins" {
@@ -50,14 +51,27 @@ fn bath_with(mixing_minute: Int, bookings: [Booking]) -> Bath {
 const ann_begun = booking("ann", 60, rolls: 1)
 const bo_waiting = booking("bo", 200, rolls: 1)
 
-// The rule that Ann breaks, if any, by saving these rows while her session is under way.
-fn rule_broken_by(rows: [(Int, Bath)]) -> Text {
-  var before = State {}, after = State {}, tx = saved_state.fake_tx("ann", at(90))
-  before.baths.insert(1, bath_with(0, [ann_begun, bo_waiting]))
-  before.baths.insert(2, bath_with(300, []))
-  for (number, bath) in rows { after.baths.insert(number, bath) }
+fn ledger_of(rows: [(Int, Bath)], revision: Int) -> State {
+  var state = State { revision }
+  for (number, bath) in rows { state.baths.insert(number, bath) }
+  state
+}
+
+fn broken_rule(before: State, after: State, take tx: Tx) -> Text {
   saved_state.run_rules(before, after, edit tx)
   "{tx.broken_rule else return "none"}"
+}
+
+fn with_email_to(member_id: Str, take tx: Tx) -> Tx {
+  notices.Outbox {}.add(edit tx, member_id, notices.Notice { member_id, moves: [] })
+  tx
+}
+
+// The rule that Ann breaks, if any, by saving these rows once her session has begun.
+fn rule_broken_by(rows: [(Int, Bath)], minute: Int = 90, emailed: Str = "bo") -> Text {
+  before = ledger_of([(1, bath_with(0, [ann_begun, bo_waiting])), (2, bath_with(300, []))], 0)
+  tx = with_email_to(emailed, saved_state.fake_tx("ann", at(minute)))
+  broken_rule(before, ledger_of(rows, 1), tx)
 }
 
 test "a bath is mixed only after the one before it is finished with" {
@@ -93,4 +107,63 @@ test "other members' bookings can only be pushed later" {
   for later in changes {
     expect rule_broken_by([(1, bath_with(0, [ann_begun] + later))]).contains("only be pushed")
   }
+}
+
+test "that includes a session or a mixing period that begins at this very moment" {
+  first = bath_with(0, [ann_begun, bo_waiting])
+  expect rule_broken_by([(1, bath_with(0, [ann_begun]))], minute: 200).contains("what has begun")
+  expect rule_broken_by([(1, first)], minute: 299) == "none"
+  expect rule_broken_by([(1, first)], minute: 300).contains("what has begun")
+
+  // A new bath may be mixed from now, but no earlier.
+  expect rule_broken_by([(1, first), (2, bath_with(280, []))], minute: 280) == "none"
+  expect rule_broken_by([(1, first), (2, bath_with(279, []))], minute: 280)
+    .contains("what has begun")
+}
+
+test "a member whose booking moves is owed an email" {
+  rows = [(1, bath_with(0, [ann_begun, Booking { ..bo_waiting, start: at(201) }]))]
+  expect rule_broken_by(rows, emailed: "bo") == "none"
+  expect rule_broken_by(rows, emailed: "ann").contains("owed an email")
+}
+
+test "the ledger changes by one new plan at a time" {
+  (before, rows) = (State {}, [(1, bath_with(100, []))])
+  expect broken_rule(before, ledger_of(rows, 1), saved_state.fake_tx("", at(0))) == "none"
+  expect broken_rule(before, ledger_of([], 0), saved_state.fake_tx("", at(0))) == "none"
+  for after in [ledger_of(rows, 0), ledger_of(rows, 2), ledger_of([], 2)] {
+    expect broken_rule(before, after, saved_state.fake_tx("", at(0))).contains("one new plan")
+  }
+}
+
+fn sheet_for(member_id: Str, minute: Int) -> Booking {
+  Booking { ..booking(member_id, minute, rolls: 1), film: Film { sheets_4x5: 1 } }
+}
+
+test "a member makes or cancels one booking and keeps the rest, unless they have left" {
+  var joining = saved_state.fake_tx("", at(0))
+  ann = members.add_account(edit joining, "ann@example.com", members.no_password(), database).id
+  var tx = with_email_to(ann, with_email_to("bo", saved_state.fake_tx(ann, at(0))))
+  has_left = each(false, true)
+  if not has_left { tx.members = take joining.members }
+
+  (early, bos, late) = (sheet_for(ann, 100), sheet_for("bo", 200), sheet_for(ann, 300))
+  (new, shortened) = (sheet_for(ann, 400), Booking { ..late, minutes: 59 })
+  cases: List<(List<Booking>, Bool)> = [
+    ([early, bos, late, new], true),
+    ([bos, late], true),
+    ([early, bos, Booking { ..late, start: at(301) }], true),
+    ([bos], has_left),
+    ([early, bos, new], false),
+    ([early, bos, shortened, new], false),
+    ([bos, shortened], false),
+    ([bos, Booking { ..late, start: at(299) }], false),
+    ([early, late, Booking { ..bos, start: at(360) }], false),
+    ([early, bos, late, new, sheet_for(ann, 500)], false),
+  ]
+
+  (bookings, is_allowed) = cases[each(0..cases.size)]
+  before = ledger_of([(1, bath_with(0, [early, bos, late]))], 0)
+  rule = broken_rule(before, ledger_of([(1, bath_with(0, bookings))], 1), tx)
+  expect if is_allowed { rule == "none" } else { rule.contains("keeps the rest") }
 }
