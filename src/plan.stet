@@ -1,7 +1,8 @@
 // Decides which bath each booking gets, when a bath is replaced, and how far that pushes the
 // bookings after it.
-import ./bath { Bath, Booking, Period, Session, periods_are_in_turn, periods_of }
+import ./bath { Bath, Booking, Period, Session }
 import ./chemistry { Recipe }
+import ./timeline { are_in_turn, sessions_of }
 
 // Where a booking that was to start at `old_start` has been put, and when its bath is mixed.
 pub data Placement { old_start: Moment, session: Session, mixing: Period }
@@ -10,10 +11,7 @@ pub fn Placement.has_moved(self) -> Bool { @session.booking.start != @old_start 
 
 // The bath that's in the tank, if there is one, and those that follow it.
 pub type Plan { pub readonly baths: List<Bath> = [], pub readonly placements: List<Placement> = [] }
-  // A bath isn't mixed until the one before it is finished with.
-  claim every i in 1..@baths.size { @baths[i - 1].end() <= @baths[i].mixing.start }
-
-spec fn sessions_of(baths: [Bath]) -> [Session] { baths.flat_map(bath => bath.sessions) }
+  claim are_in_turn(@baths)
 
 // Whether `placement` is of this very booking, and differs at most by a later start.
 spec fn honors(placement: Placement, booking: Booking) -> Bool {
@@ -167,35 +165,4 @@ fn Plan.place(edit self, booking: Booking, recipe: Recipe, soonest: Moment) {
   bath.charge(Booking { ..booking, start: max(booking.start, max(free_at, bath.end())) })
   session = bath.sessions[bath.sessions.size - 1]
   @placements.push(Placement { old_start: booking.start, session, mixing: bath.mixing })
-}
-
-proof fn baths_are_in_turn(plan: Plan, earlier: Int, later: Int) {
-  require 0 <= earlier < later < plan.baths.size
-  claim plan.baths[earlier].end() <= plan.baths[later].mixing.start
-
-  if earlier < later - 1 {
-    baths_are_in_turn(plan, earlier, later - 1)
-    periods_are_in_turn(plan.baths[later - 1], 0, plan.baths[later - 1].sessions.size)
-  }
-}
-
-// At no moment do two things in a plan have the room, be they sessions or mixing periods. They're
-// period `i` of bath `a`, and period `j` of bath `b`.
-pub proof fn room_is_never_shared(plan: Plan, moment: Moment, a: Int, i: Int, b: Int, j: Int) {
-  require 0 <= a <= b < plan.baths.size
-
-  spec first = periods_of(plan.baths[a])
-  spec second = periods_of(plan.baths[b])
-
-  require 0 <= i < first.size and 0 <= j < second.size and (a < b or i < j)
-
-  claim not (first[i].start <= moment < first[i].end and second[j].start <= moment < second[j].end)
-
-  if a == b {
-    periods_are_in_turn(plan.baths[a], i, j)
-  } else {
-    periods_are_in_turn(plan.baths[a], i, first.size - 1)
-    baths_are_in_turn(plan, a, b)
-    periods_are_in_turn(plan.baths[b], 0, j)
-  }
 }

@@ -1,4 +1,6 @@
 // The stored ledger, and the rules that every change to it has to follow.
+part proofs/state
+
 import error
 import server/jobs { Queue }
 import server/saved_state { Tx }
@@ -7,6 +9,7 @@ import ./bath { Bath, Booking, Session }
 import ./chemistry { Film, Minutes, Recipe }
 import ./notices
 import ./plan
+import ./timeline { are_in_turn, bookings_of, earlier_baths_are_over, upcoming, upcoming_joins }
 
 // Each change plans all of the waiting bookings again, so their number is limited.
 const max_waiting = 5_000
@@ -39,6 +42,21 @@ pub State is store.Tables
 
 pub fn State.new() -> State { State {} }
 
+// Every stored bath, in order.
+spec fn State.ledger(self) -> [Bath] { @baths.entries().map(row => row.1) }
+
+// Whether the stored baths are just these, numbered from 1.
+spec fn State.has_rows(self, baths: [Bath]) -> Bool {
+  baths.size < Int.max_value() and every number: Int {
+    @baths.row(number) == if 1 <= number <= baths.size { some(baths[number - 1]) } else { none }
+  }
+}
+
+spec fn State.is_valid(self) -> Bool { @has_rows(@ledger()) and are_in_turn(@ledger()) }
+
+// Every booking in the whole ledger that has yet to begin, in order.
+spec fn State.to_come(self, now: Moment) -> [Booking] { bookings_of(upcoming(@ledger(), now)) }
+
 pub const database = saved_state.Database<State>.new()
 
 pub State is saved_state.Stored {
@@ -56,11 +74,14 @@ pub State is saved_state.Stored {
     tx.guard_rule("the ledger changes by one new plan at a time", is_one_plan)
     if are_baths_unchanged { return }
 
-    are_in_turn = baths.all_changes(before.baths, (number, _, _) => {
+    are_baths_in_turn = baths.all_changes(before.baths, (number, _, _) => {
       after.follows_previous(number) and after.follows_previous(number + 1)
     })
 
-    tx.guard_rule("a bath is mixed only after the one before it is finished with", are_in_turn)
+    tx.guard_rule(
+      "a bath is mixed only after the one before it is finished with",
+      are_baths_in_turn,
+    )
 
     is_past_kept = baths.all_changes(before.baths, (_, old_bath, new_bath) => {
       keeps_past(old_bath, new_bath, tx.now)
@@ -139,6 +160,13 @@ fn are_moves_announced(was: [Booking], now: [Booking], tx: Tx) -> Bool {
 
 // The number of the bath that's in the tank or being mixed, or 1 if there hasn't been one yet.
 fn State.current_number(self, now: Moment) -> Int {
+  claim result == 1 or @baths.row(result) is some(bath) and bath.mixing.start <= now
+  claim if @is_valid() {
+    every number: Int {
+      if number > result and @baths.row(number) is some(bath) { now < bath.mixing.start }
+    }
+  }
+
   for row in @baths.all().reversed() {
     if row.value().mixing.start <= now { return row.key() }
   }
@@ -148,6 +176,13 @@ fn State.current_number(self, now: Moment) -> Int {
 
 // The bath that's in the tank and those that are planned after it, each with its number.
 pub fn State.board(self, now: Moment) -> List<(Int, Bath)> {
+  spec first = @current_number(now)
+  claim if @is_valid() {
+    1 <= first <= @ledger().size + 1 and result.map(row => row.1) == @ledger()[first - 1..]
+  } by {
+    rows_from(self, @ledger(), first, result)
+  }
+
   @baths.all().from(@current_number(now)).to_list()
 }
 
@@ -166,6 +201,16 @@ pub fn State.own_session(self, member_id: Str, booking_id: Str) -> (Int, Session
 
 // The bookings that have yet to begin, in order.
 fn State.waiting(self, now: Moment) -> List<Booking> {
+  claim if @is_valid() { result == @to_come(now) } by {
+    spec skipped = @current_number(now) - 1
+    if skipped > 0 { earlier_baths_are_over(@ledger(), skipped, now) }
+    prove @ledger() == @ledger()[..skipped] + @ledger()[skipped..]
+    upcoming_joins(@ledger()[..skipped], @ledger()[skipped..], now)
+    board_bookings(@board(now), now)
+  }
+
+  claim every booking in result { now < booking.start }
+
   @board(now)
     .flat_map(((_, bath)) => bath.sessions.map(session => session.booking))
     .filter(booking => not booking.has_begun(now))
