@@ -9,7 +9,10 @@ import ./bath { Bath, Booking, Session }
 import ./chemistry { Film, Minutes, Recipe }
 import ./notices
 import ./plan
-import ./timeline { are_in_turn, bookings_of, earlier_baths_are_over, upcoming, upcoming_joins }
+import ./timeline {
+  are_pushed, is_in_tank, keeps_past_of, sessions_of, are_in_turn, bookings_of,
+  earlier_baths_are_over, upcoming, upcoming_joins,
+}
 
 // Each change plans all of the waiting bookings again, so their number is limited.
 const max_waiting = 5_000
@@ -57,6 +60,23 @@ spec fn State.is_valid(self) -> Bool { @has_rows(@ledger()) and are_in_turn(@led
 // Every booking in the whole ledger that has yet to begin, in order.
 spec fn State.to_come(self, now: Moment) -> [Booking] { bookings_of(upcoming(@ledger(), now)) }
 
+// Whether the sessions to come are just those of `placements`, each in the bath that it says.
+spec fn State.shows(self, placements: [plan.Placement], now: Moment) -> Bool {
+  upcoming(@ledger(), now) == placements.map(placement => placement.session)
+    and every placement in placements { plan.is_in(placement, @ledger()) }
+}
+
+// Whether the bookings to come are just those `wanted`, in order, changed at most by a later start,
+// and one set of emails has been queued, for the differences between the two.
+spec fn State.has_scheduled(self, wanted: [Booking], now: Moment) -> Bool {
+  are_pushed(wanted, @to_come(now))
+    and notices.queue.calls.size == 1
+    and any notices.queue(_, placements) returned _ {
+      @shows(placements, now)
+        and placements.map(placement => placement.old_start) == wanted.map(booking => booking.start)
+    }
+}
+
 pub const database = saved_state.Database<State>.new()
 
 pub State is saved_state.Stored {
@@ -83,11 +103,11 @@ pub State is saved_state.Stored {
       are_baths_in_turn,
     )
 
-    is_past_kept = baths.all_changes(before.baths, (_, old_bath, new_bath) => {
+    are_all_kept = baths.all_changes(before.baths, (_, old_bath, new_bath) => {
       keeps_past(old_bath, new_bath, tx.now)
     })
 
-    tx.guard_rule("what has begun never changes", is_past_kept)
+    tx.guard_rule("what has begun never changes", are_all_kept)
 
     (was, now) = (before.waiting(tx.now), after.waiting(tx.now))
     are_others_kept = are_only_pushed(not_of(tx.user_id, was), not_of(tx.user_id, now))
@@ -294,6 +314,26 @@ pub fn State.change_recipe(edit self, edit tx: Tx, recipe: Recipe) {
 // Keeps all that has begun, replaces the rest of the ledger with a plan for `waiting`, and queues
 // an email for each member whose booking that moves.
 fn State.replan(edit self, edit tx: Tx, waiting: [Booking]) {
+  spec now = old tx.now
+  spec was = old self
+
+  proved require every booking in waiting { tx.now < booking.start }
+
+  claim if was.is_valid() { @is_valid() and keeps_past_of(was.ledger(), @ledger(), now) }
+  claim if was.is_valid() { @has_scheduled(waiting, now) }
+  claim @recipe == was.recipe and @revision == was.revision + 1
+
+  // What's saved is the plan, and it's made from the tank as it is now, by the current recipe.
+  claim if was.is_valid() {
+    any plan.lay_out(in_tank, given, recipe, soonest) returned planned {
+      (given, recipe, soonest) == (waiting, was.recipe, now.round_up(1m))
+        and any over in 0..=was.ledger().size {
+          is_in_tank(in_tank, was.ledger(), over, now)
+            and @ledger() == was.ledger()[..over] + planned.baths
+        }
+    }
+  }
+
   first = @current_number(tx.now)
   in_tank = if @baths.get(first) is some(bath) and bath.mixing.start <= tx.now {
     some(bath.as_of(tx.now))
@@ -302,11 +342,46 @@ fn State.replan(edit self, edit tx: Tx, waiting: [Booking]) {
   }
 
   planned = plan.lay_out(in_tank, waiting, @recipe, soonest: tx.now.round_up(1m))
-  for offset, bath in planned.baths {
+  @save_baths(first, planned.baths)
+  @revision += 1
+  notices.queue(edit tx, planned.placements)
+
+  proof if was.is_valid() {
+    tank_is_found(was, first, in_tank, now)
+    ledger_is(self, was.ledger()[..first - 1] + planned.baths)
+    plan_fits(was.ledger(), first - 1, in_tank, planned, now)
+  }
+}
+
+// The row that's under `number` once `baths` have been written over `state` from `first` on.
+spec fn row_after(state: State, first: Int, baths: [Bath], number: Int) -> Bath? {
+  if first <= number < first + baths.size { baths[number - first] } else { state.baths.row(number) }
+}
+
+// Replaces the baths from number `first` on, and writes only the rows that differ.
+fn State.save_baths(edit self, first: Int, baths: [Bath]) {
+  spec was = old self
+  spec end = first + baths.size
+
+  claim end <= Int.max_value() and every number: Int {
+    @baths.row(number) == if number < end { row_after(was, first, baths, number) } else { none }
+  }
+
+  for offset, bath in baths {
+    invariant every number: Int {
+      @baths.row(number) == row_after(was, first, baths[..offset], number)
+    }
+
     if @baths.get(first + offset) != some(bath) { @baths.put(first + offset, bath) }
   }
 
-  for unneeded in @baths.all().from(first + planned.baths.size).keys() { @baths.remove(unneeded) }
-  @revision += 1
-  notices.queue(edit tx, planned.placements)
+  spec written = @baths
+  unneeded = @baths.all().from(first + baths.size).keys()
+  for done, removed in unneeded {
+    invariant every number: Int {
+      @baths.row(number) == if unneeded[..done].has(number) { none } else { written.row(number) }
+    }
+
+    @baths.remove(removed)
+  }
 }

@@ -17,6 +17,48 @@ pub spec fn bookings_of(sessions: [Session]) -> [Booking] {
   sessions.map(session => session.booking)
 }
 
+// Whether `now` is `was`, in the same order, with each booking changed at most by a later start.
+pub spec fn are_pushed(was: [Booking], now: [Booking]) -> Bool {
+  was.size == now.size and every i in 0..was.size {
+    was[i].start <= now[i].start and now[i] == Booking { ..was[i], start: now[i].start }
+  }
+}
+
+pub spec fn begun_in(bath: Bath, now: Moment) -> [Session] {
+  bath.sessions.filter(session => session.booking.start <= now)
+}
+
+spec fn has_same_past(bath: Bath, was: Bath, now: Moment) -> Bool {
+  bath.recipe == was.recipe
+    and bath.mixing == was.mixing
+    and begun_in(bath, now) == begun_in(was, now)
+}
+
+// Whether each bath and session that had begun is as it was, and no other is put in the past.
+pub spec fn keeps_past_of(was: [Bath], baths: [Bath], now: Moment) -> Bool {
+  every i in 0..max(was.size, baths.size) {
+    if i < was.size and was[i].mixing.start <= now {
+      i < baths.size and has_same_past(baths[i], was[i], now)
+    } else {
+      i >= baths.size or now <= baths[i].mixing.start
+    }
+  }
+}
+
+// Whether `in_tank` is the last bath whose mixing has begun, with just the sessions that have, and
+// `over` baths came before it. It's none if no mixing has begun.
+pub spec fn is_in_tank(in_tank: Bath?, baths: [Bath], over: Int, now: Moment) -> Bool {
+  if in_tank is some(bath) {
+    0 <= over < baths.size
+      and has_same_past(bath, baths[over], now)
+      and bath.mixing.start <= now
+      and bath.sessions == begun_in(baths[over], now)
+      and every i in over + 1..baths.size { now < baths[i].mixing.start }
+  } else {
+    over == 0 and every i in 0..baths.size { now < baths[i].mixing.start }
+  }
+}
+
 pub proof fn baths_are_in_turn(baths: [Bath], earlier: Int, later: Int) {
   require are_in_turn(baths), 0 <= earlier < later < baths.size
   claim baths[earlier].end() <= baths[later].mixing.start

@@ -55,6 +55,80 @@ proof fn rows_from(state: State, baths: [Bath], first: Int, rows: [(Int, Bath)])
   }
 }
 
+proof fn ledger_is(state: State, baths: [Bath]) {
+  require state.has_rows(baths)
+  claim state.ledger() == baths
+
+  rows_from(state, baths, 1, state.baths.entries())
+}
+
+proof fn tank_is_found(state: State, current: Int, in_tank: Bath?, now: Moment) {
+  require state.is_valid(), current >= 1
+  require every number: Int {
+    if number > current and state.baths.row(number) is some(bath) { now < bath.mixing.start }
+  }
+
+  require if state.baths.row(current) is some(bath) and bath.mixing.start <= now {
+    in_tank is some(so_far)
+      and so_far.recipe == bath.recipe
+      and so_far.mixing == bath.mixing
+      and so_far.sessions == timeline.begun_in(bath, now)
+  } else {
+    current == 1 and in_tank is none
+  }
+
+  claim is_in_tank(in_tank, state.ledger(), current - 1, now)
+
+  prove every i in current..state.ledger().size { now < state.ledger()[i].mixing.start } by {
+    prove state.baths.row(i + 1) == some(state.ledger()[i])
+  }
+}
+
+// A plan that starts from the tank can follow the baths that are over.
+proof fn plan_fits(was: [Bath], over: Int, in_tank: Bath?, planned: plan.Plan, now: Moment) {
+  spec placed = planned.placements.map(placement => placement.session)
+  spec earlier = in_tank?.sessions else []
+
+  require are_in_turn(was), is_in_tank(in_tank, was, over, now)
+  require sessions_of(planned.baths) == earlier + placed
+  require every session in placed { now < session.booking.start }
+  require every placement in planned.placements { plan.is_in(placement, planned.baths) }
+  require if in_tank is some(bath) {
+    planned.baths.size > 0 and plan.carries_on(planned.baths[0], bath)
+  }
+
+  require every i in (if in_tank is none { 0 } else { 1 })..planned.baths.size {
+    now <= planned.baths[i].mixing.start
+  }
+
+  spec baths = was[..over] + planned.baths
+  claim are_in_turn(baths)
+  claim keeps_past_of(was, baths, now)
+  claim upcoming(baths, now) == placed
+  claim every placement in planned.placements { plan.is_in(placement, baths) }
+
+  filter_none(earlier, session => now < session.booking.start)
+  filter_all(placed, session => now < session.booking.start)
+  prove upcoming(planned.baths, now) == placed
+  upcoming_joins(was[..over], planned.baths, now)
+  if in_tank is some(bath) {
+    earlier_baths_are_over(was, over, now)
+
+    // The sessions that the plan adds to the tank are all to come.
+    spec sessions = planned.baths[0].sessions
+    spec added = sessions[earlier.size..]
+    prove planned.baths == [planned.baths[0]] + planned.baths[1..]
+    prove sessions_of(planned.baths) == sessions + sessions_of(planned.baths[1..])
+    prove every i in 0..added.size { added[i] == placed[i] } by {
+      prove (earlier + placed)[earlier.size + i] == sessions[earlier.size + i]
+    }
+
+    prove sessions == earlier + added
+    filter_none(added, session => session.booking.start <= now)
+    prove timeline.begun_in(planned.baths[0], now) == timeline.begun_in(bath, now)
+  }
+}
+
 // `waiting` takes each bath's bookings before it filters them.
 proof fn board_bookings(board: [(Int, Bath)], now: Moment) {
   claim board
