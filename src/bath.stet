@@ -134,7 +134,16 @@ proof fn follows_on(whole: Bath, so_far: Bath, done: Int) {
 
 // Whether its mixing or one of its sessions has the room at any time in `period`.
 pub fn Bath.uses_room_during(self, period: Period) -> Bool {
+  claim result == not leaves_free(self, period.start, period.end)
+
   @mixing.overlaps(period) or @sessions.any(session => session.booking.period().overlaps(period))
+}
+
+// Whether its mixing and each of its sessions are over by `start`, or don't begin until `end`.
+pub spec fn leaves_free(bath: Bath, start: Moment, end: Moment) -> Bool {
+  (bath.mixing.end <= start or end <= bath.mixing.start) and every session in bath.sessions {
+    session.booking.end() <= start or end <= session.booking.start
+  }
 }
 
 // Everything that takes the room for this bath.

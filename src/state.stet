@@ -5,13 +5,13 @@ import error
 import server/jobs { Queue }
 import server/saved_state { Tx }
 import server/store
-import ./bath { Bath, Booking, Session }
+import ./bath { Bath, Booking, Period, Session, leaves_free }
 import ./chemistry { Film, Minutes, Recipe }
 import ./notices
 import ./plan
 import ./timeline {
-  are_pushed, is_in_tank, keeps_past_of, sessions_of, are_in_turn, bookings_of,
-  earlier_baths_are_over, upcoming, upcoming_joins,
+  upcoming_is_in_order, are_pushed, is_in_tank, keeps_past_of, sessions_of, are_in_turn,
+  bookings_of, earlier_baths_are_over, upcoming, upcoming_joins,
 }
 
 // Each change plans all of the waiting bookings again, so their number is limited.
@@ -241,17 +241,72 @@ fn State.waiting(self, now: Moment) -> List<Booking> {
 // Books a session for the member who is making the change, and returns its id. It starts later than
 // `start` if a bath has to be mixed for it and there isn't time for that.
 pub fn State.book(edit self, edit tx: Tx, start: Moment, minutes: Minutes, film: Film) -> Text {
+  spec now = old tx.now
+  spec was = old self
+  spec member_id = old tx.user_id
+
+  claim if was.is_valid() {
+    succeeds == was.may_book(member_id, start, minutes, film, now)
+  }
+
+  // It goes after the bookings that start earlier, and before the rest.
+  claim if was.is_valid() and succeeds {
+    spec new = Booking { id: result, member_id, start, minutes, film }
+    spec others = was.to_come(now)
+    any place in 0..=others.size {
+      is_place_for(start, others, place)
+        and @has_scheduled(others[..place] + [new] + others[place..], now)
+    }
+  }
+
   booking = Booking { id: tx.new_id(), member_id: tx.user_id, start, minutes, film }
   var waiting = @waiting(tx.now)
   @check_booking(booking, tx.now)
   check_quotas(waiting, tx.user_id)
 
-  waiting.insert(waiting.partition_point(other => other.start < start), booking)
+  place = waiting.partition_point(other => other.start < start)
+  prove if was.is_valid() { is_place_for(start, waiting, place) } by {
+    upcoming_is_in_order(was.ledger(), now)
+  }
+
+  spec others = waiting
+  waiting.insert(place, booking)
+  prove waiting == others[..place] + [booking] + others[place..]
   @replan(edit tx, waiting)
   booking.id
 }
 
+spec fn is_place_for(start: Moment, bookings: [Booking], place: Int) -> Bool {
+  every i in 0..bookings.size { (i < place) == (bookings[i].start < start) }
+}
+
+// The requests that README.md says are accepted. It gives the limits again, so as to check them.
+spec fn State.may_book(
+  self,
+  member_id: Str,
+  start: Moment,
+  minutes: Minutes,
+  film: Film,
+  now: Moment,
+) -> Bool {
+  @is_bookable(start, minutes, film, now)
+    and @to_come(now).count(booking => booking.member_id == member_id) < 100
+    and @to_come(now).size < 5_000
+}
+
+spec fn State.is_bookable(self, start: Moment, minutes: Minutes, film: Film, now: Moment) -> Bool {
+  start == start.round_down(1m)
+    and now < start <= now + 366 * 24h
+    and film.area() <= @recipe.capacity
+    and every bath in @ledger() { leaves_free(bath, start, start + minutes * 1m) }
+}
+
 fn State.check_booking(self, booking: Booking, now: Moment) {
+  claim if succeeds { now < booking.start }
+  claim if @is_valid() {
+    succeeds == @is_bookable(booking.start, booking.minutes, booking.film, now)
+  }
+
   is_whole_minute = booking.start == booking.start.round_down(1m)
   error.check(is_whole_minute, "a session starts on a whole minute", code: "bad_start")
   error.check(not booking.has_begun(now), "that time has passed", code: "bad_start")
@@ -267,7 +322,12 @@ fn State.check_booking(self, booking: Booking, now: Moment) {
     code: "too_much_film",
   )
 
-  if @board(now).any(((_, bath)) => bath.uses_room_during(booking.period())) {
+  is_in_use = @board(now).any(((_, bath)) => bath.uses_room_during(booking.period()))
+  proof if @is_valid() {
+    board_shows_all_use(@ledger(), @current_number(now) - 1, @board(now), booking.period(), now)
+  }
+
+  if is_in_use {
     fail error.conflict("the room is booked then, or a bath is being mixed", code: "room_in_use")
   }
 }
@@ -286,22 +346,54 @@ fn check_quotas(waiting: [Booking], member_id: Str) {
 }
 
 pub fn State.cancel(edit self, edit tx: Tx, booking_id: Str) {
+  spec now = old tx.now
+  spec was = old self
+
+  // Just one booking goes, which is the one that was named, is the caller's, and hasn't begun.
+  claim if was.is_valid() and succeeds {
+    spec bookings = was.to_come(now)
+    any place in 0..bookings.size {
+      (bookings[place].id, bookings[place].member_id) == (booking_id, old tx.user_id)
+        and @has_scheduled(bookings.without(place), now)
+    }
+  }
+
   (_, session) = @own_session(tx.user_id, booking_id)
   if session.booking.has_begun(tx.now) {
     fail error.conflict("the session has already begun", code: "already_begun")
   }
 
-  @replan(edit tx, @waiting(tx.now).filter(booking => booking.id != booking_id))
+  var waiting = @waiting(tx.now)
+  waiting.remove(waiting.find(session.booking) else panic("a booking that hasn't begun is waiting"))
+  @replan(edit tx, waiting)
 }
 
 // Cancels the waiting bookings of a member who has left. Those that have begun stay in the ledger,
 // since their film has used the developer.
 pub fn State.remove_member(edit self, edit tx: Tx, member_id: Str) {
+  spec now = old tx.now
+  spec was = old self
+
+  claim if was.is_valid() {
+    @has_scheduled(was.to_come(now).filter(booking => booking.member_id != member_id), now)
+  }
+
   @replan(edit tx, @waiting(tx.now).filter(booking => booking.member_id != member_id))
 }
 
 // The bath that's in the tank keeps its own recipe, and the later ones are planned by this one.
 pub fn State.change_recipe(edit self, edit tx: Tx, recipe: Recipe) {
+  spec now = old tx.now
+  spec was = old self
+
+  claim if was.is_valid() {
+    succeeds == was.to_come(now).all(booking => booking.film.area() <= recipe.capacity)
+  }
+
+  claim if was.is_valid() and succeeds {
+    @recipe == recipe and @has_scheduled(was.to_come(now), now)
+  }
+
   waiting = @waiting(tx.now)
   if waiting.map(booking => booking.film.area()).max() is some(area) and area > recipe.capacity {
     fail error.conflict("the capacity is too small for a booking of {area} square inches")

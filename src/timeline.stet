@@ -123,3 +123,40 @@ pub proof fn lies_within(bath: Bath) {
 pub proof fn upcoming_joins(earlier: [Bath], later: [Bath], now: Moment) {
   claim upcoming(earlier + later, now) == upcoming(earlier, now) + upcoming(later, now)
 }
+
+pub spec fn are_in_order(sessions: [Session]) -> Bool {
+  every i in 0..sessions.size {
+    every j in 0..i { sessions[j].booking.end() <= sessions[i].booking.start }
+  }
+}
+
+proof fn sessions_are_in_order(baths: [Bath]) {
+  require are_in_turn(baths)
+  claim are_in_order(sessions_of(baths))
+  claim if baths.last() is some(last) {
+    every session in sessions_of(baths) { session.booking.end() <= last.end() }
+  }
+
+  if baths.last() is some(last) {
+    spec rest = baths[..baths.size - 1]
+    sessions_are_in_order(rest)
+    lies_within(last)
+    prove every i in 0..last.sessions.size {
+      every j in 0..i {
+        last.sessions[j].booking.end() <= last.sessions[i].booking.start
+      }
+    } by {
+      periods_are_in_turn(last, j + 1, i + 1)
+    }
+
+    prove baths == rest + [last]
+    prove sessions_of(baths) == sessions_of(rest) + last.sessions
+  }
+}
+
+pub proof fn upcoming_is_in_order(baths: [Bath], now: Moment) {
+  require are_in_turn(baths)
+  claim are_in_order(upcoming(baths, now))
+
+  sessions_are_in_order(baths)
+}

@@ -150,3 +150,27 @@ proof fn session_bookings(sessions: [Session], now: Moment) {
   claim sessions.map(session => session.booking).filter(booking => not booking.has_begun(now))
     == bookings_of(sessions.filter(session => now < session.booking.start))
 }
+
+// The baths that have left the board don't have the room at any time to come.
+proof fn board_shows_all_use(
+  baths: [Bath],
+  over: Int,
+  board: [(Int, Bath)],
+  period: Period,
+  now: Moment,
+) {
+  require are_in_turn(baths), now < period.start
+  require over == 0 or 0 < over < baths.size and baths[over].mixing.start <= now
+  require board.map(row => row.1) == baths[over..]
+
+  claim (every row in board { leaves_free(row.1, period.start, period.end) })
+    == every bath in baths { leaves_free(bath, period.start, period.end) }
+
+  if over > 0 { earlier_baths_are_over(baths, over, now) }
+  prove every i in 0..over { leaves_free(baths[i], period.start, period.end) } by {
+    timeline.lies_within(baths[i])
+  }
+
+  prove every i in over..baths.size { baths[i] == board[i - over].1 }
+  prove every i in 0..board.size { board[i].1 == baths[over + i] }
+}
