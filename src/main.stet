@@ -7,6 +7,7 @@ import system
 import server/auth
 import server/config
 import server/http
+import server/jobs
 import server/members
 import server/saved_state
 import ./accounts
@@ -14,8 +15,15 @@ import ./board
 import ./bookings
 import ./mailer
 import ./notice_mail
+import ./notices
 import ./recipe_settings
 import ./state { database }
+
+// Only `replan` saves a plan or queues its emails, so its claims cover every route and job.
+claim never uses state.State.save_baths except [state.State.replan]
+claim never uses notices.queue except [state.State.replan]
+claim never uses notices.post except [notices.queue]
+claim before jobs.Queue.add<notices.Outbox>(_, _, _, _) inside notices.post { true }
 
 fn add_routes(edit router: http.Router<Text>) {
   accounts.add_routes(edit router)

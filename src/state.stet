@@ -77,6 +77,41 @@ spec fn State.has_scheduled(self, wanted: [Booking], now: Moment) -> Bool {
     }
 }
 
+// Whether a member may ask for `wanted` in place of the bookings `was`. They may add or remove one
+// of their own, or all of them once they have left.
+spec fn may_ask(member_id: Str, is_gone: Bool, was: [Booking], wanted: [Booking]) -> Bool {
+  wanted == was
+    or is_one_more(wanted, was, member_id)
+    or is_one_more(was, wanted, member_id)
+    or is_gone and wanted == was.filter(booking => booking.member_id != member_id)
+}
+
+spec fn is_one_more(more: [Booking], fewer: [Booking], member_id: Str) -> Bool {
+  any place in 0..more.size {
+    more[place].member_id == member_id and more.without(place) == fewer
+  }
+}
+
+// What every change to the ledger comes to.
+spec fn is_fair_change(
+  before: State,
+  after: State,
+  member_id: Str,
+  is_gone: Bool,
+  now: Moment,
+) -> Bool {
+  opaque
+  after.is_valid()
+    and after.revision == before.revision + 1
+    and keeps_past_of(before.ledger(), after.ledger(), now)
+    and any wanted: List<Booking> {
+      may_ask(member_id, is_gone, before.to_come(now), wanted)
+        and are_pushed(wanted, after.to_come(now))
+    }
+}
+
+pub proof fn new_ledger_is_valid() { claim State {}.is_valid() }
+
 pub const database = saved_state.Database<State>.new()
 
 pub State is saved_state.Stored {
@@ -85,6 +120,17 @@ pub State is saved_state.Stored {
 
   // A Bath's own claims cover each row. These cover how the rows fit together and may change.
   fn rules(before: State, after: State, edit tx: Tx) {
+    is_gone = has_left(tx)
+
+    // This is proved of every route and job. `run_rules` skips it, for tests that break the rules.
+    if not tx.skips_proof {
+      proved require if before.is_valid() {
+        identical(after, before) or is_fair_change(before, after, tx.user_id, is_gone, tx.now)
+      }
+    }
+
+    // The rest is checked as each change is saved, and doesn't rely on the proofs or what they
+    // assume.
     State { baths, recipe: _, revision } = after
     are_baths_unchanged = baths.all_changes(before.baths, (_, _, _) => false)
 
@@ -113,9 +159,8 @@ pub State is saved_state.Stored {
     are_others_kept = are_only_pushed(not_of(tx.user_id, was), not_of(tx.user_id, now))
     tx.guard_rule("other members' bookings can only be pushed later", are_others_kept)
 
-    has_left =
-      tx.members.get(tx.user_id) is none and now.all(booking => booking.member_id != tx.user_id)
-    are_own_kept = has_left or are_pushed_but_for_one(was, now)
+    is_leaving = is_gone and now.all(booking => booking.member_id != tx.user_id)
+    are_own_kept = is_leaving or are_pushed_but_for_one(was, now)
     tx.guard_rule("a member makes or cancels one booking, and keeps the rest", are_own_kept)
 
     tx.guard_rule(
@@ -124,6 +169,8 @@ pub State is saved_state.Stored {
     )
   }
 }
+
+fn has_left(tx: Tx) -> Bool { tx.members.get(tx.user_id) is none }
 
 fn State.follows_previous(self, number: Int) -> Bool {
   bath = @baths.get(number) else return true
@@ -247,6 +294,10 @@ pub fn State.book(edit self, edit tx: Tx, start: Moment, minutes: Minutes, film:
 
   claim if was.is_valid() {
     succeeds == was.may_book(member_id, start, minutes, film, now)
+  }
+
+  claim if was.is_valid() and succeeds {
+    is_fair_change(was, self, tx.user_id, has_left(tx), tx.now)
   }
 
   // It goes after the bookings that start earlier, and before the rest.
@@ -374,6 +425,8 @@ pub fn State.remove_member(edit self, edit tx: Tx, member_id: Str) {
   spec now = old tx.now
   spec was = old self
 
+  require member_id == tx.user_id and has_left(tx)
+
   claim if was.is_valid() {
     @has_scheduled(was.to_come(now).filter(booking => booking.member_id != member_id), now)
   }
@@ -411,7 +464,9 @@ fn State.replan(edit self, edit tx: Tx, waiting: [Booking]) {
 
   proved require every booking in waiting { tx.now < booking.start }
 
-  claim if was.is_valid() { @is_valid() and keeps_past_of(was.ledger(), @ledger(), now) }
+  proved require if @is_valid() { may_ask(tx.user_id, has_left(tx), @to_come(tx.now), waiting) }
+
+  claim if was.is_valid() { is_fair_change(was, self, tx.user_id, has_left(tx), now) }
   claim if was.is_valid() { @has_scheduled(waiting, now) }
   claim @recipe == was.recipe and @revision == was.revision + 1
 
