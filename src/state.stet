@@ -30,6 +30,10 @@ pub data BathIndexes { booking: store.Index<Text> }
 
 pub BathIndexes is store.Indexes<Int, Bath> {
   fn add_keys(edit self, _number: Int, bath: Bath) {
+    claim every id: Text {
+      @booking.has(id) == (old @booking.has(id) or bath.sessions.any(each => each.booking.id == id))
+    }
+
     for session in bath.sessions { @booking.add_unique(session.booking.id) }
   }
 }
@@ -396,9 +400,26 @@ fn check_quotas(waiting: [Booking], member_id: Str) {
   }
 }
 
+// The index refuses to save two bookings with one id, but a proof doesn't know that.
+spec fn may_cancel(baths: [Bath], member_id: Str, booking_id: Str, now: Moment) -> Bool {
+  (any bath in baths {
+    bath.sessions.any(session => session.booking.id == booking_id)
+  })
+    and every bath in baths {
+      every session in bath.sessions {
+        if session.booking.id == booking_id {
+          session.booking.member_id == member_id and now < session.booking.start
+        }
+      }
+    }
+}
+
 pub fn State.cancel(edit self, edit tx: Tx, booking_id: Str) {
   spec now = old tx.now
   spec was = old self
+
+  // It isn't refused if there's such a booking, and it's the caller's and hasn't begun.
+  claim if was.is_valid() and may_cancel(was.ledger(), old tx.user_id, booking_id, now) { succeeds }
 
   // Just one booking goes, which is the one that was named, is the caller's, and hasn't begun.
   claim if was.is_valid() and succeeds {
