@@ -1,5 +1,5 @@
-// The stored ledger, and the rules that every change to it has to follow.
-part proofs/state
+// The stored ledger, and the changes that can be made to it.
+part state_rules, state_terms, proofs/state
 
 import error
 import server/jobs { Queue }
@@ -10,8 +10,8 @@ import ./chemistry { Film, Minutes, Recipe }
 import ./notices
 import ./plan
 import ./timeline {
-  upcoming_is_in_order, are_pushed, is_in_tank, keeps_past_of, sessions_of, are_in_turn,
-  bookings_of, earlier_baths_are_over, upcoming, upcoming_joins,
+  are_in_turn, are_pushed, bookings_of, earlier_baths_are_over, is_in_tank, keeps_past_of,
+  sessions_of, upcoming, upcoming_is_in_order, upcoming_joins,
 }
 
 // Each change plans all of the waiting bookings again, so their number is limited.
@@ -49,183 +49,7 @@ pub State is store.Tables
 
 pub fn State.new() -> State { State {} }
 
-// Every stored bath, in order.
-spec fn State.ledger(self) -> [Bath] { @baths.entries().map(row => row.1) }
-
-// Whether the stored baths are just these, numbered from 1.
-spec fn State.has_rows(self, baths: [Bath]) -> Bool {
-  baths.size < Int.max_value() and every number: Int {
-    @baths.row(number) == if 1 <= number <= baths.size { some(baths[number - 1]) } else { none }
-  }
-}
-
-spec fn State.is_valid(self) -> Bool { @has_rows(@ledger()) and are_in_turn(@ledger()) }
-
-// Every booking in the whole ledger that has yet to begin, in order.
-spec fn State.to_come(self, now: Moment) -> [Booking] { bookings_of(upcoming(@ledger(), now)) }
-
-// Whether the sessions to come are just those of `placements`, each in the bath that it says.
-spec fn State.shows(self, placements: [plan.Placement], now: Moment) -> Bool {
-  upcoming(@ledger(), now) == placements.map(placement => placement.session)
-    and every placement in placements { plan.is_in(placement, @ledger()) }
-}
-
-// Whether the bookings to come are just those `wanted`, in order, changed at most by a later start,
-// and one set of emails has been queued, for the differences between the two.
-spec fn State.has_scheduled(self, wanted: [Booking], now: Moment) -> Bool {
-  are_pushed(wanted, @to_come(now))
-    and notices.queue.calls.size == 1
-    and any notices.queue(_, placements) returned _ {
-      @shows(placements, now)
-        and placements.map(placement => placement.old_start) == wanted.map(booking => booking.start)
-    }
-}
-
-// Whether a member may ask for `wanted` in place of the bookings `was`. They may add or remove one
-// of their own, or all of them once they have left.
-spec fn may_ask(member_id: Str, is_gone: Bool, was: [Booking], wanted: [Booking]) -> Bool {
-  wanted == was
-    or is_one_more(wanted, was, member_id)
-    or is_one_more(was, wanted, member_id)
-    or is_gone and wanted == was.filter(booking => booking.member_id != member_id)
-}
-
-spec fn is_one_more(more: [Booking], fewer: [Booking], member_id: Str) -> Bool {
-  any place in 0..more.size {
-    more[place].member_id == member_id and more.without(place) == fewer
-  }
-}
-
-// What every change to the ledger comes to.
-spec fn is_fair_change(
-  before: State,
-  after: State,
-  member_id: Str,
-  is_gone: Bool,
-  now: Moment,
-) -> Bool {
-  opaque
-  after.is_valid()
-    and after.revision == before.revision + 1
-    and keeps_past_of(before.ledger(), after.ledger(), now)
-    and any wanted: List<Booking> {
-      may_ask(member_id, is_gone, before.to_come(now), wanted)
-        and are_pushed(wanted, after.to_come(now))
-    }
-}
-
-pub proof fn new_ledger_is_valid() { claim State {}.is_valid() }
-
 pub const database = saved_state.Database<State>.new()
-
-pub State is saved_state.Stored {
-  keeps_members = true
-  keeps_jobs = true
-
-  // A Bath's own claims cover each row. These cover how the rows fit together and may change.
-  fn rules(before: State, after: State, edit tx: Tx) {
-    is_gone = has_left(tx)
-
-    // This is proved of every route and job. `run_rules` skips it, for tests that break the rules.
-    if not tx.skips_proof {
-      proved require if before.is_valid() {
-        identical(after, before) or is_fair_change(before, after, tx.user_id, is_gone, tx.now)
-      }
-    }
-
-    // The rest is checked as each change is saved, and doesn't rely on the proofs or what they
-    // assume.
-    State { baths, recipe: _, revision } = after
-    are_baths_unchanged = baths.all_changes(before.baths, (_, _, _) => false)
-
-    // A second plan would send a second email, and open boards only watch the revision.
-    is_one_plan =
-      revision == before.revision + 1 or (revision == before.revision and are_baths_unchanged)
-    tx.guard_rule("the ledger changes by one new plan at a time", is_one_plan)
-    if are_baths_unchanged { return }
-
-    are_baths_in_turn = baths.all_changes(before.baths, (number, _, _) => {
-      after.follows_previous(number) and after.follows_previous(number + 1)
-    })
-
-    tx.guard_rule(
-      "a bath is mixed only after the one before it is finished with",
-      are_baths_in_turn,
-    )
-
-    are_all_kept = baths.all_changes(before.baths, (_, old_bath, new_bath) => {
-      keeps_past(old_bath, new_bath, tx.now)
-    })
-
-    tx.guard_rule("what has begun never changes", are_all_kept)
-
-    (was, now) = (before.waiting(tx.now), after.waiting(tx.now))
-    are_others_kept = are_only_pushed(not_of(tx.user_id, was), not_of(tx.user_id, now))
-    tx.guard_rule("other members' bookings can only be pushed later", are_others_kept)
-
-    is_leaving = is_gone and now.all(booking => booking.member_id != tx.user_id)
-    are_own_kept = is_leaving or are_pushed_but_for_one(was, now)
-    tx.guard_rule("a member makes or cancels one booking, and keeps the rest", are_own_kept)
-
-    tx.guard_rule(
-      "a member whose booking moves is owed an email",
-      are_moves_announced(was, now, tx),
-    )
-  }
-}
-
-fn has_left(tx: Tx) -> Bool { tx.members.get(tx.user_id) is none }
-
-fn State.follows_previous(self, number: Int) -> Bool {
-  bath = @baths.get(number) else return true
-  previous = @baths.get(number - 1) else return number == 1
-  previous.end() <= bath.mixing.start
-}
-
-// What starts at `now` has begun, so it can't change. But a new bath may be mixed from `now`.
-fn keeps_past(old_bath: Bath?, new_bath: Bath?, now: Moment) -> Bool {
-  if old_bath is some(was) and was.mixing.start <= now {
-    bath = new_bath else return false
-    bath.recipe == was.recipe and bath.mixing == was.mixing and begun(bath, now) == begun(was, now)
-  } else {
-    now <= (new_bath?.mixing.start else now)
-  }
-}
-
-fn begun(bath: Bath, now: Moment) -> List<Session> {
-  bath.sessions.filter(session => session.booking.start <= now)
-}
-
-fn not_of(member_id: Str, bookings: [Booking]) -> List<Booking> {
-  bookings.filter(booking => booking.member_id != member_id)
-}
-
-fn is_only_pushed(was: Booking, now: Booking) -> Bool {
-  was.start <= now.start and now == Booking { ..was, start: now.start }
-}
-
-fn are_only_pushed(was: [Booking], now: [Booking]) -> Bool {
-  was.size == now.size and every i in 0..was.size { is_only_pushed(was[i], now[i]) }
-}
-
-// The same, except that one booking may have been added or removed.
-fn are_pushed_but_for_one(was: [Booking], now: [Booking]) -> Bool {
-  var same = 0
-  while same < min(was.size, now.size) and is_only_pushed(was[same], now[same]) { same += 1 }
-
-  if now.size > was.size { return are_only_pushed(was[same..], now[same + 1..]) }
-  if now.size < was.size { return are_only_pushed(was[same + 1..], now[same..]) }
-  same == was.size
-}
-
-// A rule can't tell this change's emails from older ones that have yet to be sent.
-fn are_moves_announced(was: [Booking], now: [Booking], tx: Tx) -> Bool {
-  old_starts = Map.of(was, booking => (booking.id, booking.start))
-  now.all(booking => {
-    has_moved = old_starts.get(booking.id) is some(old_start) and old_start != booking.start
-    not has_moved or notices.Outbox {}.count_for(tx, booking.member_id) > 0
-  })
-}
 
 // ## Reading
 
@@ -331,31 +155,6 @@ pub fn State.book(edit self, edit tx: Tx, start: Moment, minutes: Minutes, film:
   booking.id
 }
 
-spec fn is_place_for(start: Moment, bookings: [Booking], place: Int) -> Bool {
-  every i in 0..bookings.size { (i < place) == (bookings[i].start < start) }
-}
-
-// The requests that README.md says are accepted. It gives the limits again, so as to check them.
-spec fn State.may_book(
-  self,
-  member_id: Str,
-  start: Moment,
-  minutes: Minutes,
-  film: Film,
-  now: Moment,
-) -> Bool {
-  @is_bookable(start, minutes, film, now)
-    and @to_come(now).count(booking => booking.member_id == member_id) < 100
-    and @to_come(now).size < 5_000
-}
-
-spec fn State.is_bookable(self, start: Moment, minutes: Minutes, film: Film, now: Moment) -> Bool {
-  start == start.round_down(1m)
-    and now < start <= now + 366 * 24h
-    and film.area() <= @recipe.capacity
-    and every bath in @ledger() { leaves_free(bath, start, start + minutes * 1m) }
-}
-
 fn State.check_booking(self, booking: Booking, now: Moment) {
   claim if succeeds { now < booking.start }
   claim if @is_valid() {
@@ -398,20 +197,6 @@ fn check_quotas(waiting: [Booking], member_id: Str) {
   if waiting.size >= max_waiting {
     fail error.conflict("the board already has {max_waiting} bookings to come", code: "board_full")
   }
-}
-
-// The index refuses to save two bookings with one id, but a proof doesn't know that.
-spec fn may_cancel(baths: [Bath], member_id: Str, booking_id: Str, now: Moment) -> Bool {
-  (any bath in baths {
-    bath.sessions.any(session => session.booking.id == booking_id)
-  })
-    and every bath in baths {
-      every session in bath.sessions {
-        if session.booking.id == booking_id {
-          session.booking.member_id == member_id and now < session.booking.start
-        }
-      }
-    }
 }
 
 pub fn State.cancel(edit self, edit tx: Tx, booking_id: Str) {
@@ -484,7 +269,6 @@ fn State.replan(edit self, edit tx: Tx, waiting: [Booking]) {
   spec was = old self
 
   proved require every booking in waiting { tx.now < booking.start }
-
   proved require if @is_valid() { may_ask(tx.user_id, has_left(tx), @to_come(tx.now), waiting) }
 
   claim if was.is_valid() { is_fair_change(was, self, tx.user_id, has_left(tx), now) }

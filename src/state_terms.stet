@@ -1,0 +1,114 @@
+// The terms that the claims about the stored ledger use. Nothing here runs.
+part of state
+
+// Every stored bath, in order.
+spec fn State.ledger(self) -> [Bath] { @baths.entries().map(row => row.1) }
+
+// Whether the stored baths are just these, numbered from 1.
+spec fn State.has_rows(self, baths: [Bath]) -> Bool {
+  baths.size < Int.max_value() and every number: Int {
+    @baths.row(number) == if 1 <= number <= baths.size { some(baths[number - 1]) } else { none }
+  }
+}
+
+// The claims about changes start from a valid ledger. A new one is valid, and each change is
+// proved, and checked as it's saved, to keep it so.
+spec fn State.is_valid(self) -> Bool { @has_rows(@ledger()) and are_in_turn(@ledger()) }
+
+pub proof fn new_ledger_is_valid() { claim State {}.is_valid() }
+
+// Every booking in the whole ledger that has yet to begin, in order.
+spec fn State.to_come(self, now: Moment) -> [Booking] { bookings_of(upcoming(@ledger(), now)) }
+
+// ## Changes
+
+// Whether the sessions to come are just those of `placements`, each in the bath that it says.
+spec fn State.shows(self, placements: [plan.Placement], now: Moment) -> Bool {
+  upcoming(@ledger(), now) == placements.map(placement => placement.session)
+    and every placement in placements { plan.is_in(placement, @ledger()) }
+}
+
+// Whether the bookings to come are just those `wanted`, in order, changed at most by a later start,
+// and one set of emails has been queued, for the differences between the two.
+spec fn State.has_scheduled(self, wanted: [Booking], now: Moment) -> Bool {
+  are_pushed(wanted, @to_come(now))
+    and notices.queue.calls.size == 1
+    and any notices.queue(_, placements) returned _ {
+      @shows(placements, now)
+        and placements.map(placement => placement.old_start) == wanted.map(booking => booking.start)
+    }
+}
+
+// Whether a member may ask for `wanted` in place of the bookings `was`. They may add or remove one
+// of their own, or all of them once they have left.
+spec fn may_ask(member_id: Str, is_gone: Bool, was: [Booking], wanted: [Booking]) -> Bool {
+  wanted == was
+    or is_one_more(wanted, was, member_id)
+    or is_one_more(was, wanted, member_id)
+    or is_gone and wanted == was.filter(booking => booking.member_id != member_id)
+}
+
+spec fn is_one_more(more: [Booking], fewer: [Booking], member_id: Str) -> Bool {
+  any place in 0..more.size {
+    more[place].member_id == member_id and more.without(place) == fewer
+  }
+}
+
+// What every change to the ledger comes to.
+spec fn is_fair_change(
+  before: State,
+  after: State,
+  member_id: Str,
+  is_gone: Bool,
+  now: Moment,
+) -> Bool {
+  opaque
+  after.is_valid()
+    and after.revision == before.revision + 1
+    and keeps_past_of(before.ledger(), after.ledger(), now)
+    and any wanted: List<Booking> {
+      may_ask(member_id, is_gone, before.to_come(now), wanted)
+        and are_pushed(wanted, after.to_come(now))
+    }
+}
+
+// ## Requests
+
+spec fn is_place_for(start: Moment, bookings: [Booking], place: Int) -> Bool {
+  every i in 0..bookings.size { (i < place) == (bookings[i].start < start) }
+}
+
+// The requests that README.md says are accepted. It gives the limits again, so as to check them.
+spec fn State.may_book(
+  self,
+  member_id: Str,
+  start: Moment,
+  minutes: Minutes,
+  film: Film,
+  now: Moment,
+) -> Bool {
+  @is_bookable(start, minutes, film, now)
+    and @to_come(now).count(booking => booking.member_id == member_id) < 100
+    and @to_come(now).size < 5_000
+}
+
+spec fn State.is_bookable(self, start: Moment, minutes: Minutes, film: Film, now: Moment) -> Bool {
+  start == start.round_down(1m)
+    and now < start <= now + 366 * 24h
+    and film.area() <= @recipe.capacity
+    and every bath in @ledger() { leaves_free(bath, start, start + minutes * 1m) }
+}
+
+// The index refuses to save two bookings with one id, but a proof doesn't know that.
+spec fn may_cancel(baths: [Bath], member_id: Str, booking_id: Str, now: Moment) -> Bool {
+  (any bath in baths {
+    bath.sessions.any(session => session.booking.id == booking_id)
+  })
+    and every bath in baths {
+      every session in bath.sessions {
+        if session.booking.id == booking_id {
+          session.booking.member_id == member_id and now < session.booking.start
+        }
+      }
+    }
+}
