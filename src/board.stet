@@ -5,7 +5,7 @@ import server/http { Request, SignedIn }
 import server/updates
 import server/verbs { Verbs }
 import ./bath { Bath, Session }
-import ./state { database }
+import ./state { database, State }
 
 pub fn add_routes(edit router: http.Router<Text>) {
   router.read("GET /board", show_board)
@@ -13,7 +13,7 @@ pub fn add_routes(edit router: http.Router<Text>) {
   router.read("GET /baths", show_ledger)
 }
 
-data SessionView is Json {
+pub data SessionView is Json {
   start: Moment,
   end: Moment,
   area: Int,
@@ -32,7 +32,7 @@ fn session_view(session: Session, viewer_id: Str) -> SessionView {
   }
 }
 
-data BathView is Json {
+pub data BathView is Json {
   number: Int,
   mixing_start: Moment,
   mixing_end: Moment,
@@ -42,7 +42,7 @@ data BathView is Json {
   sessions: List<SessionView>,
 }
 
-fn bath_view(number: Int, bath: Bath, viewer_id: Str) -> BathView {
+pub fn bath_view(number: Int, bath: Bath, viewer_id: Str) -> BathView {
   BathView {
     number,
     mixing_start: bath.mixing.start,
@@ -54,15 +54,15 @@ fn bath_view(number: Int, bath: Bath, viewer_id: Str) -> BathView {
   }
 }
 
-data BoardView is Json { baths: List<BathView> }
+pub data BoardView is Json { baths: List<BathView> }
 
 fn show_board(caller: SignedIn<Text>, request: Request) -> BoardView {
   now = Clock.now()
-  database.read(request, state => {
-    BoardView {
-      baths: state.board(now).map(((number, bath)) => bath_view(number, bath, caller.id)),
-    }
-  })
+  database.read(request, state => board_view(state, caller.id, now))
+}
+
+pub fn board_view(state: State, viewer_id: Str, now: Moment) -> BoardView {
+  BoardView { baths: state.board(now).map(((number, bath)) => bath_view(number, bath, viewer_id)) }
 }
 
 // Sends a `changed` event at once and after each new plan, at which a client reads the board again.

@@ -2,7 +2,7 @@
 import json { Json }
 import server/http { Created, Request, Response, SignedIn }
 import server/verbs { Verbs }
-import ./bath { Session }
+import ./bath { Bath, Session }
 import ./chemistry { Film, Minutes }
 import ./state { database, State }
 
@@ -13,7 +13,7 @@ pub fn add_routes(edit router: http.Router<Text>) {
   router.write("DELETE /bookings/:id", cancel)
 }
 
-data BookingView is Json {
+pub data BookingView is Json {
   id: Text,
   start: Moment,
   end: Moment,
@@ -54,20 +54,25 @@ fn show(caller: SignedIn<Text>, request: Request, id: Str) -> BookingView {
   database.read(request, state => own_booking(state, caller.id, id))
 }
 
-data BookingList is Json { bookings: List<BookingView> }
+pub data BookingList is Json { bookings: List<BookingView> }
 
-// The caller's bookings that haven't ended, soonest first.
 fn list(caller: SignedIn<Text>, request: Request) -> BookingList {
   now = Clock.now()
-  database.read(request, state => {
-    bookings = state.board(now).flat_map(((number, bath)) => {
-      bath.sessions
-        .filter(session => session.booking.member_id == caller.id and now < session.booking.end())
-        .map(session => booking_view(number, session))
-    })
+  database.read(request, state => booking_list(state, caller.id, now))
+}
 
-    BookingList { bookings }
-  })
+// The member's bookings that haven't ended, soonest first.
+pub fn booking_list(state: State, member_id: Str, now: Moment) -> BookingList {
+  BookingList {
+    bookings: state.board(now)
+      .flat_map(((number, bath)) => listed_in(number, bath, member_id, now)),
+  }
+}
+
+pub fn listed_in(number: Int, bath: Bath, member_id: Str, now: Moment) -> List<BookingView> {
+  bath.sessions
+    .filter(session => session.booking.member_id == member_id and now < session.booking.end())
+    .map(session => booking_view(number, session))
 }
 
 fn cancel(caller: SignedIn<Text>, request: Request, id: Str) -> Response {

@@ -16,6 +16,7 @@ import ./bookings
 import ./mailer
 import ./notice_mail
 import ./notices
+import ./privacy
 import ./recipe_settings
 import ./state { database }
 

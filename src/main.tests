@@ -4,6 +4,7 @@ import json
 import tasks
 import server/access_test { Customer }
 import server/request_search
+import server/two_worlds
 import server/scenarios {
   Checkpoint, OutgoingCall, Reply, TestClient, anonymous, as_user, becomes_true, checkpoint, kill,
   last_as_reply, mail_relay_address, move_clock, power_loss, send_sigterm, set_peer, start, wait,
@@ -429,4 +430,19 @@ test "each route keeps members apart" with scenarios {
 
 test "no sequence of requests breaks a rule" (seed: request_search.Seed) with scenarios {
   request_search.run(with_server, seed, set_up_customer)
+}
+
+test "nobody can tell which of two other members made a booking" with scenarios {
+  two_worlds.run(with_server, worlds => {
+    (ann, bo, cy) = (sign_up("ann"), sign_up("bo"), sign_up("cy"))
+    for time in ["11:00", "13:00"] { _ = book(cy, time, rolls: 1) }
+
+    // It pushes Cy's second booking, so that his own times depend on it.
+    _ = worlds.secretly_either(
+      owner: ann,
+      outsiders: [cy, anonymous()],
+      () => book(ann, "12:00", rolls: 24),
+      () => book(bo, "12:00", rolls: 24),
+    )
+  })
 }

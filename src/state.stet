@@ -73,7 +73,9 @@ fn State.current_number(self, now: Moment) -> Int {
 pub fn State.board(self, now: Moment) -> List<(Int, Bath)> {
   spec first = @current_number(now)
   claim if @is_valid() {
-    1 <= first <= @ledger().size + 1 and result.map(row => row.1) == @ledger()[first - 1..]
+    1 <= first <= @ledger().size + 1
+      and result.map(row => row.1) == @ledger()[first - 1..]
+      and every i in 0..result.size { result[i].0 == first + i }
   } by {
     rows_from(self, @ledger(), first, result)
   }
@@ -86,6 +88,8 @@ pub fn State.own_session(self, member_id: Str, booking_id: Str) -> (Int, Session
   claim if succeeds {
     result.1.booking.member_id == member_id and result.1.booking.id == booking_id
   }
+
+  claim if fails refusal { identical(refusal, error.not_found()) }
 
   (number, bath) = error.found(@baths.find(it => it.booking, booking_id))
   session = bath.sessions.first_where(each => each.booking.id == booking_id)

@@ -2,7 +2,7 @@
 part of state
 
 // Every stored bath, in order.
-spec fn State.ledger(self) -> [Bath] { @baths.entries().map(row => row.1) }
+pub spec fn State.ledger(self) -> [Bath] { @baths.entries().map(row => row.1) }
 
 // Whether the stored baths are just these, numbered from 1.
 spec fn State.has_rows(self, baths: [Bath]) -> Bool {
@@ -13,7 +13,7 @@ spec fn State.has_rows(self, baths: [Bath]) -> Bool {
 
 // The claims about changes start from a valid ledger. A new one is valid, and each change is
 // proved, and checked as it's saved, to keep it so.
-spec fn State.is_valid(self) -> Bool { @has_rows(@ledger()) and are_in_turn(@ledger()) }
+pub spec fn State.is_valid(self) -> Bool { @has_rows(@ledger()) and are_in_turn(@ledger()) }
 
 pub proof fn new_ledger_is_valid() { claim State {}.is_valid() }
 

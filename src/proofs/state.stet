@@ -39,6 +39,7 @@ proof fn rows_from(state: State, baths: [Bath], first: Int, rows: [(Int, Bath)])
   }
 
   claim rows.map(row => row.1) == baths[first - 1..]
+  claim every i in 0..rows.size { rows[i].0 == first + i }
 
   prove every number in first..baths.size + 1 { numbers.has(number) } by {
     prove state.baths.row(number) is not none
