@@ -331,6 +331,51 @@ test "an email outlasts a power loss and a long outage of the relay" with scenar
   })
 }
 
+test "an email that's still owed when its member leaves isn't sent, and others' are"
+    with scenarios {
+  with_server(() => {
+    (ann, bo) = (sign_up("ann"), sign_up("bo"))
+    set_peer("smtp", :down)
+    since = checkpoint()
+    expect book(ann, "09:30", rolls: 24).text_at("start") == today("10:01")
+    expect book(bo, "11:01", rolls: 1).text_at("start") == today("12:01")
+    expect ann.delete("/me").status() == 204
+
+    set_peer("smtp", :ok)
+    wait(1h)
+    expect emails_to("ann", since).is_empty() and emails_to("bo", since).size == 1
+  })
+}
+
+test "a booking and a cancellation at once are each announced, whichever is first" with scenarios {
+  with_server(() => {
+    (ann, bo, cy) = (sign_up("ann"), sign_up("bo"), sign_up("cy"))
+    made = book(ann, "11:00", rolls: 4)
+    _ = book(cy, "13:00", rolls: 4)
+    since = checkpoint()
+    statuses = simulate(only: [], () => {
+      tasks.map_index(2, i => if i == 0 {
+        cancel(ann, made)
+      } else {
+        book(bo, "12:00", 20).status()
+      })
+    })
+
+    wait(1m)
+    expect bookings_of(ann).is_empty()
+    (theirs, emails) = (bookings_of(bo) + bookings_of(cy), emails_to("cy", since))
+    expect emails.size == since.outgoing_calls("MAIL").size
+    if statuses == [204, 201] {
+      // Bo came first, while Ann's film was still charged, and pushed Cy.
+      expect theirs == ["12:00 bath 1 480s", "14:00 bath 1 780s"] and emails.size == 1
+      expect last_as_reply(emails).contains("Starts: Mon 1 Mar 2027 14:00 UTC")
+    } else {
+      // Ann came first, so the mixing moved to just before Cy's session.
+      expect statuses == [204, 409] and theirs == ["13:00 bath 1 480s"] and emails.is_empty()
+    }
+  })
+}
+
 test "whatever fails, a retried booking is made once, and there's one email about it"
     with scenarios {
   set_time_limit(5m)
@@ -402,6 +447,21 @@ test "a new recipe applies from the next bath, is announced to those it pushes, 
     expect book(ann, "19:00", rolls: 1).int_at("development_seconds") == 320
     wait(1m)
     expect emails_to("ann", since).size == 1
+  })
+}
+
+test "the service won't start with a capacity that's too small for a waiting booking"
+    with scenarios {
+  with_server(() => {
+    ann = sign_up("ann")
+    _ = book(ann, "11:00", rolls: 20)
+    send_sigterm()
+    since = checkpoint()
+    start(["CAPACITY=1599"])
+    expect since.exit_codes() == [1] and since.was_logged("too small for a booking of 1600")
+
+    start(["CAPACITY=1600"])
+    expect bookings_of(ann) == ["11:00 bath 1 480s"]
   })
 }
 
