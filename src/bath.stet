@@ -39,9 +39,6 @@ fn are_quoted_by_use(sessions: [Session], recipe: Recipe) -> Bool {
   var used: Area = 0
   for done, session in sessions {
     invariant used == sessions[..done].sum(each => each.booking.film.area())
-    invariant every i in 0..done {
-      sessions[i].development_seconds == quote_after(sessions[..i], recipe)
-    }
 
     if session.development_seconds != recipe.development_seconds(used) { return false }
     used = Area.of(used + session.booking.film.area()) else return false
@@ -110,6 +107,8 @@ pub fn Bath.as_of(self, now: Moment) -> Bath {
   var so_far = Bath { recipe: @recipe, mixing: @mixing }
   for done, session in @sessions {
     invariant so_far.sessions == @sessions[..done].filter(each => each.booking.start <= now)
+
+    // The sessions are in order, so none is kept after one has been left out.
     invariant so_far.sessions == @sessions[..done]
       or done > 0 and now < @sessions[done - 1].booking.start
 

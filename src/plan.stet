@@ -107,18 +107,7 @@ pub fn lay_out(in_tank: Bath?, waiting: [Booking], recipe: Recipe, soonest: Mome
       is_prompt(plan.placements[i], ahead_of(i, plan.placements, in_tank), soonest)
     }
 
-    invariant if in_tank is some(bath) { plan.baths.size > 0 and carries_on(plan.baths[0], bath) }
-    invariant every i in first_new..plan.baths.size {
-      is_mixed_to_order(plan.baths[i], recipe, soonest)
-    }
-
-    invariant every i in 1..plan.baths.size { had_to_be_replaced(plan.baths[i - 1], plan.baths[i]) }
-
-    spec so_far = plan.placements
     plan.place(booking, recipe, soonest)
-    prove every i in 0..=done {
-      ahead_of(i, plan.placements, in_tank) == ahead_of(i, so_far, in_tank)
-    }
   }
 
   plan

@@ -103,7 +103,6 @@ fn State.waiting(self, now: Moment) -> List<Booking> {
   claim if @is_valid() { result == @to_come(now) } by {
     spec skipped = @current_number(now) - 1
     if skipped > 0 { earlier_baths_are_over(@ledger(), skipped, now) }
-    prove @ledger() == @ledger()[..skipped] + @ledger()[skipped..]
     upcoming_joins(@ledger()[..skipped], @ledger()[skipped..], now)
     board_bookings(@board(now), now)
   }
@@ -152,9 +151,7 @@ pub fn State.book(edit self, edit tx: Tx, start: Moment, minutes: Minutes, film:
     upcoming_is_in_order(was.ledger(), now)
   }
 
-  spec others = waiting
   waiting.insert(place, booking)
-  prove waiting == others[..place] + [booking] + others[place..]
   @replan(edit tx, waiting)
   booking.id
 }

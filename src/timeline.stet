@@ -101,8 +101,6 @@ pub proof fn earlier_baths_are_over(baths: [Bath], current: Int, now: Moment) {
     lies_within(previous)
     earlier_baths_are_over(baths, current - 1, now)
     filter_none(previous.sessions, session => now < session.booking.start)
-    prove baths[..current] == baths[..current - 1] + [previous]
-    upcoming_joins(baths[..current - 1], [previous], now)
   }
 }
 
@@ -113,11 +111,8 @@ pub proof fn lies_within(bath: Bath) {
     bath.mixing.end <= bath.sessions[i].booking.start
       and bath.sessions[i].booking.end() <= bath.end()
   } by {
-    periods_are_in_turn(bath, 0, i + 1)
     periods_are_in_turn(bath, i + 1, bath.sessions.size)
   }
-
-  periods_are_in_turn(bath, 0, bath.sessions.size)
 }
 
 pub proof fn upcoming_joins(earlier: [Bath], later: [Bath], now: Moment) {
@@ -140,17 +135,6 @@ proof fn sessions_are_in_order(baths: [Bath]) {
   if baths.last() is some(last) {
     spec rest = baths[..baths.size - 1]
     sessions_are_in_order(rest)
-    lies_within(last)
-    prove every i in 0..last.sessions.size {
-      every j in 0..i {
-        last.sessions[j].booking.end() <= last.sessions[i].booking.start
-      }
-    } by {
-      periods_are_in_turn(last, j + 1, i + 1)
-    }
-
-    prove baths == rest + [last]
-    prove sessions_of(baths) == sessions_of(rest) + last.sessions
   }
 }
 

@@ -14,13 +14,8 @@ proof fn count_up(numbers: [Int], first: Int, end: Int) {
   decreases end - first
 
   if first < end {
-    prove numbers.has(end - 1)
     spec rest = numbers[..numbers.size - 1]
-    prove numbers[numbers.size - 1] == end - 1
-    prove every number in first..end - 1 { rest.has(number) } by { prove numbers.has(number) }
     count_up(rest, first, end - 1)
-  } else {
-    prove numbers.size == 0 or first <= numbers[0] < end
   }
 }
 
@@ -41,19 +36,7 @@ proof fn rows_from(state: State, baths: [Bath], first: Int, rows: [(Int, Bath)])
   claim rows.map(row => row.1) == baths[first - 1..]
   claim every i in 0..rows.size { rows[i].0 == first + i }
 
-  prove every number in first..baths.size + 1 { numbers.has(number) } by {
-    prove state.baths.row(number) is not none
-  }
-
-  prove every i in 0..rows.size { first <= numbers[i] <= baths.size } by {
-    prove state.baths.row(rows[i].0) == some(rows[i].1)
-  }
-
   count_up(numbers, first, baths.size + 1)
-  prove every i in 0..rows.size { rows[i].1 == baths[first - 1 + i] } by {
-    prove numbers[i] == first + i
-    prove state.baths.row(first + i) == some(rows[i].1)
-  }
 }
 
 proof fn ledger_is(state: State, baths: [Bath]) {
@@ -80,9 +63,7 @@ proof fn tank_is_found(state: State, current: Int, in_tank: Bath?, now: Moment) 
 
   claim is_in_tank(in_tank, state.ledger(), current - 1, now)
 
-  prove every i in current..state.ledger().size { now < state.ledger()[i].mixing.start } by {
-    prove state.baths.row(i + 1) == some(state.ledger()[i])
-  }
+  prove every i in current..state.ledger().size { now < state.ledger()[i].mixing.start }
 }
 
 // A plan that starts from the tank can follow the baths that are over.
@@ -142,7 +123,6 @@ proof fn board_bookings(board: [(Int, Bath)], now: Moment) {
     board_bookings(rest, now)
     prove board == rest + [board[board.size - 1]]
     prove board.map(row => row.1) == rest.map(row => row.1) + [last]
-    upcoming_joins(rest.map(row => row.1), [last], now)
     session_bookings(last.sessions, now)
   }
 }
@@ -171,7 +151,4 @@ proof fn board_shows_all_use(
   prove every i in 0..over { leaves_free(baths[i], period.start, period.end) } by {
     timeline.lies_within(baths[i])
   }
-
-  prove every i in over..baths.size { baths[i] == board[i - over].1 }
-  prove every i in 0..board.size { board[i].1 == baths[over + i] }
 }
