@@ -13,9 +13,11 @@
 4. If my bookings move, I get one email about that change. If they don't, I get none.
 5. A replacement never loses my booking, shortens it, makes it earlier or lets a later one overtake it.
 6. A session or a mixing period that has begun never changes.
-7. Only I can cancel my booking.
+7. Only I can cancel my booking, and making or canceling one costs me none of my others.
+8. No other member is told that a booking is mine.
 
 ## Other rules
+- What has begun goes by the machine's clock. If that's set back by over a minute, a session that had begun in that time counts as waiting again, and can be moved or canceled.
 - A new ledger has an empty tank, so the first booking has a mixing period before it.
 - A bath is mixed as late as it can be, just before the first session that needs it. If there's a long enough gap there, nobody moves.
 - Sessions use the bath in the order of their times, and not the order that they were booked in. So a booking can change the quote, the bath and the start of those after it.
