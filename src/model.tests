@@ -164,6 +164,8 @@ fn take_step(edit state: State, edit tx: Tx, edit model: Model, step: Step) -> L
         "too_much_film"
       } else if model.uses.any(use => use.start < start + minutes and start < use.end) {
         "room_in_use"
+      } else if model.waiting().count(use => use.member == member.name) >= 100 {
+        "too_many_bookings"
       } else {
         id = state.book(edit tx, at(start), minutes, film_of(pieces))
         new = Use { member: member.name, id, start, end: start + minutes, area }
@@ -260,4 +262,8 @@ test "so do they on a busy board" (
 ) {
   bookings = requests.map(each => Step.book(each.member, each.when, each.minutes, each.pieces))
   play(recipe, bookings + steps)
+}
+
+test "so do they once a member has 100 bookings to come" {
+  play(samples.recipe, List.filled(101, Step.book(:ann, :near_end(0, 1), 1, [:sheet_4x5])))
 }
