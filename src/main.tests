@@ -2,6 +2,7 @@
 // 2027-03-01, just after 09:00 UTC.
 import json
 import tasks
+import time
 import server/access_test { Customer }
 import server/request_search
 import server/two_worlds
@@ -311,6 +312,35 @@ test "a cancellation that puts off a replacement emails those whom that pushes" 
     wait(1m)
     expect bookings_of(bo) == ["14:00 bath 1 660s", "16:00 bath 2 480s"]
     expect since.outgoing_calls("MAIL").size == 1 and emails_to("bo", since).size == 1
+  })
+}
+
+test "a member can't keep pushing another's booking by booking and canceling" with scenarios {
+  with_server(() => {
+    (ann, bo) = (sign_up("ann"), sign_up("bo"))
+    _ = book(bo, "11:00", rolls: 1)
+    anns = "/bookings/{book(ann, "13:00", rolls: 1).text_at("id")}"
+    since = checkpoint()
+
+    // Bo uses up the bath in the minute before Ann's session, and then takes that back.
+    for round in 2..=201 {
+      anns_start = time.parse(ann.get(anns).text_at("start")) else panic("that's a time")
+      made = bo.post("/bookings", booking_json("{anns_start - 1m}", rolls: 23, minutes: 1))
+      expect made.status() == if round <= 200 { 201 } else { 429 }
+      if round <= 200 { expect cancel(bo, made) == 204 }
+    }
+
+    wait(1m)
+    expect emails_to("ann", since).size == 199
+
+    // A restart doesn't lift the limit, and it's only on Bo, for a day.
+    kill()
+    start([])
+    later = booking_json("2027-04-01T12:00:00Z", rolls: 1)
+    expect bo.post("/bookings", later).text_at("error") == "too_many_today"
+    expect book(ann, "12:00", rolls: 1).status() == 201
+    move_clock(24h)
+    expect bo.post("/bookings", later).status() == 201
   })
 }
 
