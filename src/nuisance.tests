@@ -1,0 +1,68 @@
+// Looks for a way in which one member could keep moving bookings and having emails sent. Each
+// change may be fair by itself, so this repeats a few of them for as long as a day.
+import server/jobs { Queue }
+import server/saved_state { Tx }
+import ./bath { Booking }
+import ./chemistry { Film }
+import ./notices { Outbox }
+import ./samples { at, recipe }
+import ./state { State }
+
+type Position = Int where 0 <= it <= 3  // among some bookings, counting back from the last
+type Gap = Int where 0 <= it <= 2
+type Rolls = Int where 1 <= it <= 3
+type Pause = Int where 0 <= it <= 80
+
+// Bo books a minute that ends `gap` minutes before one of Ann's sessions, perhaps cancels one of
+// his own, and waits `pause` seconds.
+data Round { before: Position, gap: Gap, rolls: Rolls, cancel: Position?, pause: Pause }
+type Rounds = List<Round> where 1 <= it.size <= 3
+
+fn booking_of(member_id: Str, position: Position, state: State) -> Booking? {
+  theirs = state.baths.all()
+    .values()
+    .flat_map(bath => bath.sessions.map(session => session.booking))
+    .filter(booking => booking.member_id == member_id)
+  if theirs.is_empty() { none } else { theirs[theirs.size - 1 - position % theirs.size] }
+}
+
+fn play(edit state: State, edit tx: Tx, round: Round) {
+  anns = booking_of("ann", round.before, state) else panic("Ann's bookings are never lost")
+  start = anns.start - (round.gap + 1) * 1m
+  _ = state.book(edit tx, start, 1, Film { rolls_35mm: round.rolls }) catch e {
+    expect e.status is 409 | 429
+  }
+
+  if round.cancel is some(position) and booking_of("bo", position, state) is some(bos) {
+    state.cancel(edit tx, bos.id)
+  }
+}
+
+// Bo may make 200 bookings in a day, and cancel each of them.
+fn expect_at_most_400_emails_each(rounds: Rounds) {
+  var state = State(), setup = saved_state.fake_tx("ann", at(0))
+  state.change_recipe(edit setup, recipe)
+  for minute in [2_000, 3_000, 3_060] {
+    _ = state.book(edit setup, at(minute), 60, Film { rolls_35mm: 1 })
+  }
+
+  var now = at(0), to_ann = 0, to_bo = 0
+  for i in 0..600 {
+    round = rounds[i % rounds.size]
+    now += round.pause * 1s + 1ms  // Each change needs a time of its own, to get a new id.
+    var tx = saved_state.fake_tx("bo", now)
+    play(edit state, edit tx, round)
+    to_ann += Outbox {}.count_for(tx, "ann")
+    to_bo += Outbox {}.count_for(tx, "bo")
+  }
+
+  expect to_ann <= 400 and to_bo <= 400
+}
+
+test "no round that a member repeats for a day sends anyone over 400 emails" {
+  (before, gap, rolls) = (each(0..3), each(0, 2), each(1..=3))
+  cancel: Position? = each(none, some(0), some(1))
+  expect_at_most_400_emails_each([Round { before, gap, rolls, cancel, pause: 0 }])
+}
+
+test "nor does a mix of them" (rounds: Rounds) { expect_at_most_400_emails_each(rounds) }
