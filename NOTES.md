@@ -15,6 +15,7 @@
 6. A session or a mixing period that has begun never changes.
 7. Only I can cancel my booking, and making or canceling one costs me none of my others.
 8. No other member is told that a booking is mine.
+9. No member can move my bookings, or have me emailed, without limit.
 
 ## Other rules
 - What has begun goes by the machine's clock. If that's set back by over a minute, a session that had begun in that time counts as waiting again, and can be moved or canceled.

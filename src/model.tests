@@ -20,12 +20,21 @@ data Use {
   recipe: Recipe? = none,
 }
 
-data Model { recipe: Recipe, uses: List<Use> = [], now_ms: Int = 0 }
+data Model {
+  recipe: Recipe,
+  uses: List<Use> = [],
+  now_ms: Int = 0,
+  made: List<(Member, Int)> = [],  // who made each booking, and at what `now_ms`
+}
 
 fn Model.minute(self) -> Int { @now_ms / 60_000 }
 
 fn Model.waiting(self) -> List<Use> {
   @uses.filter(use => use.member != "" and use.start > @minute())
+}
+
+fn Model.made_in_last_day(self, member: Member) -> Int {
+  @made.count(((maker, ms)) => maker == member and @now_ms - ms < 86_400_000)
 }
 
 data Tank { mixing: Use, recipe: Recipe, used: Int }
@@ -166,7 +175,10 @@ fn take_step(edit state: State, edit tx: Tx, edit model: Model, step: Step) -> L
         "room_in_use"
       } else if model.waiting().count(use => use.member == member.name) >= 100 {
         "too_many_bookings"
+      } else if model.made_in_last_day(member) >= 200 {
+        "too_many_today"
       } else {
+        model.made.push((member, model.now_ms))
         id = state.book(edit tx, at(start), minutes, film_of(pieces))
         new = Use { member: member.name, id, start, end: start + minutes, area }
         return model.reschedule(model.waiting() + [new])
@@ -188,6 +200,7 @@ fn take_step(edit state: State, edit tx: Tx, edit model: Model, step: Step) -> L
     }
     :leave(member) => {
       state.remove_member(edit tx, member.name)
+      model.made.retain(((maker, _)) => maker != member)
       model.reschedule(model.waiting().filter(use => use.member != member.name))
     }
     :change_recipe(recipe) => {
@@ -266,4 +279,9 @@ test "so do they on a busy board" (
 
 test "so do they once a member has 100 bookings to come" {
   play(samples.recipe, List.filled(101, Step.book(:ann, :near_end(0, 1), 1, [:sheet_4x5])))
+}
+
+test "so do they once a member has made 200 bookings in a day" {
+  round: List<Step> = [:book(:ann, :after(100), 1, [:sheet_4x5]), :cancel(:ann, 0)]
+  play(samples.recipe, List.filled(201, round).flat_map(steps => steps))
 }

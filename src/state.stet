@@ -19,6 +19,10 @@ const max_waiting = 5_000
 const max_waiting_per_member = 100
 const max_days_ahead = 366
 
+// Canceling a booking doesn't undo its pushes or its emails, so this counts canceled ones too. It
+// lets a member make all the bookings that they may have, cancel them, and make them again.
+const max_made_per_day = 200
+
 const default_recipe = Recipe {
   capacity: 1_920,
   base_seconds: 480,
@@ -38,11 +42,15 @@ pub BathIndexes is store.Indexes<Int, Bath> {
   }
 }
 
+// When a member made each of their latest bookings.
+data Made { times: List<Moment> }
+
 // Baths are numbered from 1, in the order that they're mixed. Only `replan` changes them.
 pub type State {
   pub readonly baths: store.Table<Int, Bath, store.InMemory, BathIndexes> = store.Table(),
   pub readonly recipe: Recipe = default_recipe,  // for the baths that have yet to be mixed
   pub readonly revision: Int = 0,  // goes up with each new plan, which tells open boards to refresh
+  made: store.Table<Text, Made> = store.Table(),  // by the member's id
 }
 
 pub State is store.Tables
@@ -114,6 +122,12 @@ fn State.waiting(self, now: Moment) -> List<Booking> {
     .filter(booking => not booking.has_begun(now))
 }
 
+// When the member made each booking in the 24 hours up to `now`.
+fn State.made_lately(self, member_id: Str, now: Moment) -> List<Moment> {
+  made = @made.get(member_id) else return []
+  made.times.filter(time => now - 24h < time <= now)
+}
+
 // ## Changing
 
 // Books a session for the member who is making the change, and returns its id. It starts later than
@@ -145,6 +159,7 @@ pub fn State.book(edit self, edit tx: Tx, start: Moment, minutes: Minutes, film:
   var waiting = @waiting(tx.now)
   @check_booking(booking, tx.now)
   check_quotas(waiting, tx.user_id)
+  @count_booking(tx.user_id, tx.now)
 
   place = waiting.partition_point(other => other.start < start)
   prove if was.is_valid() { is_place_for(start, waiting, place) } by {
@@ -200,6 +215,19 @@ fn check_quotas(waiting: [Booking], member_id: Str) {
   }
 }
 
+fn State.count_booking(edit self, member_id: Str, now: Moment) {
+  times = @made_lately(member_id, now)
+  if times.size >= max_made_per_day {
+    fail error.new(
+      429,
+      "you've made {max_made_per_day} bookings in the last 24 hours",
+      code: "too_many_today",
+    )
+  }
+
+  @made.put(member_id, Made { times: times + [now] })
+}
+
 pub fn State.cancel(edit self, edit tx: Tx, booking_id: Str) {
   spec now = old tx.now
   spec was = old self
@@ -238,6 +266,7 @@ pub fn State.remove_member(edit self, edit tx: Tx, member_id: Str) {
     @has_scheduled(was.to_come(now).filter(booking => booking.member_id != member_id), now)
   }
 
+  @made.remove(member_id)
   @replan(edit tx, @waiting(tx.now).filter(booking => booking.member_id != member_id))
 }
 

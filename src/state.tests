@@ -25,6 +25,24 @@ test "a member may have 100 bookings to come, and those that have begun don't co
   book_sheet(edit state, edit tx, 20_000)
 }
 
+test "a member may make all of their bookings twice in 24 hours, and can still cancel them" {
+  var state = State {}, tx = saved_state.fake_tx("ann", at(0))
+  for _ in 0..2 {
+    for i in 1..=100 { book_sheet(edit state, edit tx, 2_000 + i * 100) }
+    for each in state.waiting(at(0)) { state.cancel(edit tx, each.id) }
+  }
+
+  tx = saved_state.fake_tx("ann", at(1_440) - 1ms)
+  expect book_sheet(edit state, edit tx, 2_000) fails e and e.code == "too_many_today"
+
+  tx = saved_state.fake_tx("ann", at(1_440))
+  book_sheet(edit state, edit tx, 2_000)
+  expect state.made.get("ann") == some(Made { times: [at(1_440)] })
+
+  state.remove_member(edit tx, "ann")
+  expect not state.made.has("ann")
+}
+
 test "the board takes 5,000 bookings to come" {
   waiting = List.filled(5_000, booking("ann", 100, rolls: 1))
   check_quotas(waiting[1..], "bo")
@@ -164,6 +182,18 @@ test "a member makes or cancels one booking and keeps the rest, unless they have
 
   (bookings, is_allowed) = cases[each(0..cases.size)]
   before = ledger_of([(1, bath_with(0, [early, bos, late]))], 0)
-  rule = broken_rule(before, ledger_of([(1, bath_with(0, bookings))], 1), tx)
+  var after = ledger_of([(1, bath_with(0, bookings))], 1)
+  after.count_booking(ann, at(0))
+  rule = broken_rule(before, after, tx)
   expect if is_allowed { rule == "none" } else { rule.contains("keeps the rest") }
+}
+
+test "a new booking counts toward its member's limit for the day" {
+  (counted_before, counted_after, is_allowed) =
+    each((0, 1, true), (199, 200, true), (0, 0, false), (199, 1, false), (200, 201, false))
+  var before = State {}, after = ledger_of([(1, bath_with(0, [sheet_for("ann", 100)]))], 1)
+  before.made.put("ann", Made { times: List.filled(counted_before, at(0)) })
+  after.made.put("ann", Made { times: List.filled(counted_after, at(0)) })
+  rule = broken_rule(before, after, saved_state.fake_tx("ann", at(0)))
+  expect if is_allowed { rule == "none" } else { rule.contains("limit for the day") }
 }

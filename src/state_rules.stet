@@ -18,7 +18,7 @@ pub State is saved_state.Stored {
 
     // The rest is checked as each change is saved, and doesn't rely on the proofs or what they
     // assume.
-    State { baths, recipe: _, revision } = after
+    State { baths, recipe: _, revision, made: _ } = after
     are_baths_unchanged = baths.all_changes(before.baths, (_, _, _) => false)
 
     // A second plan would send a second email, and open boards only watch the revision.
@@ -54,6 +54,11 @@ pub State is saved_state.Stored {
       "a member whose booking moves is owed an email",
       are_moves_announced(was, now, tx),
     )
+
+    made = after.made_lately(tx.user_id, tx.now)
+    is_counted = made == before.made_lately(tx.user_id, tx.now) + [tx.now]
+    is_allowed = now.size <= was.size or (is_counted and made.size <= max_made_per_day)
+    tx.guard_rule("a new booking counts toward its member's limit for the day", is_allowed)
   }
 }
 

@@ -90,6 +90,7 @@ spec fn State.may_book(
   @is_bookable(start, minutes, film, now)
     and @to_come(now).count(booking => booking.member_id == member_id) < 100
     and @to_come(now).size < 5_000
+    and (@made.row(member_id)?.times else []).count(time => now - 24h < time <= now) < 200
 }
 
 spec fn State.is_bookable(self, start: Moment, minutes: Minutes, film: Film, now: Moment) -> Bool {
