@@ -361,6 +361,24 @@ test "an email outlasts a power loss and a long outage of the relay" with scenar
   })
 }
 
+test "an email that a relay refuses at its sending limit goes once the limit is lifted"
+    with scenarios {
+  with_server(() => {
+    ann = sign_up("ann")
+    _ = book(ann, "11:00", rolls: 1)
+    _ = ann.post("/bookings", booking_json("2027-03-05T12:00:00Z", rolls: 1))
+    set_peer("smtp", :status(550))
+    expect ann.post("/bookings", booking_json("2027-03-05T11:00:00Z", rolls: 23)).status() == 201
+    wait(24h)
+
+    since = checkpoint()
+    set_peer("smtp", :ok)
+    wait(2h)
+    expect emails_to("ann", since).size == 1
+    expect last_as_reply(emails_to("ann", since)).contains("Starts: Fri 5 Mar 2027 13:00 UTC")
+  })
+}
+
 test "an email that's still owed when its member leaves isn't sent, and others' are"
     with scenarios {
   with_server(() => {
