@@ -361,14 +361,24 @@ test "an email outlasts a power loss and a long outage of the relay" with scenar
   })
 }
 
-test "an email that a relay refuses at its sending limit goes once the limit is lifted"
+// Ann's booking for 12:00 on 5 March is pushed to 13:00, while the relay is doing this.
+fn push_booking_during(trouble: scenarios.PeerResponse) {
+  ann = sign_up("ann")
+  _ = book(ann, "11:00", rolls: 1)
+  _ = ann.post("/bookings", booking_json("2027-03-05T12:00:00Z", rolls: 1))
+  set_peer("smtp", trouble)
+  expect ann.post("/bookings", booking_json("2027-03-05T11:00:00Z", rolls: 23)).status() == 201
+}
+
+// A relay that's at its sending limit may answer 550, as it would for a bad address.
+test "whatever a relay does for a day, a member is then told of a session that's still to come"
     with scenarios {
+  set_time_limit(120s)
+  statuses = [421, 450, 451, 452, 500, 530, 535, 550, 551, 552, 553, 554]
+  troubles = statuses.map(code => scenarios.PeerResponse.status(code)) + [:down, :drop, :stall]
+  trouble = troubles[each(0..troubles.size)]
   with_server(() => {
-    ann = sign_up("ann")
-    _ = book(ann, "11:00", rolls: 1)
-    _ = ann.post("/bookings", booking_json("2027-03-05T12:00:00Z", rolls: 1))
-    set_peer("smtp", :status(550))
-    expect ann.post("/bookings", booking_json("2027-03-05T11:00:00Z", rolls: 23)).status() == 201
+    push_booking_during(trouble)
     wait(24h)
 
     since = checkpoint()
