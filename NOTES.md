@@ -32,6 +32,6 @@
 - A new booking that starts later than was asked counts as moved, so its member gets the email as well as the reply.
 - A change to a booking's development time or bath alone sends no email. The booking always shows its current quote.
 - Emails about different changes can arrive out of order, so each says to go by the latest start.
-- An email is tried until the relay takes it, unless the relay refuses the address or the member has left.
+- An email about a move is tried until the relay takes it, unless the member has left. If the relay refuses the address or the message, it's still tried until it's a week old, and then given up with a line in the log.
 - A new recipe applies from the next bath to be mixed, and may push bookings. The service won't start with a capacity that's too small for a waiting booking.
 - A forgotten password can't be reset yet.

@@ -6,6 +6,7 @@ import smtp
 import server/account
 import server/email_codes
 import server/http { Anyone, NoLimit, Request, Response, SignedIn }
+import server/jobs
 import server/members
 import server/verbs { Verbs }
 import ./mailer
@@ -37,11 +38,8 @@ fn request_code(_: Anyone<NoLimit>, request: Request, form: CodeRequest) -> Resp
 }
 
 fn send_code(to: smtp.Address, code: Str) {
-  mailer.send(
-    to,
-    "Your darkroom code",
-    "To join the darkroom, use this code within an hour: {code}",
-  )
+  text = "To join the darkroom, use this code within an hour: {code}"
+  jobs.require_sent(mailer.try_send(to, "Your darkroom code", text))
 }
 
 data Join is Json { email: Text, password: account.Password, code: Text }

@@ -1,7 +1,7 @@
 // Sends the service's email through the operator's SMTP relay.
+import error
 import settings
 import smtp
-import server/jobs
 import server/mail
 
 pub type Mailer { relay: mail.Relay, sender: smtp.Address }
@@ -17,9 +17,9 @@ pub fn from_settings() -> Mailer {
   }
 }
 
-// Makes one attempt, and fails unless the relay takes the email. Attempts that have the same `key`
-// get the same Message-ID, so pass one only if they all send the same text.
-pub fn send(to: smtp.Address, subject: Str, text: Str, key: Str = "") {
+// Makes one attempt. Attempts that have the same `key` get the same Message-ID, so pass one only if
+// they all send the same text.
+pub fn try_send(to: smtp.Address, subject: Str, text: Str, key: Str = "") -> error.Verdict<Text> {
   mailer = settings.Given<Mailer>.get()
   email = smtp.Mail {
     sender: smtp.Mailbox { name: "Darkroom", address: mailer.sender },
@@ -28,5 +28,5 @@ pub fn send(to: smtp.Address, subject: Str, text: Str, key: Str = "") {
     text,
   }
 
-  jobs.require_sent(mail.try_send_smtp(mailer.relay, key, email))
+  mail.try_send_smtp(mailer.relay, key, email)
 }

@@ -371,8 +371,7 @@ fn push_booking_during(trouble: scenarios.PeerResponse) {
 }
 
 // A relay that's at its sending limit may answer 550, as it would for a bad address.
-test "whatever a relay does for a day, a member is then told of a session that's still to come"
-    with scenarios {
+test "whatever a relay does for a day, the member is then told" with scenarios {
   set_time_limit(120s)
   statuses = [421, 450, 451, 452, 500, 530, 535, 550, 551, 552, 553, 554]
   troubles = statuses.map(code => scenarios.PeerResponse.status(code)) + [:down, :drop, :stall]
@@ -386,6 +385,18 @@ test "whatever a relay does for a day, a member is then told of a session that's
     wait(2h)
     expect emails_to("ann", since).size == 1
     expect last_as_reply(emails_to("ann", since)).contains("Starts: Fri 5 Mar 2027 13:00 UTC")
+  })
+}
+
+test "an email that's still refused after a week is given up" with scenarios {
+  with_server(() => {
+    push_booking_during(:status(550))
+    since = checkpoint()
+    wait(7 * 24h - 1m)
+    expect not since.was_logged("gave up")
+
+    wait(20m)
+    expect since.was_logged("gave up")
   })
 }
 

@@ -23,12 +23,22 @@ pub fn add_sender(edit router: http.Router<Text>) {
   })
 }
 
+// A relay that's at its sending limit may answer as it would for a bad address. A member's address
+// has had mail from us before, so a refusal isn't final until the email is this old.
+const refusal_grace = 7 * 24h
+
 fn send(job: jobs.Job<Notice>) {
   member = database.members().get(job.value.member_id) else return  // They have since left.
   to = smtp.Address.parse_international(member.name)
     else fail jobs.give_up(error.other("the member's name isn't an email address"))
   text = body(job.value.moves, settings.Given<Zone>.get())
-  mailer.send(to, "Your darkroom booking has moved", text, key: job.idempotency_key)
+  verdict = mailer.try_send(to, "Your darkroom booking has moved", text, key: job.idempotency_key)
+
+  if verdict is :give_up(refusal, _) and Clock.now() < job.added_at + refusal_grace {
+    fail error.other("{refusal}")  // The queue tries this again, unlike the refusal itself.
+  }
+
+  jobs.require_sent(verdict)
 }
 
 pub fn body(moves: [Move], local: Zone) -> Text {
