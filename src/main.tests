@@ -497,6 +497,24 @@ test "an open board is told when sessions shift or are canceled, and not otherwi
   })
 }
 
+test "an open board is told when the bath in the tank is replaced" with scenarios {
+  with_server(() => {
+    ann = sign_up("ann")
+    for time in ["11:00", "13:00"] { _ = book(ann, time, rolls: 24) }
+    live = ann.stream("/board/events")
+    expect live.next(2s).contains("changed")
+
+    move_clock(179m)  // The second bath is mixed from 12:00.
+    expect live.read_for(5s).is_empty()
+    expect ann.get("/board").int_at("baths.0.number") == 1
+
+    move_clock(1m)
+    expect ann.get("/board").int_at("baths.0.number") == 2
+    expect live.read_for(5s).map(event => event.contains("changed")) == [true]
+    live.close()
+  })
+}
+
 test "a new recipe applies from the next bath, is announced to those it pushes, and is kept"
     with scenarios {
   with_server(() => {
