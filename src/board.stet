@@ -67,7 +67,16 @@ pub fn board_view(state: State, viewer_id: Str, now: Moment) -> BoardView {
 
 // Sends a `changed` event at once and after each new plan, at which a client reads the board again.
 fn watch_board(caller: SignedIn<Text>, edit out: http.Stream, request: Request) {
-  updates.notify_on_change(request, caller.id, edit out, () => some(database.state().revision))
+  updates.notify_on_change(request, caller.id, edit out, () => {
+    some(database.state().board_version(Clock.now()))
+  })
+}
+
+// Each change to the ledger raises its revision. This shows that time can't change the board
+// unannounced either.
+pub proof fn version_tells_of_time(state: State, viewer_id: Str, then: Moment, now: Moment) {
+  require state.is_valid(), state.board_version(then) == state.board_version(now)
+  claim board_view(state, viewer_id, then) == board_view(state, viewer_id, now)
 }
 
 const baths_per_page = 10
