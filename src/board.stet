@@ -65,7 +65,7 @@ pub fn board_view(state: State, viewer_id: Str, now: Moment) -> BoardView {
   BoardView { baths: state.board(now).map(((number, bath)) => bath_view(number, bath, viewer_id)) }
 }
 
-// Sends a `changed` event at once and after each new plan, at which a client reads the board again.
+// Sends a `changed` event at once and when the board changes, at which a client reads it again.
 fn watch_board(caller: SignedIn<Text>, edit out: http.Stream, request: Request) {
   updates.notify_on_change(request, caller.id, edit out, () => {
     some(database.state().board_version(Clock.now()))

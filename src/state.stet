@@ -91,8 +91,9 @@ pub fn State.board(self, now: Moment) -> List<(Int, Bath)> {
   @baths.all().from(@current_number(now)).to_list()
 }
 
-// What an open board watches.
-pub fn State.board_version(self, _now: Moment) -> Int { @revision }
+// What an open board watches. It changes with each new plan, and when the next bath's mixing
+// begins.
+pub fn State.board_version(self, now: Moment) -> (Int, Int) { (@revision, @current_number(now)) }
 
 // The number of a booking's bath, and its session. Someone else's gets 404, as if it didn't exist.
 pub fn State.own_session(self, member_id: Str, booking_id: Str) -> (Int, Session) {
