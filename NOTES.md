@@ -18,7 +18,7 @@
 9. No member can move my bookings, or have me emailed, without limit.
 
 ## Other rules
-- What has begun goes by the machine's clock. If that's set back by over a minute, a session that had begun in that time counts as waiting again, and can be moved or canceled.
+- What has begun goes by the machine's clock. If that's set back by over a minute, a session that had begun in that time counts as waiting again, and can be moved or canceled. If it's too large for a capacity that has since been lowered, other bookings and cancellations get 503 until it has begun again.
 - A new ledger has an empty tank, so the first booking has a mixing period before it.
 - A bath is mixed as late as it can be, just before the first session that needs it. If there's a long enough gap there, nobody moves.
 - Sessions use the bath in the order of their times, and not the order that they were booked in. So a booking can change the quote, the bath and the start of those after it.

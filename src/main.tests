@@ -555,18 +555,20 @@ test "the service won't start with a capacity that's too small for a waiting boo
 test "if the clock is set back to before a session that no longer fits a bath, changes wait"
     with scenarios {
   with_server(() => {
-    ann = sign_up("ann")
+    (ann, bo) = (sign_up("ann"), sign_up("bo"))
     _ = book(ann, "11:00", rolls: 20)
+    _ = book(bo, "17:00", rolls: 1)
     small = book(ann, "15:00", rolls: 1)
     move_clock(125m)
     send_sigterm()
     start(["CAPACITY=800"])
 
     move_clock(-10m)
-    expect book(ann, "17:00", rolls: 1).text_at("error") == "clock_set_back"
+    expect book(ann, "16:00", rolls: 1).text_at("error") == "clock_set_back"
     expect cancel(ann, small) == 503
+    expect bo.call("DELETE", "/me", `{"password":"bo password"}`).status() == 204
 
-    move_clock(10m)
+    wait(20m)  // The session begins again, and then Bo's booking goes.
     expect book(ann, "17:00", rolls: 1).status() == 201
     expect cancel(ann, small) == 204
     expect bookings_of(ann) == ["11:00 bath 1 480s", "17:00 bath 1 780s"]

@@ -141,7 +141,7 @@ pub fn State.book(edit self, edit tx: Tx, start: Moment, minutes: Minutes, film:
   spec was = old self
   spec member_id = old tx.user_id
 
-  claim if was.is_valid() {
+  claim if was.is_valid() and all_fit(was.to_come(now), was.recipe) {
     succeeds == was.may_book(member_id, start, minutes, film, now)
   }
 
@@ -220,6 +220,8 @@ fn check_quotas(waiting: [Booking], member_id: Str) {
 }
 
 fn State.count_booking(edit self, member_id: Str, now: Moment) {
+  claim succeeds == (old self).has_allowance(member_id, now)
+
   times = @made_lately(member_id, now)
   if times.size >= max_made_per_day {
     fail error.new(
@@ -237,7 +239,9 @@ pub fn State.cancel(edit self, edit tx: Tx, booking_id: Str) {
   spec was = old self
 
   // It isn't refused if there's such a booking, and it's the caller's and hasn't begun.
-  claim if was.is_valid() and may_cancel(was.ledger(), old tx.user_id, booking_id, now) { succeeds }
+  claim if was.is_valid() and all_fit(was.to_come(now), was.recipe) {
+    if may_cancel(was.ledger(), old tx.user_id, booking_id, now) { succeeds }
+  }
 
   // Just one booking goes, which is the one that was named, is the caller's, and hasn't begun.
   claim if was.is_valid() and succeeds {
@@ -266,7 +270,8 @@ pub fn State.remove_member(edit self, edit tx: Tx, member_id: Str) {
 
   require member_id == tx.user_id and has_left(tx)
 
-  claim if was.is_valid() {
+  claim if was.is_valid() and all_fit(was.to_come(now), was.recipe) { succeeds }
+  claim if was.is_valid() and succeeds {
     @has_scheduled(was.to_come(now).filter(booking => booking.member_id != member_id), now)
   }
 
@@ -305,12 +310,13 @@ fn State.replan(edit self, edit tx: Tx, waiting: [Booking]) {
   proved require every booking in waiting { tx.now < booking.start }
   proved require if @is_valid() { may_ask(tx.user_id, has_left(tx), @to_come(tx.now), waiting) }
 
-  claim if was.is_valid() { is_fair_change(was, self, tx.user_id, has_left(tx), now) }
-  claim if was.is_valid() { @has_scheduled(waiting, now) }
-  claim @recipe == was.recipe and @revision == was.revision + 1
+  claim succeeds == all_fit(waiting, was.recipe)
+  claim if was.is_valid() and succeeds { is_fair_change(was, self, tx.user_id, has_left(tx), now) }
+  claim if was.is_valid() and succeeds { @has_scheduled(waiting, now) }
+  claim if succeeds { @recipe == was.recipe and @revision == was.revision + 1 }
 
   // What's saved is the plan, and it's made from the tank as it is now, by the current recipe.
-  claim if was.is_valid() {
+  claim if was.is_valid() and succeeds {
     any plan.lay_out(in_tank, given, recipe, soonest) returned planned {
       (given, recipe, soonest) == (waiting, was.recipe, now.round_up(1m))
         and any over in 0..=was.ledger().size {
@@ -318,6 +324,15 @@ fn State.replan(edit self, edit tx: Tx, waiting: [Booking]) {
             and @ledger() == was.ledger()[..over] + planned.baths
         }
     }
+  }
+
+  // Each change leaves only bookings that fit. But one that had begun when the capacity was lowered
+  // is waiting again if the clock has since been set back, and no plan can hold it.
+  if waiting.any(booking => booking.film.area() > @recipe.capacity) {
+    fail error.unavailable(
+      "the clock has gone back to before a session that's too large for today's capacity",
+      code: "clock_set_back",
+    )
   }
 
   first = @current_number(tx.now)

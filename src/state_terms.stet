@@ -20,6 +20,12 @@ pub proof fn new_ledger_is_valid() { claim State {}.is_valid() }
 // Every booking in the whole ledger that has yet to begin, in order.
 spec fn State.to_come(self, now: Moment) -> [Booking] { bookings_of(upcoming(@ledger(), now)) }
 
+// Every change leaves this true of the bookings to come, so only a clock that's set back can undo
+// it.
+spec fn all_fit(bookings: [Booking], recipe: Recipe) -> Bool {
+  bookings.all(booking => booking.film.area() <= recipe.capacity)
+}
+
 // ## Changes
 
 // Whether the sessions to come are just those of `placements`, each in the bath that it says.
@@ -66,6 +72,7 @@ spec fn is_fair_change(
   after.is_valid()
     and after.revision == before.revision + 1
     and keeps_past_of(before.ledger(), after.ledger(), now)
+    and all_fit(after.to_come(now), after.recipe)
     and any wanted: List<Booking> {
       may_ask(member_id, is_gone, before.to_come(now), wanted)
         and are_pushed(wanted, after.to_come(now))
@@ -90,7 +97,11 @@ spec fn State.may_book(
   @is_bookable(start, minutes, film, now)
     and @to_come(now).count(booking => booking.member_id == member_id) < 100
     and @to_come(now).size < 5_000
-    and (@made.row(member_id)?.times else []).count(time => now - 24h < time <= now) < 200
+    and @has_allowance(member_id, now)
+}
+
+spec fn State.has_allowance(self, member_id: Str, now: Moment) -> Bool {
+  (@made.row(member_id)?.times else []).count(time => now - 24h < time <= now) < 200
 }
 
 spec fn State.is_bookable(self, start: Moment, minutes: Minutes, film: Film, now: Moment) -> Bool {
