@@ -21,7 +21,7 @@ pub State is saved_state.Stored {
     State { baths, recipe: _, revision, made: _ } = after
     are_baths_unchanged = baths.all_changes(before.baths, (_, _, _) => false)
 
-    // A second plan would send a second email, and open boards only watch the revision.
+    // A second plan would send a second email, and open boards learn of a plan by the revision.
     is_one_plan =
       revision == before.revision + 1 or (revision == before.revision and are_baths_unchanged)
     tx.guard_rule("the ledger changes by one new plan at a time", is_one_plan)
