@@ -1,15 +1,9 @@
 # Notes
 
 ## Open questions
-- **Does developer age by the calendar too?** The spec only measures use, so a bath ages by the film that it has developed and never expires by date.
-- **May one booking's quote go down?** "Never decreases" is read as: from each session to the next in a bath. If an earlier session is canceled, the later ones meet fresher developer, and their quotes drop to match. Keeping the old quote would overdevelop their film.
 - **Who counts as a member?** The spec doesn't say, so anyone who can reach the service and confirm an email address may join, and the operator can't remove them or their bookings. Every limit is per account, and four accounts can book the whole year. Joining by invitation would stop that.
-- **Is a rare second copy of an email acceptable?** If the relay takes an email and its answer is lost, the service can't tell whether it went. It sends it again with the same Message-ID, since a member who is never told would miss their session.
-- **Should a pushed booking go back when the cause is canceled?** It stays, since its member has been told the new time. So by booking and canceling, one account can still push someone's session by about 200 mixing periods a day, with an email each time. Going back, or a lower limit for changes that push others, would curb that.
 - **Should a session be at least as long as its development time?** The member chooses its length, which may be a minute, and it isn't lengthened when the quote grows. So a member can overrun into the next session. Lengthening it would push others.
 - **Should a new quote be emailed?** The spec only asks for an email about a move, so a change to a booking's development time or bath alone sends none. Someone who goes by the 8 minutes that they were first told may by then need nearly 14. The booking always shows its current quote.
-- **May a booking take the time of a planned mixing period?** It's refused, even if it would have moved that period. So on a new ledger nobody can book the hour before the first session, until an earlier one is booked.
-- **Which is worse, a clock that's set back or one that was fast?** What has begun goes by the machine's clock. If that's set back by over a minute, or at all while the service is stopped, a session that had begun in that time can be moved or canceled, and its film is then no longer charged. Never letting time go back would prevent that, but a clock that was once a year fast would then close the room for a year.
 - **How does a member get back in after forgetting their password?** They can't yet, so nor can they cancel their bookings. A reset by email could be added.
 
 ## What must always hold
@@ -24,6 +18,11 @@
 9. There's a limit to how often one member can move my bookings, or have me emailed, in a day.
 
 ## Other rules
+- A bath ages by the film that it has developed, and for now not by the calendar.
+- "Never decreases" means from each session to the next in a bath. If an earlier session is canceled, the later ones meet fresher developer, and their quotes drop to match.
+- A pushed booking stays put when its cause is canceled. The limit of 200 bookings a day is what bounds such pushes.
+- A planned mixing period can't be booked over, even by a booking that would have moved it.
+- The machine's clock decides what has begun. If it's set back by over a minute, or at all while the service is stopped, a session that had begun in that time can be moved or canceled again.
 - If the clock is set back to before a session that's too large for a capacity that has since been lowered, other bookings and cancellations get 503 until that session has begun again.
 - A new ledger has an empty tank, so the first booking has a mixing period before it.
 - A bath is mixed as late as it can be, just before the first session that needs it. If there's a long enough gap there, nobody moves.
@@ -33,6 +32,7 @@
 - A cancellation can put a replacement off to a point where there's no gap for it, and so can push other bookings.
 - When a member leaves, their waiting bookings are canceled. Their past sessions stay in the ledger, without their address.
 - A new booking that starts later than was asked counts as moved, so its member gets the email as well as the reply.
+- If the relay takes an email and its answer is lost, the email is sent again, so there's a rare second copy.
 - Emails about different changes can arrive out of order, so each says to go by the latest start.
 - An email about a move is tried until the relay takes it, unless the member has left. If the relay refuses the address or the message, it's still tried until it's a week old, and then given up with a line in the log.
 - A new recipe applies from the next bath to be mixed, and may push bookings. The service won't start with a capacity that's too small for a waiting booking.
