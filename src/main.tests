@@ -1,6 +1,5 @@
 // These tests run the real server on a simulated network, disk and clock. Each begins on
 // 2027-03-01, just after 09:00 UTC.
-import json
 import tasks
 import time
 import server/access_test { Customer }
@@ -10,35 +9,9 @@ import server/scenarios {
   Checkpoint, OutgoingCall, Reply, TestClient, anonymous, as_user, becomes_true, checkpoint, kill,
   last_as_reply, mail_relay_address, move_clock, power_loss, send_sigterm, set_peer, start, wait,
 }
-
-fn with_server(scene: fn()) {
-  settings = ["SMTP={mail_relay_address("smtp")}", "MAIL_FROM=darkroom@example.com"]
-  scenarios.run(main, settings: settings.map(setting => setting[..]), scene)
-}
-
-fn mailed_code(name: Str) -> Text {
-  since = checkpoint()
-  expect anonymous()
-      .post("/codes", json.object().put("email", "{name}@example.com").finish())
-      .status()
-    == 202
-  expect becomes_true(20s, () => not since.outgoing_calls("MAIL {name}@example.com").is_empty())
-  email = last_as_reply(since.outgoing_calls("MAIL {name}@example.com"))
-  email.body.words().last() else panic("the email is empty")
-}
-
-fn login_json(name: Str) -> json.Writer {
-  json.object().put("email", "{name}@example.com").put("password", "{name} password")
-}
-
-fn join(name: Str, code: Str) -> Reply {
-  anonymous().post("/join", login_json(name).put("code", code).finish())
-}
-
-fn sign_up(name: Str) -> TestClient { as_user(name).with_login(join(name, mailed_code(name))) }
-
-fn log_in(name: Str) -> TestClient {
-  as_user(name).with_login(anonymous().post("/login", login_json(name).finish()))
+import ./scenes {
+  book, booking_json, bookings_of, cancel, emails_to, join, log_in, login_json, mailed_code,
+  sign_up, today, with_server,
 }
 
 test "only the owner of an address can join with it" with scenarios {
@@ -59,29 +32,6 @@ test "a new ledger's board is empty, and only members see it" with scenarios {
   with_server(() => {
     expect anonymous().get("/board").status() == 401
     expect sign_up("ann").get("/board").int_at("baths.size") == 0
-  })
-}
-
-fn booking_json(start: Str, rolls: Int, minutes: Int = 60) -> Text {
-  film = json.object().put("rolls_35mm", rolls)
-  json.object().put("start", start).put("minutes", minutes).object("film", film).finish()
-}
-
-// A time on the day that the scene begins, as the server writes it.
-fn today(time: Str) -> Text { "2027-03-01T{time}:00.000Z" }
-
-// Asks for an hour today.
-fn book(member: TestClient, time: Str, rolls: Int) -> Reply {
-  member.post("/bookings", booking_json(today(time), rolls))
-}
-
-// The start, bath and development time of each of the member's bookings.
-fn bookings_of(member: TestClient) -> List<Text> {
-  reply = member.get("/bookings")
-  List.filled_by(reply.int_at("bookings.size"), i => {
-    start = reply.text_at("bookings.{i}.start")
-    seconds = reply.int_at("bookings.{i}.development_seconds")
-    "{start[11..16]} bath {reply.int_at("bookings.{i}.bath")} {seconds}s"
   })
 }
 
@@ -216,10 +166,6 @@ test "the ledger keeps the baths that have left the board, newest first" with sc
   })
 }
 
-fn cancel(member: TestClient, made: Reply) -> Int {
-  member.delete("/bookings/{made.text_at("id")}").status()
-}
-
 test "canceling gives the film back to the bath, but makes nobody's session earlier"
     with scenarios {
   with_server(() => {
@@ -270,10 +216,6 @@ test "a member who leaves frees their later times, and their past film stays cha
     expect ann.call("DELETE", "/me", `{"password":"ann password"}`).status() == 204
     expect becomes_true(10s, () => bookings_of(bo) == ["15:00 bath 1 540s"])
   })
-}
-
-fn emails_to(name: Str, since: Checkpoint) -> List<OutgoingCall> {
-  since.outgoing_calls("MAIL {name}@example.com")
 }
 
 test "each member whose bookings moved gets one email, and nobody else does" with scenarios {

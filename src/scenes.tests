@@ -1,0 +1,69 @@
+// The steps that several files' scenes share. A scene runs the real server on a simulated network,
+// disk and clock, and begins on 2027-03-01, just after 09:00 UTC.
+import json
+import server/scenarios {
+  Checkpoint, OutgoingCall, Reply, TestClient, anonymous, as_user, becomes_true, checkpoint,
+  last_as_reply, mail_relay_address,
+}
+import ./main
+
+pub fn with_server(scene: fn()) {
+  settings = ["SMTP={mail_relay_address("smtp")}", "MAIL_FROM=darkroom@example.com"]
+  scenarios.run(main.main, settings: settings.map(setting => setting[..]), scene)
+}
+
+pub fn mailed_code(name: Str) -> Text {
+  since = checkpoint()
+  expect anonymous()
+      .post("/codes", json.object().put("email", "{name}@example.com").finish())
+      .status()
+    == 202
+  expect becomes_true(20s, () => not since.outgoing_calls("MAIL {name}@example.com").is_empty())
+  email = last_as_reply(since.outgoing_calls("MAIL {name}@example.com"))
+  email.body.words().last() else panic("the email is empty")
+}
+
+pub fn login_json(name: Str) -> json.Writer {
+  json.object().put("email", "{name}@example.com").put("password", "{name} password")
+}
+
+pub fn join(name: Str, code: Str) -> Reply {
+  anonymous().post("/join", login_json(name).put("code", code).finish())
+}
+
+pub fn sign_up(name: Str) -> TestClient { as_user(name).with_login(join(name, mailed_code(name))) }
+
+pub fn log_in(name: Str) -> TestClient {
+  as_user(name).with_login(anonymous().post("/login", login_json(name).finish()))
+}
+
+pub fn booking_json(start: Str, rolls: Int, minutes: Int = 60) -> Text {
+  film = json.object().put("rolls_35mm", rolls)
+  json.object().put("start", start).put("minutes", minutes).object("film", film).finish()
+}
+
+// A time on the day that the scene begins, as the server writes it.
+pub fn today(time: Str) -> Text { "2027-03-01T{time}:00.000Z" }
+
+// Asks for an hour today.
+pub fn book(member: TestClient, time: Str, rolls: Int) -> Reply {
+  member.post("/bookings", booking_json(today(time), rolls))
+}
+
+// The start, bath and development time of each of the member's bookings.
+pub fn bookings_of(member: TestClient) -> List<Text> {
+  reply = member.get("/bookings")
+  List.filled_by(reply.int_at("bookings.size"), i => {
+    start = reply.text_at("bookings.{i}.start")
+    seconds = reply.int_at("bookings.{i}.development_seconds")
+    "{start[11..16]} bath {reply.int_at("bookings.{i}.bath")} {seconds}s"
+  })
+}
+
+pub fn cancel(member: TestClient, made: Reply) -> Int {
+  member.delete("/bookings/{made.text_at("id")}").status()
+}
+
+pub fn emails_to(name: Str, since: Checkpoint) -> List<OutgoingCall> {
+  since.outgoing_calls("MAIL {name}@example.com")
+}
