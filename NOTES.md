@@ -3,19 +3,19 @@
 ## Open questions
 - **Who counts as a member?** The spec doesn't say, so anyone who can reach the service and confirm an email address may join, and the operator can't remove them or their bookings. Every limit is per account, and four accounts can book the whole year. Joining by invitation would stop that.
 - **Should a session be at least as long as its development time?** The member chooses its length, which may be a minute, and it isn't lengthened when the quote grows. So a member can overrun into the next session. Lengthening it would push others.
-- **Should a new quote be emailed?** The spec only asks for an email about a move, so a change to a booking's development time or bath alone sends none. Someone who goes by the 8 minutes that they were first told may by then need nearly 14. The booking always shows its current quote.
 - **How does a member get back in after forgetting their password?** They can't yet, so nor can they cancel their bookings. A reset by email could be added.
 
 ## What must always hold
 1. A bath is never charged more film than it's rated for.
 2. Each session in a bath is quoted a longer development time than the one before it, and the first in a fresh bath gets the base time.
 3. Nobody has the room while someone else does, or while a bath is being mixed.
-4. If my bookings move, I get one email about that change. If they don't, I get none.
+4. If my bookings move, I get one email about that change. If they don't, I get none about it, even if my quote changed.
 5. A replacement never loses my booking, shortens it, makes it earlier or lets a later one overtake it.
 6. A session or a mixing period that has begun never changes.
 7. Only I can cancel my booking, and making or canceling one costs me none of my others.
 8. No other member is told that a booking is mine.
 9. There's a limit to how often one member can move my bookings, or have me emailed, in a day.
+10. The time in my "Your development time" email is the one that the ledger keeps for that session, and I get one for each session.
 
 ## Other rules
 - A bath ages by the film that it has developed, and for now not by the calendar.
@@ -35,4 +35,6 @@
 - If the relay takes an email and its answer is lost, the email is sent again, so there's a rare second copy.
 - Emails about different changes can arrive out of order, so each says to go by the latest start.
 - An email about a move is tried until the relay takes it, unless the member has left. If the relay refuses the address or the message, it's still tried until it's a week old, and then given up with a line in the log.
+- The email with a development time is tried at least every half minute until its session ends, even if the relay refuses it. A member who has left doesn't get it.
+- If the clock is set back and a session begins again, its member gets a second such email only if its start, bath or time has changed.
 - A new recipe applies from the next bath to be mixed, and may push bookings. The service won't start with a capacity that's too small for a waiting booking.

@@ -17,6 +17,7 @@ import ./mailer
 import ./notice_mail
 import ./notices
 import ./privacy
+import ./quotes
 import ./recipe_settings
 import ./state { database }
 
@@ -26,11 +27,15 @@ claim never uses notices.queue except [state.State.replan]
 claim never uses notices.post except [notices.queue]
 claim before jobs.Queue.add<notices.Outbox>(_, _, _, _) inside notices.post { true }
 
+// The same goes for `announce_quote` and the emails that give a development time.
+claim never uses quotes.post except [state.State.announce_quote]
+claim before jobs.Queue.add<quotes.Outbox>(_, _, _, _) inside quotes.post { true }
+
 fn add_routes(edit router: http.Router<Text>) {
   accounts.add_routes(edit router)
   board.add_routes(edit router)
   bookings.add_routes(edit router)
-  notice_mail.add_sender(edit router)
+  notice_mail.add_senders(edit router)
   router.health("/healthz", () => true)
 }
 

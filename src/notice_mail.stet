@@ -1,4 +1,4 @@
-// Writes and sends the email that tells a member that their bookings have moved.
+// Writes and sends the emails that tell a member of a move, or of their development time.
 import error
 import settings
 import smtp
@@ -8,7 +8,8 @@ import server/http
 import server/jobs { Queue }
 import ./mailer
 import ./notices { Move, Notice, Outbox }
-import ./state { database }
+import ./quotes { Quote }
+import ./state { database, State }
 
 // The darkroom's time zone, in which the emails give their times.
 pub fn zone_from_settings() -> Zone {
@@ -16,23 +17,45 @@ pub fn zone_from_settings() -> Zone {
     else Zone.new_utc()
 }
 
-pub fn add_sender(edit router: http.Router<Text>) {
+pub fn add_senders(edit router: http.Router<Text>) {
   // However long the relay is down, the member is still owed their email.
   router.background(() => {
-    Outbox {}.run_calls(database, :one_peer, send, jobs.Options { give_up: :not_ever })
+    Outbox {}.run_calls(database, :one_peer, send_notice, jobs.Options { give_up: :not_ever })
   })
+
+  // Sessions begin on the minute. Their emails are only of use until they end, so the tries stay
+  // close together.
+  router.background(() => jobs.every(database, "announce quotes", 1m, State.announce_quote))
+  router.background(() => {
+    options = jobs.Options { waits: jobs.doubling(1s, 30s) }
+
+    // allow(mass-assignment): only `announce_quote` writes these jobs.
+    quotes.Outbox {}.run_calls(database, :exact, send_quote, options)
+  })
+}
+
+fn send_notice(job: jobs.Job<Notice>) {
+  text = body(job.value.moves, settings.Given<Zone>.get())
+  send(job, job.value.member_id, "Your darkroom booking has moved", text)
+}
+
+fn send_quote(job: jobs.Job<Quote>) {
+  quote = job.value
+
+  // Only a clock that's set back lets the session change while its email waits.
+  if quote.end <= Clock.now() or database.state().quote_at(quote.start) != some(quote) { return }
+  send(job, quote.member_id, "Your development time", quote_body(quote, settings.Given<Zone>.get()))
 }
 
 // A relay that's at its sending limit may answer as it would for a bad address. A member's address
 // has had mail from us before, so a refusal isn't final until the email is this old.
 const refusal_grace = 7 * 24h
 
-fn send(job: jobs.Job<Notice>) {
-  member = database.members().get(job.value.member_id) else return  // They have since left.
+fn send<T>(job: jobs.Job<T>, member_id: Str, subject: Str, text: Str) {
+  member = database.members().get(member_id) else return  // They have since left.
   to = smtp.Address.parse_international(member.name)
     else fail jobs.give_up(error.other("the member's name isn't an email address"))
-  text = body(job.value.moves, settings.Given<Zone>.get())
-  verdict = mailer.try_send(to, "Your darkroom booking has moved", text, key: job.idempotency_key)
+  verdict = mailer.try_send(to, subject, text, key: job.idempotency_key)
 
   if verdict is :give_up(refusal, _) and Clock.now() < job.added_at + refusal_grace {
     fail error.other("{refusal}")  // The queue tries this again, unlike the refusal itself.
@@ -58,9 +81,20 @@ fn describe(move: Move, local: Zone) -> Text {
     Your booking for {show(move.old_start, local)} has moved.
       Starts: {show(move.start, local)}
       Ends: {show(move.end, local)}
-      Development time: {move.development_seconds / 60} min {move.development_seconds % 60} s
+      Development time: {minutes_and_seconds(move.development_seconds)}
       Its bath is mixed from {show(move.mixing_start, local)} to {show(move.mixing_end, local)}.
     """
 }
+
+fn quote_body(quote: Quote, local: Zone) -> Text {
+  """
+    Your session has begun, so its development time is now final.
+      Starts: {show(quote.start, local)}
+      Bath: {quote.bath}
+      Development time: {minutes_and_seconds(quote.development_seconds)}
+    """
+}
+
+fn minutes_and_seconds(seconds: Int) -> Text { "{seconds / 60} min {seconds % 60} s" }
 
 fn show(moment: Moment, local: Zone) -> Text { local.format("%a %-d %b %Y %H:%M %Z", moment) }

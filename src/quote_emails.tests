@@ -1,7 +1,8 @@
 // The email that gives a member their development time as their session begins.
 import time
 import server/scenarios {
-  Checkpoint, OutgoingCall, Reply, TestClient, checkpoint, kill, move_clock, start, wait,
+  Checkpoint, OutgoingCall, Reply, TestClient, becomes_true, checkpoint, kill, move_clock,
+  send_sigterm, set_peer, start, wait,
 }
 import ./scenes { booking_json, cancel, emails_to, sign_up, with_server }
 
@@ -26,14 +27,12 @@ fn reach(moment: Moment) {
 
 // The start, bath and time in each such email that the member has had.
 fn quotes_to(name: Str, since: Checkpoint) -> List<Text> {
-  quote_emails_to(name, since).map(email => {
-    start = line_after("Starts: Mon 8 Mar 2027 ", email)
-    "{start}, bath {line_after("Bath: ", email)}, {line_after("Development time: ", email)}"
-  })
-}
-
-fn quote_emails_to(name: Str, since: Checkpoint) -> List<OutgoingCall> {
-  emails_to(name, since).filter(email => email.header("subject") == "Your development time")
+  emails_to(name, since)
+    .filter(email => email.header("subject") == "Your development time")
+    .map(email => {
+      start = line_after("Starts: Mon 8 Mar 2027 ", email)
+      "{start}, bath {line_after("Bath: ", email)}, {line_after("Development time: ", email)}"
+    })
 }
 
 fn line_after(label: Str, email: OutgoingCall) -> Text {
@@ -61,6 +60,124 @@ test "a member is emailed their real development time as their session begins" {
     start([])
     wait(5m)
     expect since.outgoing_calls("MAIL").size == 2
+  })
+}
+
+test "a pushed session gets its email at its real start, and a canceled one never" {
+  with_server(() => {
+    (ann, bo, cy) = (sign_up("ann"), sign_up("bo"), sign_up("cy"))
+    since = checkpoint()
+    _ = book(bo, at("17:00"), rolls: 23)
+    expect moment_of(book(ann, at("18:00"), rolls: 2).text_at("start")) == at("19:00")
+    expect cancel(cy, book(cy, at("21:00"), rolls: 1)) == 204
+
+    reach(at("18:00"))
+    expect emails_to("ann", since) is [moved] and moved.contains("has moved")
+    reach(at("19:00"))
+    expect quotes_to("ann", since) == ["19:00 UTC, bath 2, 8 min 0 s"]
+    reach(at("21:00"))
+    expect emails_to("cy", since).is_empty() and emails_to("ann", since).size == 2
+  })
+}
+
+// Ann books an hour from 18:00, and it's now 17:50.
+fn await_anns_session() -> Checkpoint {
+  _ = book(sign_up("ann"), at("18:00"), rolls: 1)
+  reach(at("17:50"))
+  checkpoint()
+}
+
+const anns_quote = "18:00 UTC, bath 1, 8 min 0 s"
+
+test "if the service was stopped, the email is sent late, unless the session has ended" {
+  (back, count) = each(("18:30", 1), ("18:59", 1), ("19:00", 0), ("19:10", 0))
+  with_server(() => {
+    since = await_anns_session()
+    send_sigterm()
+    move_clock(at(back) - now())
+    start([])
+    wait(5s)
+    expect quotes_to("ann", since).size == count
+
+    wait(5m)
+    expect quotes_to("ann", since) == List<Text>.filled(count, anns_quote)
+  })
+}
+
+test "once a relay is back, the email follows within a minute, unless the session has ended" {
+  set_time_limit(120s)
+  statuses = [421, 450, 451, 452, 530, 535, 550, 554]
+  troubles = statuses.map(code => scenarios.PeerResponse.status(code)) + [:down, :drop]
+  trouble = troubles[each(0..troubles.size)]
+  (back, count) = each(("18:58", 1), ("19:00", 0))
+  with_server(() => {
+    _ = await_anns_session()
+    set_peer("smtp", trouble)
+    wait(at(back) - now())
+
+    since = checkpoint()
+    set_peer("smtp", :ok, optional: count == 0)
+    wait(1m)
+    expect quotes_to("ann", since).size == count
+
+    wait(10m)
+    expect quotes_to("ann", since) == List<Text>.filled(count, anns_quote)
+  })
+}
+
+// A relay may take that long to confirm an email that it's going to deliver.
+test "if a relay takes the email and says nothing, it's sent again after ten minutes" {
+  with_server(() => {
+    _ = await_anns_session()
+    set_peer("smtp", :stall)
+    reach(at("18:00"))
+    since = checkpoint()
+    set_peer("smtp", :ok)
+    wait(9m)
+    expect emails_to("ann", since).is_empty()
+
+    wait(1m)
+    expect quotes_to("ann", since) == [anns_quote]
+  })
+}
+
+test "whatever fails as a session begins, its member gets the one email" {
+  set_time_limit(5m)
+  with_server(() => {
+    since = await_anns_session()
+    reach(at("17:59"))
+    simulate(() => wait(7s))
+    expect becomes_true(20m, () => not emails_to("ann", since).is_empty())
+
+    // If the relay's answer was lost, the same email is sent again, under the same id.
+    wait(2m)
+    expect Set.of(emails_to("ann", since).map(email => email.header("message-id"))).size == 1
+    expect quotes_to("ann", since).all(quote => quote == anns_quote)
+  })
+}
+
+test "if the clock is set back, a session that begins again gets an email only if it has changed" {
+  (is_changed, relay) = (each(false, true), each(scenarios.PeerResponse.ok, :down))
+  with_server(() => {
+    bo = sign_up("bo")
+    since = await_anns_session()
+    set_peer("smtp", relay)
+    reach(at("18:00"))
+    reach(at("12:00"))
+    if is_changed { expect book(bo, at("14:00"), rolls: 23).status() == 201 }
+
+    set_peer("smtp", :ok)
+    reach(at("18:00"))
+    wait(1m)
+    new_quote = "18:00 UTC, bath 1, 13 min 45 s"
+    expect quotes_to("ann", since)
+      == if not is_changed {
+        [anns_quote]
+      } else if relay is :ok {
+        [anns_quote, new_quote]
+      } else {
+        [new_quote]
+      }
   })
 }
 
@@ -101,11 +218,24 @@ fn sessions_of(member: TestClient) -> List<Kept> {
   kept
 }
 
+// Each member has been told of just their sessions that have begun.
+fn expect_told(members: [TestClient], since: Checkpoint) {
+  present = now()
+  for member in Member.all {
+    begun = sessions_of(members[Int(member)]).filter(kept => kept.start <= present)
+    expect quotes_to(member.name, since) == begun.map(kept => {
+      start = "{kept.start}"[11..16]
+      "{start} UTC, bath {kept.bath}, {kept.seconds / 60} min {kept.seconds % 60} s"
+    })
+  }
+}
+
 // Returns false if there's none to come.
-fn reach_next_session(members: [TestClient]) -> Bool {
+fn reach_next_session(members: [TestClient], since: Checkpoint) -> Bool {
   starts = members.flat_map(member => sessions_of(member)).map(kept => kept.start)
-  soon = now()
-  reach(starts.filter(start => soon < start).min() else return false)
+  present = now()
+  reach(starts.filter(start => present < start).min() else return false)
+  expect_told(members, since)
   true
 }
 
@@ -134,23 +264,12 @@ test "whatever is booked, each session's member is told what the ledger keeps, o
           start([])
         }
         :restart_with_new_recipe => start(["BASE_SECONDS=301", "MIXING_MINUTES=75"])
-        :reach_next_session => _ = reach_next_session(members)
+        :reach_next_session => _ = reach_next_session(members, since)
       }
     }
 
-    while reach_next_session(members) {}
+    while reach_next_session(members, since) {}
     wait(2m)
-
-    for member in Member.all {
-      sessions = sessions_of(members[Int(member)])
-      expect quotes_to(member.name, since) == sessions.map(kept => {
-        start = "{kept.start}"[11..16]
-        "{start} UTC, bath {kept.bath}, {kept.seconds / 60} min {kept.seconds % 60} s"
-      })
-
-      for i, email in quote_emails_to(member.name, since) {
-        expect 0s <= Moment.from_ms(email.at) - sessions[i].start < 1m
-      }
-    }
+    expect_told(members, since)
   })
 }

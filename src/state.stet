@@ -9,6 +9,7 @@ import ./bath { Bath, Booking, Period, Session, leaves_free }
 import ./chemistry { Film, Minutes, Recipe }
 import ./notices
 import ./plan
+import ./quotes { Quote }
 import ./timeline {
   are_in_turn, are_pushed, bookings_of, earlier_baths_are_over, is_in_tank, keeps_past_of,
   sessions_of, upcoming, upcoming_is_in_order, upcoming_joins,
@@ -51,6 +52,7 @@ pub type State {
   pub readonly recipe: Recipe = default_recipe,  // for the baths that have yet to be mixed
   pub readonly revision: Int = 0,  // goes up with each new plan, which tells open boards to refresh
   made: store.Table<Text, Made> = store.Table(),  // by the member's id
+  quoted: store.Table<Text, Quote> = store.Table(),  // what was queued, by the booking's id
 }
 
 pub State is store.Tables
@@ -108,6 +110,31 @@ pub fn State.own_session(self, member_id: Str, booking_id: Str) -> (Int, Session
     else panic("the index says that the booking is in this bath")
   if session.booking.member_id != member_id { fail error.not_found() }
   (number, session)
+}
+
+// The quote for the session that has the room at `moment`, if one does.
+pub fn State.quote_at(self, moment: Moment) -> Quote? {
+  claim if result is some(quote) {
+    quote.start <= moment < quote.end
+      and @baths.row(quote.bath) is some(bath)
+      and any session in bath.sessions { quotes.tells_of(quote, quote.bath, session) }
+  }
+
+  claim if @is_valid() {
+    every i in 0..@ledger().size {
+      every session in @ledger()[i].sessions {
+        if session.booking.start <= moment < session.booking.end() {
+          result is some(quote) and quotes.tells_of(quote, i + 1, session)
+        }
+      }
+    }
+  }
+
+  number = @current_number(moment)
+  proof if @is_valid() { only_tank_is_in_use(self, number, moment) }
+  bath = try @baths.get(number)
+  session = try bath.sessions.first_where(each => each.booking.start <= moment < each.booking.end())
+  quotes.quote_for(number, session)
 }
 
 // The bookings that have yet to begin, in order.
@@ -299,6 +326,26 @@ pub fn State.change_recipe(edit self, edit tx: Tx, recipe: Recipe) {
 
   @recipe = recipe
   @replan(edit tx, waiting)
+}
+
+// Queues the email for the session that's under way, unless it has had one. It only gets another if
+// the clock has been set back, and it has changed before beginning again.
+pub fn State.announce_quote(edit self, edit tx: Tx) {
+  spec was = old self
+  spec under_way = was.quote_at(old tx.now)
+  spec is_owed = under_way is some(quote) and was.quoted.row(quote.booking_id) != under_way
+
+  claim quotes.post.calls.size == if is_owed { 1 } else { 0 }
+  claim before quotes.post(_, posted) { under_way == some(posted) }
+  claim every id: Text {
+    @quoted.row(id)
+      == if under_way?.booking_id == some(id) { under_way } else { was.quoted.row(id) }
+  }
+
+  quote = @quote_at(tx.now) else return
+  if @quoted.get(quote.booking_id) == some(quote) { return }
+  @quoted.put(quote.booking_id, quote)
+  quotes.post(edit tx, quote)
 }
 
 // Keeps all that has begun, replaces the rest of the ledger with a plan for `waiting`, and queues

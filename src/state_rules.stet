@@ -12,13 +12,13 @@ pub State is saved_state.Stored {
     // This is proved of every route and job. `run_rules` skips it, for tests that break the rules.
     if not tx.skips_proof {
       proved require if before.is_valid() {
-        identical(after, before) or is_fair_change(before, after, tx.user_id, is_gone, tx.now)
+        has_same_ledger(before, after) or is_fair_change(before, after, tx.user_id, is_gone, tx.now)
       }
     }
 
     // The rest is checked as each change is saved, and doesn't rely on the proofs or what they
     // assume.
-    State { baths, recipe: _, revision, made: _ } = after
+    State { baths, recipe: _, revision, made: _, quoted: _ } = after
     are_baths_unchanged = baths.all_changes(before.baths, (_, _, _) => false)
 
     // A second plan would send a second email, and open boards learn of a plan by the revision.

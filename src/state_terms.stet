@@ -60,6 +60,11 @@ spec fn is_one_more(more: [Booking], fewer: [Booking], member_id: Str) -> Bool {
   }
 }
 
+// Whether they differ at most in their record of the emails that have been queued.
+spec fn has_same_ledger(before: State, after: State) -> Bool {
+  identical(after, State { ..before, quoted: after.quoted })
+}
+
 // What every change to the ledger comes to.
 spec fn is_fair_change(
   before: State,

@@ -152,3 +152,24 @@ proof fn board_shows_all_use(
     timeline.lies_within(baths[i])
   }
 }
+
+// A session that's under way is in the last bath whose mixing has begun.
+proof fn only_tank_is_in_use(state: State, current: Int, now: Moment) {
+  spec baths = state.ledger()
+
+  require state.is_valid()
+  require current == 1 or state.baths.row(current) is some(bath) and bath.mixing.start <= now
+  require every number: Int {
+    if number > current and state.baths.row(number) is some(bath) { now < bath.mixing.start }
+  }
+
+  claim every i in 0..baths.size {
+    every session in baths[i].sessions {
+      if session.booking.start <= now < session.booking.end() { i == current - 1 }
+    }
+  } by {
+    if current > 1 { earlier_baths_are_over(baths, current - 1, now) }
+    prove state.baths.row(i + 1) == some(baths[i])
+    timeline.lies_within(baths[i])
+  }
+}
