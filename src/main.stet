@@ -19,6 +19,7 @@ import ./notices
 import ./privacy
 import ./quotes
 import ./recipe_settings
+import ./roster
 import ./state { database }
 
 // Only `replan` saves a plan or queues its emails, so its claims cover every route and job.
@@ -54,6 +55,7 @@ fn main() {
   recipe = recipe_settings.read()
   with settings.Given = settings.give(mailer.from_settings()),
       settings.Given = settings.give(notice_mail.zone_from_settings()),
+      settings.Given = settings.give(roster.from_settings()),
       saved_state.Store = database.open(saved_state.Options { members: accounts.options }) {
     recipe.apply()
     cores.each(config.core_count(port), _ => {

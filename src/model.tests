@@ -1,13 +1,17 @@
 // Compares the ledger and its emails with a plain model, which is one list of the room's uses in
 // whole minutes. It shares no code with the planner.
+import settings
 import zone { Zone }
 import server/jobs { Queue }
 import server/saved_state { Tx }
 import ./chemistry { Film, Recipe }
 import ./notice_mail
 import ./notices { Outbox }
+import ./roster { Roster }
 import ./samples { at }
 import ./state { State }
+
+with settings.Given = settings.give(Roster.anyone())
 
 // A mixing period has no member, and has the recipe that it's mixed by.
 data Use {

@@ -1,12 +1,16 @@
 // Looks for a way in which one member could keep moving bookings and having emails sent. Each
 // change may be fair by itself, so this repeats a few of them for as long as a day.
+import settings
 import server/jobs { Queue }
 import server/saved_state { Tx }
 import ./bath { Booking }
 import ./chemistry { Film }
 import ./notices { Outbox }
+import ./roster { Roster }
 import ./samples { at, recipe }
 import ./state { State }
+
+with settings.Given = settings.give(Roster.anyone())
 
 type Position = Int where 0 <= it <= 3  // among some bookings, counting back from the last
 type Gap = Int where 0 <= it <= 2

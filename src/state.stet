@@ -2,6 +2,7 @@
 part state_rules, state_terms, proofs/state
 
 import error
+import settings
 import server/jobs { Queue }
 import server/saved_state { Tx }
 import server/store
@@ -10,6 +11,7 @@ import ./chemistry { Film, Minutes, Recipe }
 import ./notices
 import ./plan
 import ./quotes { Quote }
+import ./roster { Roster }
 import ./timeline {
   are_in_turn, are_pushed, bookings_of, earlier_baths_are_over, is_in_tank, keeps_past_of,
   sessions_of, upcoming, upcoming_is_in_order, upcoming_joins,
@@ -169,7 +171,7 @@ pub fn State.book(edit self, edit tx: Tx, start: Moment, minutes: Minutes, film:
   spec member_id = old tx.user_id
 
   claim if was.is_valid() and all_fit(was.to_come(now), was.recipe) {
-    succeeds == was.may_book(member_id, start, minutes, film, now)
+    succeeds == (is_listed(old tx) and was.may_book(member_id, start, minutes, film, now))
   }
 
   claim if was.is_valid() and succeeds {
@@ -356,6 +358,7 @@ fn State.replan(edit self, edit tx: Tx, waiting: [Booking]) {
 
   proved require every booking in waiting { tx.now < booking.start }
   proved require if @is_valid() { may_ask(tx.user_id, has_left(tx), @to_come(tx.now), waiting) }
+  proved require if @is_valid() and waiting.size > @to_come(tx.now).size { is_listed(tx) }
 
   claim succeeds == all_fit(waiting, was.recipe)
   claim if was.is_valid() and succeeds { is_fair_change(was, self, tx.user_id, has_left(tx), now) }

@@ -1,6 +1,8 @@
 import server/members
 import ./samples { at, booking, recipe }
 
+with settings.Given = settings.give(Roster.anyone())
+
 test "a bath leaves the board when the next one's mixing begins" {
   var state = State {}
   for number in 1..=3 { state.baths.insert(number, Bath(recipe, at(number * 100))) }

@@ -64,6 +64,11 @@ pub State is saved_state.Stored {
 
 fn has_left(tx: Tx) -> Bool { tx.members.get(tx.user_id) is none }
 
+// Whether the member who is making the change may book. No list has the empty address.
+fn is_listed(tx: Tx) -> Bool {
+  settings.Given<Roster>.get().lists(tx.members.get(tx.user_id)?.name else "")
+}
+
 fn State.follows_previous(self, number: Int) -> Bool {
   bath = @baths.get(number) else return true
   previous = @baths.get(number - 1) else return number == 1
