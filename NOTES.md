@@ -1,7 +1,6 @@
 # Notes
 
 ## Open questions
-- **Who counts as a member?** The spec doesn't say, so anyone who can reach the service and confirm an email address may join, and the operator can't remove them or their bookings. Every limit is per account, and four accounts can book the whole year. Joining by invitation would stop that.
 - **Should a session be at least as long as its development time?** The member chooses its length, which may be a minute, and it isn't lengthened when the quote grows. So a member can overrun into the next session. Lengthening it would push others.
 - **How does a member get back in after forgetting their password?** They can't yet, so nor can they cancel their bookings. A reset by email could be added.
 
@@ -16,6 +15,7 @@
 8. No other member is told that a booking is mine.
 9. There's a limit to how often one member can move my bookings, or have me emailed, in a day.
 10. The time in my "Your development time" email is the one that the ledger keeps for that session, and I get one for each session.
+11. When the club lists its members, nobody else can make a booking.
 
 ## Other rules
 - A bath ages by the film that it has developed, and for now not by the calendar.
@@ -37,4 +37,5 @@
 - An email about a move is tried until the relay takes it, unless the member has left. If the relay refuses the address or the message, it's still tried until it's a week old, and then given up with a line in the log.
 - The email with a development time is tried at least every half minute until its session ends, even if the relay refuses it. A member who has left doesn't get it.
 - If the clock is set back and a session begins again, its member gets a second such email only if its start, bath or time has changed.
+- A stray comma in `MEMBERS` is an entry that isn't an address, so the service won't start.
 - A new recipe applies from the next bath to be mixed, and may push bookings. The service won't start with a capacity that's too small for a waiting booking.

@@ -2,6 +2,7 @@
 // that it's theirs, so that news of a moved booking reaches them and not a stranger.
 import error
 import json { Json }
+import settings
 import smtp
 import server/account
 import server/email_codes
@@ -10,6 +11,7 @@ import server/jobs
 import server/members
 import server/verbs { Verbs }
 import ./mailer
+import ./roster { Roster }
 import ./state { database, State }
 
 pub const options = members.Options { names: :confirmed_emails }
@@ -38,6 +40,9 @@ fn request_code(_: Anyone<NoLimit>, request: Request, form: CodeRequest) -> Resp
 }
 
 fn send_code(to: smtp.Address, code: Str) {
+  // This is decided here so that the request's answer doesn't show who is listed.
+  if not settings.Given<Roster>.get().lists(to.as_str()) { return }
+
   text = "To join the darkroom, use this code within an hour: {code}"
   jobs.require_sent(mailer.try_send(to, "Your darkroom code", text))
 }
@@ -45,10 +50,13 @@ fn send_code(to: smtp.Address, code: Str) {
 data Join is Json { email: Text, password: account.Password, code: Text }
 
 fn join(_: Anyone<NoLimit>, request: Request, form: Join) -> Response {
-  // This comes first, so that only an address's owner can learn whether it has an account.
+  // This comes first, so that only an address's owner can learn whether it has an account or
+  // is listed.
   if not email_codes.is_valid(form.email, form.code, database) {
     fail error.forbidden("that code is wrong or has expired", code: "bad_code")
   }
+
+  if not settings.Given<Roster>.get().lists(form.email) { fail roster.not_listed() }
 
   login = members.Login(form.email, form.password)
   members.sign_up_and_log_in(request, login, database, (draft, member) => {

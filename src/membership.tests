@@ -1,7 +1,13 @@
 // Who may join and book, when the club lists its members.
 import json
-import server/scenarios { anonymous, checkpoint, start, wait }
-import ./scenes { book, join, mailed_code, sign_up, with_server }
+import server/scenarios {
+  anonymous, checkpoint, last_as_reply, move_clock, run_command, send_sigterm, set_peer, start,
+  start_command, wait,
+}
+import ./roster { Roster }
+import ./scenes {
+  book, bookings_of, cancel, emails_to, join, log_in, mailed_code, sign_up, with_server,
+}
 
 with scenarios
 
@@ -20,5 +26,110 @@ test "a stranger gets no code, and can't join even with an earlier one" {
     expect join("eve", earlier_code).status() == 403
     wait(1m)
     expect since.outgoing_calls("MAIL").is_empty()
+  })
+}
+
+test "the answers don't show who is listed" {
+  with_server(() => {
+    start(["MEMBERS=ann@example.com"])
+    expect ask_for_code("ann") == 400 and ask_for_code("eve") == 400
+    expect join("ann", "a guess").body == join("eve", "a guess").body
+  })
+}
+
+test "a code that's still waiting when its address is left off the list isn't sent" {
+  with_server(() => {
+    set_peer("smtp", :down)
+    expect ask_for_code("ann@example.com") == 202 and ask_for_code("eve@example.com") == 202
+    start(["MEMBERS=ann@example.com"])
+
+    since = checkpoint()
+    set_peer("smtp", :ok)
+    wait(10m)
+    expect emails_to("ann", since).size == 1 and emails_to("eve", since).is_empty()
+  })
+}
+
+test "an address is listed exactly when logging in would take it for the same one" {
+  // The first of each list has an account.
+  lookalikes: List<List<Text>> = [
+    ["ann@example.com", " Ann@EXAMPLE.com ", "ann+x@example.com", "a.nn@example.com"],
+    ["éva@müller.de", "ÉVA@MÜLLER.DE", "e\u{301}va@müller.de", "éva@xn--mller-kva.de"],
+    ["strauß@example.com", "STRAUSS@example.com", "STRAU\u{1e9e}@example.com"],
+    ["kim@example.com", "\u{212a}im@example.com", "kİm@example.com", "\u{ff4b}im@example.com"],
+    ["\u{1f0}ο\u{3c2}@example.com", "J\u{30c}ΟΣ@example.com", "j\u{30c}οσ@example.com"],
+  ]
+  spellings = lookalikes[each(0..lookalikes.size)]
+  email = spellings[0]
+  with_server(() => {
+    start(["MEMBERS={email.upper_ascii()}"])
+    since = checkpoint()
+    expect ask_for_code(email) == 202
+    wait(5s)
+    code = last_as_reply(since.outgoing_calls("MAIL")).body.words().last() else ""
+    expect anonymous().post("/join", form_for(email).put("code", code).finish()).status() == 201
+
+    for spelling in spellings {
+      is_same = anonymous().post("/login", form_for(spelling).finish()).status() == 200
+      expect Roster.parse(spelling).lists(email) == is_same
+      expect Roster.parse(email).lists(spelling) == is_same
+    }
+  })
+}
+
+fn form_for(email: Str) -> json.Writer {
+  json.object().put("email", email).put("password", "a long password")
+}
+
+test "the service won't start with an empty list, or an entry that isn't an address" {
+  (list, reason) = each(
+    ("ann@example.com,bob", "the entry bob isn't an email address"),
+    ("ann@example.com bob@example.com", "isn't an email address"),
+    ("ann@example.com,", "isn't an email address"),
+    ("", "MEMBERS: it's empty"),
+    (" ", "MEMBERS: it's empty"),
+  )
+  with_server(() => {
+    send_sigterm()
+    refused = run_command("MEMBERS='{list}'")
+    expect refused.exit_code == 2 and refused.stderr.contains(reason)
+  })
+}
+
+test "an account that isn't listed can't book, and keeps everything else" {
+  with_server(() => {
+    (ann, _) = (sign_up("ann"), sign_up("eve"))
+    first = book(log_in("eve"), "11:00", rolls: 1)
+    _ = book(log_in("eve"), "13:00", rolls: 2)
+    start(["MEMBERS=ann@example.com"])
+
+    eve = log_in("eve")
+    expect bookings_of(eve) == ["11:00 bath 1 480s", "13:00 bath 1 495s"]
+    expect book(eve, "15:00", rolls: 1).status() == 403
+    expect cancel(eve, first) == 204
+
+    since = checkpoint()
+    expect book(ann, "11:00", rolls: 1).status() == 201
+    expect book(ann, "12:00", rolls: 23).status() == 201
+    move_clock(5h)
+    wait(1m)
+    expect emails_to("eve", since).map(email => email.header("subject")).sorted()
+      == ["Your darkroom booking has moved", "Your development time"]
+    expect eve.call("DELETE", "/me", `{"password":"eve password"}`).status() == 204
+  })
+}
+
+test "the list isn't stored" {
+  with_server(() => {
+    eve = sign_up("eve")
+    send_sigterm()
+    listing = start_command("MEMBERS=ann@example.com")  // `start` would leave it set.
+    wait(1s)
+    expect book(eve, "11:00", rolls: 1).status() == 403
+
+    listing.signal(:term)
+    expect listing.wait_for_exit(10s) == 0
+    start([])
+    expect book(eve, "11:00", rolls: 1).status() == 201
   })
 }

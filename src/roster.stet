@@ -1,4 +1,5 @@
 // Who belongs to the club, by the operator's setting MEMBERS. It isn't stored.
+import error
 import settings
 import system
 import unicode
@@ -35,5 +36,20 @@ pub fn Roster.lists(self, address: Str) -> Bool {
   keys.has(key_of(address))
 }
 
-// Logging in ignores case, in any script, and the spaces around an address.
-fn key_of(address: Str) -> Text { unicode.fold_simple(unicode.trim(address)) }
+pub fn not_listed() -> error.Error {
+  error.forbidden("your address isn't on the club's list of members", code: "not_listed")
+}
+
+// Such as the long s and the Kelvin sign. Case folding or normalizing would make them ASCII.
+const lookalikes = ['\u{17f}', '\u{37e}', '\u{1fef}', '\u{212a}']
+
+// Logging in ignores the spaces around an address, its case, and how its accents are encoded. But
+// an address with a lookalike is another account, so it mustn't pass for one that's listed.
+fn key_of(address: Str) -> Text {
+  var marked = ""
+  for c in unicode.trim(address).chars {
+    if lookalikes.has(c) { marked.add("<{Int(c)}>") } else { marked.push_char(c) }
+  }
+
+  unicode.nfc(unicode.fold_simple(unicode.nfc(marked)))
+}

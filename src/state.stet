@@ -188,6 +188,8 @@ pub fn State.book(edit self, edit tx: Tx, start: Moment, minutes: Minutes, film:
     }
   }
 
+  if not is_listed(tx) { fail roster.not_listed() }
+
   booking = Booking { id: tx.new_id(), member_id: tx.user_id, start, minutes, film }
   var waiting = @waiting(tx.now)
   @check_booking(booking, tx.now)
