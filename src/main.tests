@@ -107,6 +107,20 @@ test "a booking that can't be kept is refused, and changes nothing" with scenari
   })
 }
 
+test "a session has to be long enough for the longest time that its film could be quoted"
+    with scenarios {
+  with_server(() => {
+    ann = sign_up("ann")
+    for (date, rolls, fewest) in [(10, 1, 14), (12, 12, 11), (14, 24, 8)] {
+      short = ann.post("/bookings", booking_json("2027-03-{date}T18:00:00Z", rolls, fewest - 1))
+      expect short.status() == 400 and short.text_at("message").contains(" {fewest} minutes")
+
+      enough = ann.post("/bookings", booking_json("2027-03-{date + 1}T18:00:00Z", rolls, fewest))
+      expect enough.status() == 201
+    }
+  })
+}
+
 test "of two members who ask for the same hour at once, one gets it" with scenarios {
   with_server(() => {
     rivals = [sign_up("ann"), sign_up("bo")]
