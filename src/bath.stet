@@ -145,6 +145,30 @@ pub spec fn leaves_free(bath: Bath, start: Moment, end: Moment) -> Bool {
   }
 }
 
+// Whether it lasts as long as its film would be quoted, were that to exactly fill the bath.
+pub spec fn is_long_enough(minutes: Minutes, film: Film, recipe: Recipe) -> Bool {
+  used = recipe.capacity - film.area()
+  minutes * 60 >= recipe.base_seconds + used * recipe.extra_seconds_per_roll / 80
+}
+
+// Such a booking has time to develop wherever it's put, in any bath of that recipe.
+pub proof fn has_time_to_develop(bath: Bath, place: Int) {
+  require 0 <= place < bath.sessions.size
+
+  spec session = bath.sessions[place]
+
+  require is_long_enough(session.booking.minutes, session.booking.film, bath.recipe)
+
+  claim session.booking.start + session.development_seconds * 1s <= session.booking.end()
+
+  spec used = bath.sessions[..place].sum(each => each.booking.film.area())
+  spec most = bath.recipe.capacity - session.booking.film.area()
+  spec extra = bath.recipe.extra_seconds_per_roll
+  prove used <= most
+  prove session.development_seconds == bath.recipe.base_seconds + used * extra / 80
+  prove used * extra <= most * extra
+}
+
 // Everything that takes the room for this bath.
 pub spec fn periods_of(bath: Bath) -> [Period] {
   [bath.mixing] + bath.sessions.map(session => session.booking.period())

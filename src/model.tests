@@ -244,12 +244,18 @@ fn play(recipe: SmallRecipe, steps: [Step]) {
   var state = State(), model = Model { recipe }, setup = saved_state.fake_tx("", at(0))
   state.change_recipe(edit setup, recipe)
 
+  var is_same_recipe = true
   for step in steps {
     var tx = saved_state.fake_tx(caller_of(step), at(0) + model.now_ms * 1ms)
     before = copy state
     news = take_step(edit state, edit tx, edit model, step)
 
     expect uses_in(state) == model.uses
+    if model.recipe != recipe { is_same_recipe = false }
+    if is_same_recipe {
+      expect model.uses.all(use => use.seconds <= (use.end - use.start) * 60)
+    }
+
     for member in Member.all {
       theirs = news.filter(each => each.member == member.name)
       expect_email(tx, member, theirs.map(each => each.paragraph))

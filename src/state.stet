@@ -6,7 +6,7 @@ import settings
 import server/jobs { Queue }
 import server/saved_state { Tx }
 import server/store
-import ./bath { Bath, Booking, Period, Session, leaves_free }
+import ./bath { Bath, Booking, Period, Session, is_long_enough, leaves_free }
 import ./chemistry { Film, Minutes, Recipe }
 import ./notices
 import ./plan
@@ -361,6 +361,11 @@ fn State.replan(edit self, edit tx: Tx, waiting: [Booking]) {
   proved require every booking in waiting { tx.now < booking.start }
   proved require if @is_valid() { may_ask(tx.user_id, has_left(tx), @to_come(tx.now), waiting) }
   proved require if @is_valid() and waiting.size > @to_come(tx.now).size { is_listed(tx) }
+  proved require if @is_valid() {
+    every booking in waiting {
+      @to_come(tx.now).has(booking) or is_long_enough(booking.minutes, booking.film, @recipe)
+    }
+  }
 
   claim succeeds == all_fit(waiting, was.recipe)
   claim if was.is_valid() and succeeds { is_fair_change(was, self, tx.user_id, has_left(tx), now) }

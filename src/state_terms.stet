@@ -113,6 +113,7 @@ spec fn State.is_bookable(self, start: Moment, minutes: Minutes, film: Film, now
   start == start.round_down(1m)
     and now < start <= now + 366 * 24h
     and film.area() <= @recipe.capacity
+    and is_long_enough(minutes, film, @recipe)
     and every bath in @ledger() { leaves_free(bath, start, start + minutes * 1m) }
 }
 
