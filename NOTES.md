@@ -1,7 +1,6 @@
 # Notes
 
 ## Open questions
-- **Should a session be at least as long as its development time?** The member chooses its length, which may be a minute, and it isn't lengthened when the quote grows. So a member can overrun into the next session. Lengthening it would push others.
 - **How does a member get back in after forgetting their password?** They can't yet, so nor can they cancel their bookings. A reset by email could be added.
 
 ## What must always hold
@@ -9,13 +8,14 @@
 2. Each session in a bath is quoted a longer development time than the one before it, and the first in a fresh bath gets the base time.
 3. Nobody has the room while someone else does, or while a bath is being mixed.
 4. If my bookings move, I get one email about that change. If they don't, I get none about it, even if my quote changed.
-5. A replacement never loses my booking, shortens it, makes it earlier or lets a later one overtake it.
+5. A replacement never loses my booking, changes its length, makes it earlier or lets a later one overtake it.
 6. A session or a mixing period that has begun never changes.
 7. Only I can cancel my booking, and making or canceling one costs me none of my others.
 8. No other member is told that a booking is mine.
 9. There's a limit to how often one member can move my bookings, or have me emailed, in a day.
 10. The time in my "Your development time" email is the one that the ledger keeps for that session, and I get one for each session.
 11. When the club lists its members, nobody else can make a booking.
+12. On a ledger whose settings never changed, no new session is shorter than its development time.
 
 ## Other rules
 - A bath ages by the film that it has developed, and for now not by the calendar.

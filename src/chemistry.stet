@@ -48,3 +48,10 @@ pub fn Recipe.development_seconds(self, used: Area) -> Int {
 
   @base_seconds + used * @extra_seconds_per_roll / roll_area
 }
+
+// The whole minutes that cover the longest quote for `film`, which is when it exactly fills a bath.
+pub fn Recipe.fewest_minutes(self, film: Film) -> Int {
+  require film.area() <= @capacity
+
+  @development_seconds(@capacity - film.area()).ceil_div(60)
+}

@@ -121,6 +121,20 @@ test "a session has to be long enough for the longest time that its film could b
   })
 }
 
+test "a session that's already too short stays as it is, and is in nobody's way" with scenarios {
+  with_server(() => {
+    (ann, bo) = (sign_up("ann"), sign_up("bo"))
+    start(["BASE_SECONDS=1", "EXTRA_SECONDS_PER_ROLL=4"])
+    short = ann.post("/bookings", booking_json(today("14:00"), rolls: 12, minutes: 1))
+    start(["BASE_SECONDS=480", "EXTRA_SECONDS_PER_ROLL=15"])
+
+    for time in ["11:00", "14:01"] { expect book(bo, time, rolls: 1).status() == 201 }
+    expect bookings_of(ann) == ["14:00 bath 1 495s"]
+    expect ann.get("/bookings").text_at("bookings.0.end") == today("14:01")
+    expect cancel(ann, short) == 204
+  })
+}
+
 test "of two members who ask for the same hour at once, one gets it" with scenarios {
   with_server(() => {
     rivals = [sign_up("ann"), sign_up("bo")]
@@ -278,10 +292,10 @@ test "a member can't keep pushing another's booking by booking and canceling" wi
     anns = "/bookings/{book(ann, "13:00", rolls: 1).text_at("id")}"
     since = checkpoint()
 
-    // Bo uses up the bath in the minute before Ann's session, and then takes that back.
+    // Bo uses up the bath just before Ann's session, and then takes that back.
     for round in 2..=201 {
       anns_start = time.parse(ann.get(anns).text_at("start")) else panic("that's a time")
-      made = bo.post("/bookings", booking_json("{anns_start - 1m}", rolls: 23, minutes: 1))
+      made = bo.post("/bookings", booking_json("{anns_start - 9m}", rolls: 23, minutes: 9))
       expect made.status() == if round <= 200 { 201 } else { 429 }
       if round <= 200 { expect cancel(bo, made) == 204 }
     }

@@ -41,6 +41,14 @@ fn Model.made_in_last_day(self, member: Member) -> Int {
   @made.count(((maker, ms)) => maker == member and @now_ms - ms < 86_400_000)
 }
 
+// A session has to cover its quote in a bath that has just enough left for it.
+fn Model.fewest_minutes(self, area: Int) -> Int {
+  longest = @recipe.base_seconds + (@recipe.capacity - area) * @recipe.extra_seconds_per_roll / 80
+  var minutes = 1
+  while minutes * 60 < longest { minutes += 1 }
+  minutes
+}
+
 data Tank { mixing: Use, recipe: Recipe, used: Int }
 
 // The latest bath, or none if there hasn't been one.
@@ -117,7 +125,9 @@ type Member = ann | bo | cy
 type Position = Int where 0 <= it <= 8  // among the room's uses, counting back from the last
 type Nudge = Int where -1 <= it <= 1
 type Delay = Int where 0 <= it <= 480
-type Length = Int where 1 <= it <= 90
+
+// the minutes that are booked beyond the fewest that would do
+type Spare = Int where -1 <= it <= 89
 
 // Minutes that are drawn at random seldom meet, so a time may also be at the edge of another use.
 type When = after(Delay) | near_start(Position, Nudge) | near_end(Position, Nudge)
@@ -160,7 +170,7 @@ fn film_of(pieces: Pieces) -> Film {
 type SmallRecipe = Recipe where 100 <= it.capacity <= 400 and it.mixing_minutes <= 120
 
 type Step =
-  | book(Member, When, Length, Pieces)
+  | book(Member, When, Spare, Pieces)
   | cancel(Member, Position)
   | leave(Member)
   | change_recipe(SmallRecipe)
@@ -169,12 +179,15 @@ type Step =
 // Takes the step in both, and returns what the model says that its emails have to tell.
 fn take_step(edit state: State, edit tx: Tx, edit model: Model, step: Step) -> List<News> {
   match step {
-    :book(member, when, minutes, pieces) => {
+    :book(member, when, spare, pieces) => {
       (start, area) = (model.minute_for(when), pieces.sum(piece => piece.area))
+      minutes = (model.fewest_minutes(area) + spare).clamp(1, 1_440)
       refusal = if start <= model.minute() {
         "bad_start"
       } else if area > model.recipe.capacity {
         "too_much_film"
+      } else if minutes < model.fewest_minutes(area) {
+        "too_short"
       } else if model.uses.any(use => use.start < start + minutes and start < use.end) {
         "room_in_use"
       } else if model.waiting().count(use => use.member == member.name) >= 100 {
@@ -276,14 +289,14 @@ test "the ledger and its emails agree with the model, and keep the store's rules
   play(recipe, steps)
 }
 
-data Request { member: Member, when: When, minutes: Length, pieces: Pieces }
+data Request { member: Member, when: When, spare: Spare, pieces: Pieces }
 
 test "so do they on a busy board" (
   recipe: SmallRecipe,
   requests: [Request; 20],
   steps: List<Step>,
 ) {
-  bookings = requests.map(each => Step.book(each.member, each.when, each.minutes, each.pieces))
+  bookings = requests.map(each => Step.book(each.member, each.when, each.spare, each.pieces))
   play(recipe, bookings + steps)
 }
 

@@ -17,7 +17,7 @@ type Gap = Int where 0 <= it <= 2
 type Rolls = Int where 1 <= it <= 3
 type Pause = Int where 0 <= it <= 80
 
-// Bo books a minute that ends `gap` minutes before one of Ann's sessions, perhaps cancels one of
+// Bo books nine minutes that end `gap` minutes before one of Ann's sessions, perhaps cancels one of
 // his own, and waits `pause` seconds.
 data Round { before: Position, gap: Gap, rolls: Rolls, cancel: Position?, pause: Pause }
 type Rounds = List<Round> where 1 <= it.size <= 3
@@ -32,8 +32,8 @@ fn booking_of(member_id: Str, position: Position, state: State) -> Booking? {
 
 fn play(edit state: State, edit tx: Tx, round: Round) {
   anns = booking_of("ann", round.before, state) else panic("Ann's bookings are never lost")
-  start = anns.start - (round.gap + 1) * 1m
-  _ = state.book(edit tx, start, 1, Film { rolls_35mm: round.rolls }) catch e {
+  start = anns.start - (round.gap + 9) * 1m
+  _ = state.book(edit tx, start, 9, Film { rolls_35mm: round.rolls }) catch e {
     expect e.status is 409 | 429
   }
 

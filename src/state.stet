@@ -227,6 +227,13 @@ fn State.check_booking(self, booking: Booking, now: Moment) {
     code: "too_much_film",
   )
 
+  fewest = @recipe.fewest_minutes(booking.film)
+  error.check(
+    booking.minutes >= fewest,
+    "that film needs at least {fewest} minutes, since its time grows if the bath is used first",
+    code: "too_short",
+  )
+
   is_in_use = @board(now).any(((_, bath)) => bath.uses_room_during(booking.period()))
   proof if @is_valid() {
     board_shows_all_use(@ledger(), @current_number(now) - 1, @board(now), booking.period(), now)

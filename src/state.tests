@@ -13,9 +13,9 @@ test "a bath leaves the board when the next one's mixing begins" {
   expect state.board(at(9_000)).map(row => row.0) == [3]
 }
 
-// Books a minute for one sheet.
+// Books a quarter of an hour for one sheet.
 fn book_sheet(edit state: State, edit tx: Tx, minute: Int) {
-  _ = state.book(edit tx, at(minute), 1, Film { sheets_4x5: 1 })
+  _ = state.book(edit tx, at(minute), 15, Film { sheets_4x5: 1 })
 }
 
 test "a member may have 100 bookings to come, and those that have begun don't count" {
