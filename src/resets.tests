@@ -1,6 +1,8 @@
 // Replacing a forgotten password.
 import json
-import server/scenarios { Checkpoint, Reply, anonymous, as_user, checkpoint, last_as_reply, wait }
+import server/scenarios {
+  Checkpoint, Reply, anonymous, as_user, checkpoint, last_as_reply, move_clock, start, wait,
+}
 import ./scenes { book, cancel, emails_to, sign_up, with_server }
 
 with scenarios
@@ -40,4 +42,74 @@ test "a member who has forgotten their password gets back in, and can cancel" {
     expect cancel(as_user("ann").with_login(log_in_with("a new password")), made) == 204
     expect set_password(code, "another password") == 403
   })
+}
+
+// ## Any run of resets
+
+type Position = Int where 0 <= it <= 2  // among the codes, counting back from the newest
+
+table Pause | minutes: Int {
+  brief     | 1
+  nine      | 9
+  ten       | 10
+  fifty     | 50
+  an_hour   | 60
+}
+
+type Step = ask | use_code(Position) | pause(Pause) | restart
+
+// The seconds that these take add up to under a minute, so the test can count in whole minutes.
+type Steps = List<Step> where it.size <= 16
+
+data Mailed { code: Text, minute: Int, is_spent: Bool = false }
+
+fn play(steps: [Step]) {
+  with_server(() => {
+    var ann = sign_up("ann"), password = "ann password", mailed = List<Mailed>(), minute = 0
+    bo = sign_up("bo")
+    for number, step in steps {
+      match step {
+        :ask => {
+          since = checkpoint()
+          is_due = mailed.all(earlier => minute - earlier.minute >= 10)
+          email = if number % 2 == 0 { "ann@example.com" } else { " ANN@example.com" }
+          expect ask_for_reset(email).status() == 202
+          expect since.outgoing_calls("MAIL").size == if is_due { 1 } else { 0 }
+          if is_due {
+            mailed.push(Mailed { code: latest_code("ann", since), minute })
+          }
+        }
+        :use_code(position) => {
+          chosen = mailed.get(mailed.size - 1 - position)
+          works = chosen is some(mail) and not mail.is_spent and minute - mail.minute < 60
+          new = "password number {number}"
+          expect set_password(chosen?.code else "a guess", new) == if works { 204 } else { 403 }
+
+          (right, wrong) = if works { (new, password) } else { (password, new) }
+          expect ann.get("/bookings").status() == if works { 401 } else { 200 }
+          expect log_in_with(wrong).status() == 401
+          ann = as_user("ann").with_login(log_in_with(right))
+          password = right
+          if works {
+            for edit mail in mailed { mail.is_spent = true }
+          }
+        }
+        :pause(pause) => {
+          move_clock(pause.minutes * 1m)
+          minute += pause.minutes
+        }
+        :restart => start([])
+      }
+    }
+
+    expect ann.get("/bookings").status() == 200 and bo.get("/bookings").status() == 200
+  })
+}
+
+test "a member is emailed at most once in ten minutes, and each code works once, for an hour" (
+  steps: Steps,
+) {
+  set_time_limit(120s)
+  opening: List<Step> = [:ask]
+  play(opening + steps)
 }
