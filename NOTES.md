@@ -1,7 +1,7 @@
 # Notes
 
 ## Open questions
-- **How does a member get back in after forgetting their password?** They can't yet, so nor can they cancel their bookings. A reset by email could be added.
+None.
 
 ## What must always hold
 1. A bath is never charged more film than it's rated for.
@@ -38,4 +38,6 @@
 - The email with a development time is tried at least every half minute until its session ends, even if the relay refuses it. A member who has left doesn't get it.
 - If the clock is set back and a session begins again, its member gets a second such email only if its start, bath or time has changed.
 - A stray comma in `MEMBERS` is an entry that isn't an address, so the service won't start.
+- A newer reset code doesn't end an older one, but using one ends all of that member's others.
+- An account that isn't listed can still reset its password, since it needs that to cancel.
 - A new recipe applies from the next bath to be mixed, and may push bookings. The service won't start with a capacity that's too small for a waiting booking.

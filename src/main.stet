@@ -16,6 +16,7 @@ import ./bookings
 import ./mailer
 import ./notice_mail
 import ./notices
+import ./passwords
 import ./privacy
 import ./quotes
 import ./recipe_settings
@@ -37,6 +38,7 @@ fn add_routes(edit router: http.Router<Text>) {
   board.add_routes(edit router)
   bookings.add_routes(edit router)
   notice_mail.add_senders(edit router)
+  passwords.add_routes(edit router)
   router.health("/healthz", () => true)
 }
 

@@ -11,7 +11,7 @@ import server/scenarios {
 }
 import ./scenes {
   book, booking_json, bookings_of, cancel, emails_to, join, log_in, login_json, mailed_code,
-  sign_up, today, with_server,
+  set_password, sign_up, today, with_server,
 }
 
 test "only the owner of an address can join with it" with scenarios {
@@ -547,7 +547,9 @@ test "if the clock is set back to before a session that no longer fits a bath, c
 
 // The next two tests find each route by themselves, and copy the requests that are made here.
 fn set_up_customer(name: Str) -> Customer {
-  member = sign_up(name)
+  _ = sign_up(name)
+  expect set_password(mailed_code(name, "/resets"), "{name} password") == 204
+  member = log_in(name)
   date = 10 + (access_test.names.find(name) else panic("an unknown customer"))
   for hour in 11..=13 {
     made = member.post("/bookings", booking_json("2027-03-{date}T{hour}:00:00Z", 8))

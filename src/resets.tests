@@ -1,9 +1,11 @@
 // Replacing a forgotten password.
 import json
+import tasks
 import server/scenarios {
-  Checkpoint, Reply, anonymous, as_user, checkpoint, last_as_reply, move_clock, start, wait,
+  Checkpoint, Reply, anonymous, as_user, checkpoint, count_writes_containing, last_as_reply,
+  move_clock, start, wait,
 }
-import ./scenes { book, cancel, emails_to, sign_up, with_server }
+import ./scenes { book, cancel, emails_to, mailed_code, set_password, sign_up, with_server }
 
 with scenarios
 
@@ -15,11 +17,6 @@ fn ask_for_reset(email: Str) -> Reply {
 
 fn latest_code(name: Str, since: Checkpoint) -> Text {
   last_as_reply(emails_to(name, since)).body.words().last() else panic("the email is empty")
-}
-
-fn set_password(code: Str, password: Str) -> Int {
-  form = json.object().put("code", code).put("password", password)
-  anonymous().post("/password", form.finish()).status()
 }
 
 fn log_in_with(password: Str) -> Reply {
@@ -41,6 +38,95 @@ test "a member who has forgotten their password gets back in, and can cancel" {
     expect ann.get("/bookings").status() == 401 and log_in_with("ann password").status() == 401
     expect cancel(as_user("ann").with_login(log_in_with("a new password")), made) == 204
     expect set_password(code, "another password") == 403
+  })
+}
+
+test "a password is refused exactly when joining would refuse it, and the code then still works" {
+  passwords: List<Text> = [
+    "",
+    "7 chars",
+    "8 chars.",
+    "iloveyou",
+    "annabella",
+    "annabella@example.com",
+    "Annabella@Example.com",
+    " annabella@example.com ",
+    "with a \u{0} in it",
+    "anna bella@example.com",
+    "x".repeat(4_096),
+    "x".repeat(4_097),
+  ]
+  password = passwords[each(0..passwords.size)]
+  with_server(() => {
+    joining_code = mailed_code("annabella")
+    form = json.object().put("email", "annabella@example.com").put("code", joining_code)
+    joined = anonymous().post("/join", form.put("password", password).finish()).status()
+    if joined != 201 { _ = sign_up("annabella") }
+
+    code = mailed_code("annabella", "/resets")
+    expect (joined, set_password(code, password)) is (201, 204) | (400, 400)
+    expect set_password(code, "a new password") == if joined == 201 { 403 } else { 204 }
+  })
+}
+
+test "a stranger who keeps asking can't end a member's code, or tell that they have an account" {
+  with_server(() => {
+    _ = sign_up("ann")
+    since = checkpoint()
+    first = mailed_code("ann", "/resets")
+    for _ in 0..11 {
+      move_clock(5m)
+      (anns, nobodys) = (ask_for_reset("ann@example.com"), ask_for_reset("nobody@example.com"))
+      expect (anns.status(), anns.body) == (nobodys.status(), nobodys.body)
+    }
+
+    expect emails_to("ann", since).size == 6
+    expect set_password(first, "silver halide") == 204
+    expect since.places_reached(first) == [:mail("ann@example.com")]
+    expect since.places_reached("silver halide").is_empty()
+    expect count_writes_containing("silver halide") == 0
+  })
+}
+
+test "using a code doesn't let another be sent within the ten minutes, even after a restart" {
+  play([
+    :ask,
+    :use_code(0),
+    :ask,
+    :restart,
+    :pause(:nine),
+    :ask,
+    :pause(:brief),
+    :ask,
+    :use_code(0),
+  ])
+}
+
+test "requests at the same time send one email, and only one of them can use its code" {
+  with_server(() => {
+    _ = sign_up("ann")
+    since = checkpoint()
+    simulate(only: [], () => {
+      _ = tasks.map_index(2, _ => ask_for_reset("ann@example.com"))
+    })
+
+    expect emails_to("ann", since).size == 1
+
+    code = latest_code("ann", since)
+    statuses =
+      simulate(only: [], () => tasks.map_index(2, i => set_password(code, "Ann's choice {i}")))
+    expect statuses.sorted() == [204, 403]
+    for i, status in statuses {
+      expect log_in_with("Ann's choice {i}").status() == if status == 204 { 200 } else { 401 }
+    }
+  })
+}
+
+test "an account that isn't listed can still reset its password" {
+  with_server(() => {
+    _ = sign_up("ann")
+    start(["MEMBERS=bo@example.com"])
+    expect set_password(mailed_code("ann", "/resets"), "a new password") == 204
   })
 }
 

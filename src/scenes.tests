@@ -12,12 +12,11 @@ pub fn with_server(scene: fn()) {
   scenarios.run(main.main, settings: settings.map(setting => setting[..]), scene)
 }
 
-pub fn mailed_code(name: Str) -> Text {
+// Asks for a code for joining, or at "/resets" for a new password.
+pub fn mailed_code(name: Str, route: Str = "/codes") -> Text {
   since = checkpoint()
-  expect anonymous()
-      .post("/codes", json.object().put("email", "{name}@example.com").finish())
-      .status()
-    == 202
+  form = json.object().put("email", "{name}@example.com")
+  expect anonymous().post(route, form.finish()).status() == 202
   expect becomes_true(20s, () => not since.outgoing_calls("MAIL {name}@example.com").is_empty())
   email = last_as_reply(since.outgoing_calls("MAIL {name}@example.com"))
   email.body.words().last() else panic("the email is empty")
@@ -35,6 +34,11 @@ pub fn sign_up(name: Str) -> TestClient { as_user(name).with_login(join(name, ma
 
 pub fn log_in(name: Str) -> TestClient {
   as_user(name).with_login(anonymous().post("/login", login_json(name).finish()))
+}
+
+pub fn set_password(code: Str, password: Str) -> Int {
+  form = json.object().put("code", code).put("password", password)
+  anonymous().post("/password", form.finish()).status()
 }
 
 pub fn booking_json(start: Str, rolls: Int, minutes: Int = 60) -> Text {

@@ -55,6 +55,7 @@ pub type State {
   pub readonly revision: Int = 0,  // goes up with each new plan, which tells open boards to refresh
   made: store.Table<Text, Made> = store.Table(),  // by the member's id
   quoted: store.Table<Text, Quote> = store.Table(),  // what was queued, by the booking's id
+  resets_sent: store.Table<Text, Moment> = store.Table(),  // the latest, by the member's id
 }
 
 pub State is store.Tables
@@ -161,7 +162,15 @@ fn State.made_lately(self, member_id: Str, now: Moment) -> List<Moment> {
   made.times.filter(time => now - 24h < time <= now)
 }
 
+pub fn State.was_sent_reset_lately(self, member_id: Str, now: Moment) -> Bool {
+  @resets_sent.get(member_id) is some(sent) and now - 10m < sent <= now
+}
+
 // ## Changing
+
+pub fn State.note_reset_sent(edit self, member_id: Str, now: Moment) {
+  @resets_sent.put(member_id, now)
+}
 
 // Books a session for the member who is making the change, and returns its id. It starts later than
 // `start` if a bath has to be mixed for it and there isn't time for that.
@@ -314,6 +323,7 @@ pub fn State.remove_member(edit self, edit tx: Tx, member_id: Str) {
   }
 
   @made.remove(member_id)
+  @resets_sent.remove(member_id)
   @replan(edit tx, @waiting(tx.now).filter(booking => booking.member_id != member_id))
 }
 

@@ -18,7 +18,7 @@ pub State is saved_state.Stored {
 
     // The rest is checked as each change is saved, and doesn't rely on the proofs or what they
     // assume.
-    State { baths, recipe: _, revision, made: _, quoted: _ } = after
+    State { baths, recipe: _, revision, made: _, quoted: _, resets_sent: _ } = after
     are_baths_unchanged = baths.all_changes(before.baths, (_, _, _) => false)
 
     // A second plan would send a second email, and open boards learn of a plan by the revision.

@@ -60,9 +60,9 @@ spec fn is_one_more(more: [Booking], fewer: [Booking], member_id: Str) -> Bool {
   }
 }
 
-// Whether they differ at most in their record of the emails that have been queued.
+// Whether they differ at most in their records of emails.
 spec fn has_same_ledger(before: State, after: State) -> Bool {
-  identical(after, State { ..before, quoted: after.quoted })
+  identical(after, State { ..before, quoted: after.quoted, resets_sent: after.resets_sent })
 }
 
 // What every change to the ledger comes to.
