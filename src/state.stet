@@ -180,7 +180,7 @@ pub fn State.book(edit self, edit tx: Tx, start: Moment, minutes: Minutes, film:
   spec member_id = old tx.user_id
 
   claim if was.is_valid() and all_fit(was.to_come(now), was.recipe) {
-    succeeds == (is_listed(old tx) and was.may_book(member_id, start, minutes, film, now))
+    succeeds == (is_listed returned true and was.may_book(member_id, start, minutes, film, now))
   }
 
   claim if was.is_valid() and succeeds {
@@ -377,7 +377,6 @@ fn State.replan(edit self, edit tx: Tx, waiting: [Booking]) {
 
   proved require every booking in waiting { tx.now < booking.start }
   proved require if @is_valid() { may_ask(tx.user_id, has_left(tx), @to_come(tx.now), waiting) }
-  proved require if @is_valid() and waiting.size > @to_come(tx.now).size { is_listed(tx) }
   proved require if @is_valid() {
     every booking in waiting {
       @to_come(tx.now).has(booking) or is_long_enough(booking.minutes, booking.film, @recipe)

@@ -199,3 +199,21 @@ test "a new booking counts toward its member's limit for the day" {
   rule = broken_rule(before, after, saved_state.fake_tx("ann", at(0)))
   expect if is_allowed { rule == "none" } else { rule.contains("limit for the day") }
 }
+
+test "only a listed member makes a booking, though anyone may cancel one" {
+  var joining = saved_state.fake_tx("", at(0))
+  eve = members.add_account(edit joining, "eve@example.com", members.no_password(), database).id
+  var tx = saved_state.fake_tx(eve, at(0))
+  tx.members = take joining.members
+
+  var booked = ledger_of([(1, bath_with(0, [sheet_for(eve, 100)]))], 1)
+  booked.count_booking(eve, at(0))
+  (list, is_canceling) = (each("eve@example.com", "ann@example.com"), each(false, true))
+  with settings.Given = settings.give(Roster.parse(list)) {
+    emptied = ledger_of([(1, bath_with(0, []))], 2)
+    (before, after) = if is_canceling { (booked, emptied) } else { (State {}, booked) }
+    rule = broken_rule(before, after, tx)
+    is_allowed = is_canceling or list == "eve@example.com"
+    expect if is_allowed { rule == "none" } else { rule.contains("only a listed member") }
+  }
+}

@@ -59,6 +59,8 @@ pub State is saved_state.Stored {
     is_counted = made == before.made_lately(tx.user_id, tx.now) + [tx.now]
     is_allowed = now.size <= was.size or (is_counted and made.size <= max_made_per_day)
     tx.guard_rule("a new booking counts toward its member's limit for the day", is_allowed)
+
+    tx.guard_rule("only a listed member makes a booking", now.size <= was.size or is_listed(tx))
   }
 }
 
