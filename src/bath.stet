@@ -161,12 +161,10 @@ pub proof fn has_time_to_develop(bath: Bath, place: Int) {
 
   claim session.booking.start + session.development_seconds * 1s <= session.booking.end()
 
+  // What went before it left room for its film, and is what it's quoted by.
   spec used = bath.sessions[..place].sum(each => each.booking.film.area())
-  spec most = bath.recipe.capacity - session.booking.film.area()
-  spec extra = bath.recipe.extra_seconds_per_roll
-  prove used <= most
-  prove session.development_seconds == bath.recipe.base_seconds + used * extra / 80
-  prove used * extra <= most * extra
+  prove used <= bath.recipe.capacity - session.booking.film.area()
+  prove session.development_seconds == quote_after(bath.sessions[..place], bath.recipe)
 }
 
 // Everything that takes the room for this bath.

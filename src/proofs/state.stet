@@ -169,7 +169,6 @@ proof fn only_tank_is_in_use(state: State, current: Int, now: Moment) {
     }
   } by {
     if current > 1 { earlier_baths_are_over(baths, current - 1, now) }
-    prove state.baths.row(i + 1) == some(baths[i])
     timeline.lies_within(baths[i])
   }
 }
