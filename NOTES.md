@@ -35,9 +35,9 @@ None.
 - If the relay takes an email and its answer is lost, the email is sent again, so there's a rare second copy.
 - Emails about different changes can arrive out of order, so each says to go by the latest start.
 - An email about a move is tried until the relay takes it, unless the member has left. If the relay refuses the address or the message, it's still tried until it's a week old, and then given up with a line in the log.
-- The email with a development time is tried at least every half minute until its session ends, even if the relay refuses it. A member who has left doesn't get it.
+- The email with a development time is tried again within half a minute of each failure until its session ends, even if the relay refuses it. A member who has left doesn't get it.
 - If the clock is set back and a session begins again, its member gets a second such email only if its start, bath or time has changed.
 - A stray comma in `MEMBERS` is an entry that isn't an address, so the service won't start.
-- A newer reset code doesn't end an older one, but using one ends all of that member's others.
+- A newer reset code doesn't end an older one, but using one ends all of that member's others. If the relay refuses its email, the member has to ask again.
 - An account that isn't listed can still reset its password, since it needs that to cancel.
 - A new recipe applies from the next bath to be mixed, and may push bookings. The service won't start with a capacity that's too small for a waiting booking.
