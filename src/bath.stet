@@ -76,6 +76,11 @@ pub type Bath {
     @sessions[i - 1].booking.end() <= @sessions[i].booking.start
   }
 
+  // No session ends after the bath expires.
+  claim @recipe.shelf_days == 0 or every session in @sessions {
+    session.booking.end() <= @mixing.end + @recipe.shelf_days * 24h
+  }
+
 pub Bath is store.Row
 
 pub fn Bath.new(recipe: Recipe, mixing_start: Moment) -> Bath {
@@ -85,14 +90,30 @@ pub fn Bath.new(recipe: Recipe, mixing_start: Moment) -> Bath {
 
 pub fn Bath.remaining(self) -> Int { @recipe.capacity - @charged }
 
-pub fn Bath.has_room_for(self, film: Film) -> Bool { film.area() <= @remaining() }
+pub fn Bath.expires_at(self) -> Moment? {
+  if @recipe.shelf_days == 0 { none } else { @mixing.end + @recipe.shelf_days * 24h }
+}
+
+// Whether the developer will do for this booking, at the start that it has.
+pub fn Bath.can_take(self, booking: Booking) -> Bool {
+  claim result == is_usable_for(self, booking)
+
+  is_too_old = @expires_at() is some(expiry) and expiry < booking.end()
+  booking.film.area() <= @remaining() and not is_too_old
+}
+
+pub spec fn is_usable_for(bath: Bath, booking: Booking) -> Bool {
+  days = bath.recipe.shelf_days
+  bath.charged + booking.film.area() <= bath.recipe.capacity
+    and (days == 0 or booking.end() <= bath.mixing.end + days * 24h)
+}
 
 // When the room is free again, after this bath's mixing and all of its sessions.
 pub fn Bath.end(self) -> Moment { @sessions.last()?.booking.end() else @mixing.end }
 
 // Adds the bath's next session, and quotes its time from the film that has gone before it.
 pub fn Bath.charge(edit self, take booking: Booking) {
-  proved require @has_room_for(booking.film), @end() <= booking.start
+  proved require @can_take(booking), @end() <= booking.start
 
   development_seconds = @recipe.development_seconds(@charged)
   @charged += booking.film.area()
@@ -127,7 +148,7 @@ proof fn follows_on(whole: Bath, so_far: Bath, done: Int) {
   require so_far.recipe == whole.recipe and so_far.mixing == whole.mixing
 
   spec next = whole.sessions[done]
-  claim so_far.has_room_for(next.booking.film) and so_far.end() <= next.booking.start
+  claim so_far.can_take(next.booking) and so_far.end() <= next.booking.start
   claim next.development_seconds == so_far.recipe.development_seconds(so_far.charged)
 }
 

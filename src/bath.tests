@@ -5,10 +5,11 @@ test "each session is charged, and is quoted by the film that went before it" {
   expect bath.end() == at(60) and bath.remaining() == 240
 
   bath.charge(booking("ann", 60, rolls: 2))
-  expect bath.has_room_for(Film { rolls_120: 1 })
-  expect not bath.has_room_for(Film { rolls_120: 1, sheets_4x5: 1 })
+  bos = booking("bo", 200, rolls: 1)
+  expect bath.can_take(Booking { ..bos, film: Film { rolls_120: 1 } })
+  expect not bath.can_take(Booking { ..bos, film: Film { rolls_120: 1, sheets_4x5: 1 } })
 
-  bath.charge(booking("bo", 200, rolls: 1))
+  bath.charge(bos)
   expect bath.sessions.map(session => session.development_seconds) == [480, 520]
   expect bath.end() == at(260) and bath.remaining() == 0
 }

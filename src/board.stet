@@ -32,21 +32,25 @@ fn session_view(session: Session, viewer_id: Str) -> SessionView {
   }
 }
 
-pub data BathView is Json {
+pub data BathView {
   number: Int,
   mixing_start: Moment,
   mixing_end: Moment,
+  expires_at: Moment?,
   capacity: Int,
   charged: Int,
   remaining: Int,
   sessions: List<SessionView>,
 }
 
+pub BathView is Json { writes_null = true }
+
 pub fn bath_view(number: Int, bath: Bath, viewer_id: Str) -> BathView {
   BathView {
     number,
     mixing_start: bath.mixing.start,
     mixing_end: bath.mixing.end,
+    expires_at: bath.expires_at(),
     capacity: bath.recipe.capacity,
     charged: bath.charged,
     remaining: bath.remaining(),

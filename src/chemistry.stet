@@ -35,11 +35,14 @@ pub type ExtraSeconds = Int where 4 <= it <= 3_600
 
 pub type Minutes = Int where 1 <= it <= 1_440
 
+pub type ShelfDays = Int where 0 <= it <= 366
+
 pub data Recipe {
   capacity: Area,
   base_seconds: BaseSeconds,
   extra_seconds_per_roll: ExtraSeconds,
   mixing_minutes: Minutes,
+  shelf_days: ShelfDays = 0,  // 0 means that a bath never expires
 }
 
 // The development time in a bath that has already been charged `used`, rounded down to a second.

@@ -51,6 +51,11 @@ fn Model.fewest_minutes(self, area: Int) -> Int {
 
 data Tank { mixing: Use, recipe: Recipe, used: Int }
 
+fn Tank.will_do(self, area: Int, end: Int) -> Bool {
+  if @recipe.shelf_days > 0 and end - @mixing.end > @recipe.shelf_days * 1_440 { return false }
+  @used + area <= @recipe.capacity
+}
+
 // The latest bath, or none if there hasn't been one.
 fn Model.tank(self) -> Tank? {
   mixed = try @uses.find_last_where(use => use.member == "")
@@ -79,9 +84,10 @@ fn Model.reschedule(edit self, waiting: [Use]) -> List<News> {
   @uses.retain(use => use.start <= minute)
   var news = List<News>()
   for wanted in waiting.sorted_by(use => use.start) {
-    needs_mixing = not (@tank() is some(tank) and tank.used + wanted.area <= tank.recipe.capacity)
-    lead = if needs_mixing { @recipe.mixing_minutes } else { 0 }
     free_from = @uses.last()?.end else 0
+    end_if_kept = max(wanted.start, free_from) + wanted.end - wanted.start
+    needs_mixing = not (@tank() is some(tank) and tank.will_do(wanted.area, end_if_kept))
+    lead = if needs_mixing { @recipe.mixing_minutes } else { 0 }
     var start = wanted.start
     while start - lead < free_from or (start - lead) * 60_000 < @now_ms { start += 1 }
 
@@ -129,8 +135,13 @@ type Delay = Int where 0 <= it <= 480
 // the minutes that are booked beyond the fewest that would do
 type Spare = Int where -1 <= it <= 89
 
-// Minutes that are drawn at random seldom meet, so a time may also be at the edge of another use.
-type When = after(Delay) | near_start(Position, Nudge) | near_end(Position, Nudge)
+// Minutes that are drawn at random seldom meet, so a time may also be at the edge of another use,
+// or just before a whole day has passed since it ended.
+type When =
+  | after(Delay)
+  | near_start(Position, Nudge)
+  | near_end(Position, Nudge)
+  | day_after(Position, Spare)
 
 fn Model.use_at(self, position: Position) -> Use? {
   if @uses.is_empty() { none } else { @uses[@uses.size - 1 - position % @uses.size] }
@@ -141,6 +152,7 @@ fn Model.minute_for(self, when: When) -> Int {
     :after(minutes) => @minute() + minutes
     :near_start(position, nudge) => (@use_at(position)?.start else @minute()) + nudge
     :near_end(position, nudge) => (@use_at(position)?.end else @minute()) + nudge
+    :day_after(position, early) => (@use_at(position)?.end else @minute()) + 1_440 - early
   }
 }
 
@@ -166,8 +178,9 @@ fn film_of(pieces: Pieces) -> Film {
   }
 }
 
-// A bath is small, so that a few bookings use it up.
-type SmallRecipe = Recipe where 100 <= it.capacity <= 400 and it.mixing_minutes <= 120
+// A bath is small, so that a few bookings use it up or outlast it.
+type SmallRecipe = Recipe
+  where 100 <= it.capacity <= 400 and it.mixing_minutes <= 120 and it.shelf_days <= 2
 
 type Step =
   | book(Member, When, Spare, Pieces)

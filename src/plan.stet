@@ -1,6 +1,6 @@
 // Decides which bath each booking gets, when a bath is replaced, and how far that pushes the
 // bookings after it.
-import ./bath { Bath, Booking, Period, Session }
+import ./bath { Bath, Booking, Period, Session, is_usable_for }
 import ./chemistry { Recipe }
 import ./timeline { are_in_turn, sessions_of }
 
@@ -37,9 +37,21 @@ spec fn is_mixed_to_order(bath: Bath, recipe: Recipe, soonest: Moment) -> Bool {
     and first.booking.start == bath.mixing.end
 }
 
-spec fn had_to_be_replaced(bath: Bath, next: Bath) -> Bool {
-  next.sessions.first() is some(first)
-    and bath.charged + first.booking.film.area() > bath.recipe.capacity
+// Whether `bath` will do for a booking, counting the push that it would get with no replacement.
+spec fn will_do(bath: Bath, booking: Booking, soonest: Moment) -> Bool {
+  is_usable_for(bath, Booking { ..booking, start: max(booking.start, max(soonest, bath.end())) })
+}
+
+spec fn had_to_be_replaced(
+  bath: Bath,
+  next: Bath,
+  placements: [Placement],
+  soonest: Moment,
+) -> Bool {
+  next.sessions.first() is some(first) and any placement in placements {
+    placement.session == first
+      and not will_do(bath, Booking { ..first.booking, start: placement.old_start }, soonest)
+  }
 }
 
 // Whether one of `baths` has the placement's session, and is mixed when the placement says.
@@ -88,14 +100,17 @@ pub fn lay_out(in_tank: Bath?, waiting: [Booking], recipe: Recipe, soonest: Mome
     is_prompt(result.placements[i], ahead_of(i, result.placements, in_tank), soonest)
   }
 
-  // The bath in the tank is used first, and each is replaced only when the next film won't fit.
+  // The bath in the tank is used first, and each is replaced only when it won't do for the next
+  // booking.
   spec first_new = if in_tank is none { 0 } else { 1 }
   claim if in_tank is some(bath) { result.baths.size > 0 and carries_on(result.baths[0], bath) }
   claim every i in first_new..result.baths.size {
     is_mixed_to_order(result.baths[i], recipe, soonest)
   }
 
-  claim every i in 1..result.baths.size { had_to_be_replaced(result.baths[i - 1], result.baths[i]) }
+  claim every i in 1..result.baths.size {
+    had_to_be_replaced(result.baths[i - 1], result.baths[i], result.placements, soonest)
+  }
 
   var plan = Plan { baths: if in_tank is some(bath) { [bath] } else { [] } }
   for done, booking in waiting {
@@ -116,13 +131,12 @@ pub fn lay_out(in_tank: Bath?, waiting: [Booking], recipe: Recipe, soonest: Mome
 fn Plan.place(edit self, booking: Booking, recipe: Recipe, soonest: Moment) {
   require booking.film.area() <= recipe.capacity
 
-  spec fits =
-    old @baths.last() is some(bath) and bath.charged + booking.film.area() <= bath.recipe.capacity
+  spec fits = old @baths.last() is some(bath) and will_do(bath, booking, soonest)
   spec free = max(soonest, (old @baths).last()?.end() else soonest)
   spec ready = if fits { free } else { free + recipe.mixing_minutes * 1m }
 
-  // The bath is replaced only if the film would exceed what's left, and the booking is pushed no
-  // further than it has to be.
+  // The bath is replaced only if it won't do, and the booking is pushed no further than it has to
+  // be.
   claim @baths.size == old @baths.size + if fits { 0 } else { 1 }
   claim @placements.last() is some(placed)
     and honors(placed, booking)
@@ -145,13 +159,14 @@ fn Plan.place(edit self, booking: Booking, recipe: Recipe, soonest: Moment) {
     }
 
   free_at = max(soonest, @baths.last()?.end() else soonest)
-  if not (@baths.last() is some(last) and last.has_room_for(booking.film)) {
+  pushed = Booking { ..booking, start: max(booking.start, free_at) }
+  if not (@baths.last() is some(last) and last.can_take(pushed)) {
     // Mixing as late as possible leaves the old bath for any smaller booking that comes first.
     @baths.push(Bath(recipe, max(free_at, booking.start - recipe.mixing_minutes * 1m)))
   }
 
   edit bath = @baths[@baths.size - 1]
-  bath.charge(Booking { ..booking, start: max(booking.start, max(free_at, bath.end())) })
+  bath.charge(Booking { ..booking, start: max(pushed.start, bath.end()) })
   session = bath.sessions[bath.sessions.size - 1]
   @placements.push(Placement { old_start: booking.start, session, mixing: bath.mixing })
 }

@@ -57,3 +57,17 @@ test "the bath in the tank is used up by its own recipe, and the next follows th
   expect outline(lay_out(in_tank, waiting, new_recipe, at(70)))
     == ["mix 0: ann 60 480s, bo 120 520s", "mix 180: cy 190 300s"]
 }
+
+const day_recipe = Recipe { ..recipe, shelf_days: 1 }
+
+test "a session may end just as its bath expires, and no later" {
+  (minutes, expected) = each((60, 1), (61, 2))
+  waiting = [booking("ann", 100, rolls: 1), booking("bo", 1_480, rolls: 1, minutes: minutes)]
+  expect lay_out(none, waiting, day_recipe, at(0)).baths.size == expected
+}
+
+test "a push counts toward the expiry, and a fresh bath lasts for the longest session" {
+  waiting = [booking("ann", 10, rolls: 1, minutes: 1_440), booking("bo", 1_450, 1, minutes: 10)]
+  expect outline(lay_out(none, waiting, day_recipe, at(0)))
+    == ["mix 0: ann 60 480s", "mix 1500: bo 1560 480s"]
+}

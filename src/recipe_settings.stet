@@ -2,7 +2,7 @@
 // restart without it doesn't move anyone's booking.
 import settings
 import server/rules
-import ./chemistry { Area, BaseSeconds, ExtraSeconds, Minutes, Recipe }
+import ./chemistry { Area, BaseSeconds, ExtraSeconds, Minutes, Recipe, ShelfDays }
 import ./state { database }
 
 pub type RecipeSettings {
@@ -10,6 +10,7 @@ pub type RecipeSettings {
   base_seconds: BaseSeconds?,
   extra_seconds_per_roll: ExtraSeconds?,
   mixing_minutes: Minutes?,
+  shelf_days: ShelfDays?,
 }
 
 pub fn read() -> RecipeSettings {
@@ -18,6 +19,7 @@ pub fn read() -> RecipeSettings {
     base_seconds: settings.int("BASE_SECONDS", 1, 86_400),
     extra_seconds_per_roll: settings.int("EXTRA_SECONDS_PER_ROLL", 4, 3_600),
     mixing_minutes: settings.int("MIXING_MINUTES", 1, 1_440),
+    shelf_days: settings.int("SHELF_DAYS", 0, 366),
   }
 }
 
@@ -29,6 +31,7 @@ pub fn RecipeSettings.apply(self) {
     base_seconds: @base_seconds else stored.base_seconds,
     extra_seconds_per_roll: @extra_seconds_per_roll else stored.extra_seconds_per_roll,
     mixing_minutes: @mixing_minutes else stored.mixing_minutes,
+    shelf_days: @shelf_days else stored.shelf_days,
   }
 
   if recipe != stored {

@@ -1,9 +1,10 @@
 // The steps that several files' scenes share. A scene runs the real server on a simulated network,
 // disk and clock, and begins on 2027-03-01, just after 09:00 UTC.
 import json
+import time
 import server/scenarios {
   Checkpoint, OutgoingCall, Reply, TestClient, anonymous, as_user, becomes_true, checkpoint,
-  last_as_reply, mail_relay_address,
+  last_as_reply, mail_relay_address, move_clock, wait,
 }
 import ./main
 
@@ -49,6 +50,11 @@ pub fn booking_json(start: Str, rolls: Int, minutes: Int = 60) -> Text {
 // A time on the day that the scene begins, as the server writes it.
 pub fn today(time: Str) -> Text { "2027-03-01T{time}:00.000Z" }
 
+// Sets the clock to a time today, such as "10:30".
+pub fn set_clock(to: Str) {
+  move_clock((time.parse(today(to)) else panic("that's a time")) - Moment.from_ms(checkpoint().at))
+}
+
 // Asks for an hour today.
 pub fn book(member: TestClient, time: Str, rolls: Int) -> Reply {
   member.post("/bookings", booking_json(today(time), rolls))
@@ -70,4 +76,13 @@ pub fn cancel(member: TestClient, made: Reply) -> Int {
 
 pub fn emails_to(name: Str, since: Checkpoint) -> List<OutgoingCall> {
   since.outgoing_calls("MAIL {name}@example.com")
+}
+
+// Waits for the emails that are owed, and lists whom each one about a move has gone to.
+pub fn told_of_moves(since: Checkpoint) -> List<Text> {
+  wait(5s)
+  since.outgoing_calls("MAIL")
+    .filter(email => email.header("subject") == "Your darkroom booking has moved")
+    .map(email => copy email.header("to").cut('@').0.trim_prefix("<"))
+    .sorted()
 }
