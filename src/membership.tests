@@ -1,4 +1,4 @@
-// Who may join and book, when the club lists its members.
+// Who may join and book, when the club lists its members, and who its keepers are.
 import json
 import server/scenarios {
   anonymous, checkpoint, last_as_reply, move_clock, run_command, send_sigterm, set_peer, start,
@@ -73,6 +73,7 @@ test "an address is listed exactly when logging in would take it for the same on
       is_same = anonymous().post("/login", form_for(spelling).finish()).status() == 200
       expect Roster.parse(spelling).lists(email) == is_same
       expect Roster.parse(email).lists(spelling) == is_same
+      expect Roster.anyone().with_keepers(spelling).has_keeper(email) == is_same
     }
   })
 }
@@ -92,6 +93,31 @@ test "the service won't start with an empty list, or an entry that isn't an addr
   with_server(() => {
     send_sigterm()
     refused = run_command("MEMBERS='{list}'")
+    expect refused.exit_code == 2 and refused.stderr.contains(reason)
+  })
+}
+
+test "nobody is a keeper unless KEEPERS names them" {
+  club = Roster.parse("ann@example.com, kay@example.com, kit@example.com")
+  expect not club.has_keeper("kay@example.com")
+    and not Roster.anyone().has_keeper("kay@example.com")
+
+  kept = club.with_keepers(" KAY@example.com,kit@example.com")
+  expect kept.has_keeper("kay@example.com") and kept.has_keeper("kit@example.com")
+  expect not kept.has_keeper("ann@example.com") and not kept.has_keeper("")
+  expect kept.lists("ann@example.com") and not kept.lists("eve@example.com")
+}
+
+test "the service won't start with a bad list of keepers, or a keeper who isn't a member" {
+  (variables, reason) = each(
+    ("KEEPERS=kay", "KEEPERS: the entry kay isn't an email address"),
+    ("KEEPERS=kay@example.com,", "isn't an email address"),
+    ("KEEPERS=''", "KEEPERS: it's empty"),
+    ("KEEPERS=kay@example.com MEMBERS=ann@example.com", `"kay@example.com" isn't in MEMBERS`),
+  )
+  with_server(() => {
+    send_sigterm()
+    refused = run_command(variables)
     expect refused.exit_code == 2 and refused.stderr.contains(reason)
   })
 }

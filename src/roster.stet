@@ -1,12 +1,13 @@
-// Who belongs to the club, by the operator's setting MEMBERS. It isn't stored.
+// Who belongs to the club and who keeps the tank, by the operator's settings MEMBERS and KEEPERS.
+// They aren't stored.
 import error
 import settings
 import system
 import unicode
 import server/account
 
-// With no list, anyone belongs.
-pub type Roster { keys: Set<Text>? = none }
+// With no list of members, anyone belongs.
+pub type Roster { keys: Set<Text>? = none, keeper_keys: Set<Text> = Set() }
 
 pub fn Roster.anyone() -> Roster { Roster {} }
 
@@ -15,26 +16,45 @@ pub fn Roster.parse(list: Str) -> Roster {
     fail settings.invalid("MEMBERS", "it's empty. To let anyone join, leave it unset")
   }
 
-  var keys = Set<Text>()
-  for entry in list.split(',') {
-    address = unicode.trim(entry)
-    if not account.is_email(address) {
-      fail settings.invalid("MEMBERS", "the entry {address} isn't an email address")
-    }
+  Roster { keys: Set.of(addresses_in("MEMBERS", list).map(address => key_of(address))) }
+}
 
-    keys.add(key_of(address))
+pub fn Roster.with_keepers(self, list: Str) -> Roster {
+  if unicode.trim(list).is_empty() {
+    fail settings.invalid("KEEPERS", "it's empty. To have no keepers, leave it unset")
   }
 
-  Roster { keys }
+  keepers = addresses_in("KEEPERS", list)
+  if keepers.first_where(address => not @lists(address)) is some(stranger) {
+    fail settings.invalid("KEEPERS", "{stranger} isn't in MEMBERS")
+  }
+
+  Roster { ..self, keeper_keys: Set.of(keepers.map(address => key_of(address))) }
+}
+
+fn addresses_in(setting: Literal, list: Str) -> List<Text> {
+  list.split(',').map(entry => {
+    address = unicode.trim(entry)
+    if not account.is_email(address) {
+      fail settings.invalid(setting, "the entry {address} isn't an email address")
+    }
+
+    copy address
+  })
 }
 
 // The settings library takes an empty variable for an unset one, which would let anyone in.
-pub fn from_settings() -> Roster { Roster.parse(Env.get("MEMBERS") else return Roster.anyone()) }
+pub fn from_settings() -> Roster {
+  roster = if Env.get("MEMBERS") is some(list) { Roster.parse(list) } else { Roster.anyone() }
+  roster.with_keepers(Env.get("KEEPERS") else return roster)
+}
 
 pub fn Roster.lists(self, address: Str) -> Bool {
   keys = @keys else return true
   keys.has(key_of(address))
 }
+
+pub fn Roster.has_keeper(self, address: Str) -> Bool { @keeper_keys.has(key_of(address)) }
 
 pub fn not_listed() -> error.Error {
   error.forbidden("your address isn't on the club's list of members", code: "not_listed")
