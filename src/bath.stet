@@ -53,6 +53,7 @@ pub type Bath {
   pub readonly mixing: Period,
   pub readonly sessions: List<Session> = [],
   pub readonly charged: Area = 0,
+  pub readonly discarded_at: Moment? = none,
 }
   // It's charged for all of its sessions' film, and that's within its capacity.
   claim @charged == @sessions.sum(session => session.booking.film.area())
@@ -76,7 +77,10 @@ pub type Bath {
     @sessions[i - 1].booking.end() <= @sessions[i].booking.start
   }
 
-  // No session ends after the bath expires.
+  // No session begins after the bath is discarded, or ends after it expires.
+  claim if @discarded_at is some(moment) {
+    every session in @sessions { session.booking.start <= moment }
+  }
   claim @recipe.shelf_days == 0 or every session in @sessions {
     session.booking.end() <= @mixing.end + @recipe.shelf_days * 24h
   }
@@ -99,12 +103,13 @@ pub fn Bath.can_take(self, booking: Booking) -> Bool {
   claim result == is_usable_for(self, booking)
 
   is_too_old = @expires_at() is some(expiry) and expiry < booking.end()
-  booking.film.area() <= @remaining() and not is_too_old
+  booking.film.area() <= @remaining() and not is_too_old and @discarded_at is none
 }
 
 pub spec fn is_usable_for(bath: Bath, booking: Booking) -> Bool {
   days = bath.recipe.shelf_days
-  bath.charged + booking.film.area() <= bath.recipe.capacity
+  bath.discarded_at is none
+    and bath.charged + booking.film.area() <= bath.recipe.capacity
     and (days == 0 or booking.end() <= bath.mixing.end + days * 24h)
 }
 
@@ -120,12 +125,27 @@ pub fn Bath.charge(edit self, take booking: Booking) {
   @sessions.push(Session { booking, development_seconds })
 }
 
+// What someone may tell the ledger about the bath that's in the tank.
+pub type Amendment = nothing | discard
+
+// The bath mustn't have sessions that have yet to begin.
+pub fn Bath.amend(edit self, amendment: Amendment, now: Moment) {
+  proved require every session in @sessions { session.booking.start <= now }
+
+  match amendment {
+    :nothing => {}
+    :discard => @discarded_at = now
+  }
+}
+
 // The bath without the sessions that have yet to begin.
 pub fn Bath.as_of(self, now: Moment) -> Bath {
   claim result.recipe == @recipe and result.mixing == @mixing
+  claim result.discarded_at == @discarded_at
   claim result.sessions == @sessions.filter(session => session.booking.start <= now)
 
-  var so_far = Bath { recipe: @recipe, mixing: @mixing }
+  // Its sessions are charged again, as they were before any discard.
+  var so_far = Bath { recipe: @recipe, mixing: @mixing, discarded_at: none }
   for done, session in @sessions {
     invariant so_far.sessions == @sessions[..done].filter(each => each.booking.start <= now)
 
@@ -139,6 +159,7 @@ pub fn Bath.as_of(self, now: Moment) -> Bath {
     }
   }
 
+  so_far.discarded_at = @discarded_at
   so_far
 }
 
@@ -146,6 +167,7 @@ pub fn Bath.as_of(self, now: Moment) -> Bath {
 proof fn follows_on(whole: Bath, so_far: Bath, done: Int) {
   require 0 <= done < whole.sessions.size and so_far.sessions == whole.sessions[..done]
   require so_far.recipe == whole.recipe and so_far.mixing == whole.mixing
+  require so_far.discarded_at is none
 
   spec next = whole.sessions[done]
   claim so_far.can_take(next.booking) and so_far.end() <= next.booking.start

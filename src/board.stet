@@ -37,6 +37,7 @@ pub data BathView {
   mixing_start: Moment,
   mixing_end: Moment,
   expires_at: Moment?,
+  discarded_at: Moment?,
   capacity: Int,
   charged: Int,
   remaining: Int,
@@ -51,6 +52,7 @@ pub fn bath_view(number: Int, bath: Bath, viewer_id: Str) -> BathView {
     mixing_start: bath.mixing.start,
     mixing_end: bath.mixing.end,
     expires_at: bath.expires_at(),
+    discarded_at: bath.discarded_at,
     capacity: bath.recipe.capacity,
     charged: bath.charged,
     remaining: bath.remaining(),

@@ -11,6 +11,7 @@ import server/jobs
 import server/members
 import server/saved_state
 import ./accounts
+import ./amendments
 import ./board
 import ./bookings
 import ./mailer
@@ -35,6 +36,7 @@ claim before jobs.Queue.add<quotes.Outbox>(_, _, _, _) inside quotes.post { true
 
 fn add_routes(edit router: http.Router<Text>) {
   accounts.add_routes(edit router)
+  amendments.add_routes(edit router)
   board.add_routes(edit router)
   bookings.add_routes(edit router)
   notice_mail.add_senders(edit router)

@@ -169,7 +169,7 @@ test "the board shows each mixing period and session, but not who booked it" wit
     expect board.json_at("baths.0.sessions.0.is_mine") == "true"
     expect board.json_at("baths.1")
       == `{"number":2,"mixing_start":"2027-03-01T12:00:00.000Z",`
-        + `"mixing_end":"2027-03-01T13:00:00.000Z","expires_at":null,`
+        + `"mixing_end":"2027-03-01T13:00:00.000Z","expires_at":null,"discarded_at":null,`
         + `"capacity":1920,"charged":400,"remaining":1520,`
         + `"sessions":[{"start":"2027-03-01T13:00:00.000Z","end":"2027-03-01T14:00:00.000Z",`
         + `"area":400,"development_seconds":480,"is_mine":false}]}`

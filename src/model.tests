@@ -7,13 +7,12 @@ import server/saved_state { Tx }
 import ./chemistry { Film, Recipe }
 import ./notice_mail
 import ./notices { Outbox }
-import ./roster { Roster }
-import ./samples { at }
+import ./samples { at, keepers_tx }
 import ./state { State }
 
-with settings.Given = settings.give(Roster.anyone())
+with settings.Given = settings.give(samples.club())
 
-// A mixing period has no member, and has the recipe that it's mixed by.
+// A mixing period has no member, and has the recipe that it's mixed by and any discard.
 data Use {
   member: Text = "",
   id: Text = "",
@@ -22,6 +21,7 @@ data Use {
   area: Int = 0,
   seconds: Int = 0,
   recipe: Recipe? = none,
+  discarded_ms: Int? = none,
 }
 
 data Model {
@@ -53,7 +53,7 @@ data Tank { mixing: Use, recipe: Recipe, used: Int }
 
 fn Tank.will_do(self, area: Int, end: Int) -> Bool {
   if @recipe.shelf_days > 0 and end - @mixing.end > @recipe.shelf_days * 1_440 { return false }
-  @used + area <= @recipe.capacity
+  @used + area <= @recipe.capacity and @mixing.discarded_ms is none
 }
 
 // The latest bath, or none if there hasn't been one.
@@ -113,7 +113,8 @@ fn minute_of(moment: Moment) -> Int {
 fn uses_in(state: State) -> List<Use> {
   state.baths.all().values().flat_map(bath => {
     (start, end) = (minute_of(bath.mixing.start), minute_of(bath.mixing.end))
-    mixing: List<Use> = [Use { start, end, recipe: bath.recipe }]
+    discarded_ms = bath.discarded_at.map(moment => moment.ms())
+    mixing: List<Use> = [Use { start, end, recipe: bath.recipe, discarded_ms }]
     mixing + bath.sessions.map(session => Use {
       member: session.booking.member_id,
       id: session.booking.id,
@@ -182,11 +183,19 @@ fn film_of(pieces: Pieces) -> Film {
 type SmallRecipe = Recipe
   where 100 <= it.capacity <= 400 and it.mixing_minutes <= 120 and it.shelf_days <= 2
 
+// Kay is the keeper, and books nothing.
+type Sender = kay | member(Member)
+
+fn Sender.id(self) -> Text {
+  if self is :member(member) { member.name } else { "kay" }
+}
+
 type Step =
   | book(Member, When, Spare, Pieces)
   | cancel(Member, Position)
   | leave(Member)
   | change_recipe(SmallRecipe)
+  | discard(Sender, Nudge)  // from the number of the bath in the tank
   | wait_until(When)
 
 // Takes the step in both, and returns what the model says that its emails have to tell.
@@ -243,6 +252,28 @@ fn take_step(edit state: State, edit tx: Tx, edit model: Model, step: Step) -> L
       model.recipe = recipe
       model.reschedule(model.waiting())
     }
+    :discard(sender, nudge) => {
+      mixings = model.uses.filter(use => use.member == "")
+      in_tank = mixings.count(use => use.start <= model.minute())
+      number = in_tank + nudge
+      status = if sender != :kay {
+        403
+      } else if number < 1 or number > mixings.size {
+        404
+      } else if number != in_tank or mixings[number - 1].discarded_ms is not none {
+        409
+      } else {
+        state.discard(edit tx, number)
+        for edit use in model.uses {
+          if use == mixings[number - 1] { use.discarded_ms = model.now_ms }
+        }
+
+        return model.reschedule(model.waiting())
+      }
+
+      expect state.discard(edit tx, number) fails e and e.status == status
+      []
+    }
     :wait_until(when) => {
       model.now_ms = max(model.now_ms, model.minute_for(when) * 60_000)
       []
@@ -253,6 +284,7 @@ fn take_step(edit state: State, edit tx: Tx, edit model: Model, step: Step) -> L
 fn caller_of(step: Step) -> Text {
   match step {
     :book(member, _, _, _) | :cancel(member, _) | :leave(member) => member.name
+    :discard(sender, _) => sender.id()
     :change_recipe(_) | :wait_until(_) => ""
   }
 }
@@ -272,7 +304,8 @@ fn play(recipe: SmallRecipe, steps: [Step]) {
 
   var is_same_recipe = true
   for step in steps {
-    var tx = saved_state.fake_tx(caller_of(step), at(0) + model.now_ms * 1ms)
+    (caller, now) = (caller_of(step), at(0) + model.now_ms * 1ms)
+    var tx = if caller == "kay" { keepers_tx(now) } else { saved_state.fake_tx(caller, now) }
     before = copy state
     news = take_step(edit state, edit tx, edit model, step)
 

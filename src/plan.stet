@@ -25,6 +25,7 @@ spec fn honors(placement: Placement, booking: Booking) -> Bool {
 pub spec fn carries_on(later: Bath, bath: Bath) -> Bool {
   later.recipe == bath.recipe
     and later.mixing == bath.mixing
+    and later.discarded_at == bath.discarded_at
     and bath.sessions.is_prefix_of(later.sessions)
 }
 
@@ -32,6 +33,7 @@ pub spec fn carries_on(later: Bath, bath: Bath) -> Bool {
 // session.
 spec fn is_mixed_to_order(bath: Bath, recipe: Recipe, soonest: Moment) -> Bool {
   bath.recipe == recipe
+    and bath.discarded_at is none
     and soonest <= bath.mixing.start
     and bath.sessions.first() is some(first)
     and first.booking.start == bath.mixing.end

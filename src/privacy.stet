@@ -15,6 +15,7 @@ spec fn sessions_match(one: Session, other: Session, viewer_id: Str) -> Bool {
 
 spec fn baths_match(one: Bath, other: Bath, viewer_id: Str) -> Bool {
   (one.recipe, one.mixing, one.charged) == (other.recipe, other.mixing, other.charged)
+    and one.discarded_at == other.discarded_at
     and one.sessions.size == other.sessions.size
     and every i in 0..one.sessions.size {
       sessions_match(one.sessions[i], other.sessions[i], viewer_id)

@@ -13,6 +13,15 @@ pub fn with_server(scene: fn()) {
   scenarios.run(main.main, settings: settings.map(setting => setting[..]), scene)
 }
 
+// The same, with Kay as the keeper. It's 07:00, so there's time to mix a bath for 10:00.
+pub fn with_keeper(scene: fn()) {
+  with_server(() => {
+    set_clock("07:00")
+    scenarios.start(["KEEPERS=kay@example.com"])
+    scene()
+  })
+}
+
 // Asks for a code for joining, or at "/resets" for a new password.
 pub fn mailed_code(name: Str, route: Str = "/codes") -> Text {
   since = checkpoint()
@@ -72,6 +81,10 @@ pub fn bookings_of(member: TestClient) -> List<Text> {
 
 pub fn cancel(member: TestClient, made: Reply) -> Int {
   member.delete("/bookings/{made.text_at("id")}").status()
+}
+
+pub fn discard(member: TestClient, bath: Int) -> Int {
+  member.post("/baths/{bath}/discard", "").status()
 }
 
 pub fn emails_to(name: Str, since: Checkpoint) -> List<OutgoingCall> {

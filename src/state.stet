@@ -6,15 +6,15 @@ import settings
 import server/jobs { Queue }
 import server/saved_state { Tx }
 import server/store
-import ./bath { Bath, Booking, Period, Session, is_long_enough, leaves_free }
+import ./bath { Amendment, Bath, Booking, Period, Session, is_long_enough, leaves_free }
 import ./chemistry { Film, Minutes, Recipe }
 import ./notices
 import ./plan
 import ./quotes { Quote }
 import ./roster { Roster }
 import ./timeline {
-  are_in_turn, are_pushed, bookings_of, earlier_baths_are_over, is_in_tank, keeps_past_of,
-  sessions_of, upcoming, upcoming_is_in_order, upcoming_joins,
+  are_in_turn, are_pushed, bookings_of, earlier_baths_are_over, is_current, is_in_tank,
+  keeps_past_of, sessions_of, upcoming, upcoming_is_in_order, upcoming_joins,
 }
 
 // Each change plans all of the waiting bookings again, so their number is limited.
@@ -80,6 +80,12 @@ fn State.current_number(self, now: Moment) -> Int {
   }
 
   1
+}
+
+// The bath that's in the tank or being mixed, with just the sessions that have begun.
+fn State.tank(self, now: Moment) -> Bath? {
+  bath = try @baths.get(@current_number(now))
+  if bath.mixing.start <= now { bath.as_of(now) } else { none }
 }
 
 // The bath that's in the tank and those that are planned after it, each with its number.
@@ -187,6 +193,8 @@ pub fn State.book(edit self, edit tx: Tx, start: Moment, minutes: Minutes, film:
     is_fair_change(was, self, tx.user_id, has_left(tx), tx.now)
   }
 
+  claim if was.is_valid() and succeeds { @keeps_past_of(was, :nothing, now) }
+
   // It goes after the bookings that start earlier, and before the rest.
   claim if was.is_valid() and succeeds {
     spec new = Booking { id: result, member_id, start, minutes, film }
@@ -290,6 +298,8 @@ pub fn State.cancel(edit self, edit tx: Tx, booking_id: Str) {
     if may_cancel(was.ledger(), old tx.user_id, booking_id, now) { succeeds }
   }
 
+  claim if was.is_valid() and succeeds { @keeps_past_of(was, :nothing, now) }
+
   // Just one booking goes, which is the one that was named, is the caller's, and hasn't begun.
   claim if was.is_valid() and succeeds {
     spec bookings = was.to_come(now)
@@ -320,6 +330,7 @@ pub fn State.remove_member(edit self, edit tx: Tx, member_id: Str) {
   claim if was.is_valid() and all_fit(was.to_come(now), was.recipe) { succeeds }
   claim if was.is_valid() and succeeds {
     @has_scheduled(was.to_come(now).filter(booking => booking.member_id != member_id), now)
+      and @keeps_past_of(was, :nothing, now)
   }
 
   @made.remove(member_id)
@@ -337,7 +348,9 @@ pub fn State.change_recipe(edit self, edit tx: Tx, recipe: Recipe) {
   }
 
   claim if was.is_valid() and succeeds {
-    @recipe == recipe and @has_scheduled(was.to_come(now), now)
+    @recipe == recipe
+      and @has_scheduled(was.to_come(now), now)
+      and @keeps_past_of(was, :nothing, now)
   }
 
   waiting = @waiting(tx.now)
@@ -347,6 +360,36 @@ pub fn State.change_recipe(edit self, edit tx: Tx, recipe: Recipe) {
 
   @recipe = recipe
   @replan(edit tx, waiting)
+}
+
+// Marks the bath that's in the tank as spoiled, so that the next session gets a fresh one.
+pub fn State.discard(edit self, edit tx: Tx, number: Int) {
+  spec now = old tx.now
+  spec was = old self
+
+  claim if succeeds { is_keeper returned true }
+  claim if was.is_valid() and all_fit(was.to_come(now), was.recipe) {
+    succeeds == (is_keeper returned true and is_discardable(was.ledger(), number, now))
+  }
+
+  claim if was.is_valid() and succeeds {
+    @keeps_past_of(was, :discard, now) and @has_scheduled(was.to_come(now), now)
+  }
+
+  if not is_keeper(tx) {
+    fail error.forbidden("only a keeper can discard a bath", code: "not_keeper")
+  }
+
+  bath = error.found(@baths.get(number))
+  if bath.discarded_at is not none {
+    fail error.conflict("that bath has already been discarded", code: "already_discarded")
+  }
+
+  if number != @current_number(tx.now) or tx.now < bath.mixing.start {
+    fail error.conflict("that bath isn't in the tank or being mixed", code: "not_in_tank")
+  }
+
+  @replan(edit tx, @waiting(tx.now), :discard)
 }
 
 // Queues the email for the session that's under way, unless it has had one. It only gets another if
@@ -369,9 +412,9 @@ pub fn State.announce_quote(edit self, edit tx: Tx) {
   quotes.post(edit tx, quote)
 }
 
-// Keeps all that has begun, replaces the rest of the ledger with a plan for `waiting`, and queues
-// an email for each member whose booking that moves.
-fn State.replan(edit self, edit tx: Tx, waiting: [Booking]) {
+// Keeps all that has begun, but for any amendment to the bath in the tank. Replaces the rest of the
+// ledger with a plan for `waiting`, and queues an email for each member whose booking that moves.
+fn State.replan(edit self, edit tx: Tx, waiting: [Booking], amendment: Amendment = :nothing) {
   spec now = old tx.now
   spec was = old self
 
@@ -383,7 +426,10 @@ fn State.replan(edit self, edit tx: Tx, waiting: [Booking]) {
     }
   }
 
+  proved require if @is_valid() { can_amend(@ledger(), amendment, tx.now) }
+
   claim succeeds == all_fit(waiting, was.recipe)
+  claim if was.is_valid() and succeeds { @keeps_past_of(was, amendment, now) }
   claim if was.is_valid() and succeeds { is_fair_change(was, self, tx.user_id, has_left(tx), now) }
   claim if was.is_valid() and succeeds { @has_scheduled(waiting, now) }
   claim if succeeds { @recipe == was.recipe and @revision == was.revision + 1 }
@@ -393,7 +439,7 @@ fn State.replan(edit self, edit tx: Tx, waiting: [Booking]) {
     any plan.lay_out(in_tank, given, recipe, soonest) returned planned {
       (given, recipe, soonest) == (waiting, was.recipe, now.round_up(1m))
         and any over in 0..=was.ledger().size {
-          is_in_tank(in_tank, was.ledger(), over, now)
+          is_in_tank(in_tank, was.ledger(), over, amendment, now)
             and @ledger() == was.ledger()[..over] + planned.baths
         }
     }
@@ -409,11 +455,8 @@ fn State.replan(edit self, edit tx: Tx, waiting: [Booking]) {
   }
 
   first = @current_number(tx.now)
-  in_tank = if @baths.get(first) is some(bath) and bath.mixing.start <= tx.now {
-    some(bath.as_of(tx.now))
-  } else {
-    none
-  }
+  var in_tank = @tank(tx.now)
+  if edit in_tank is some(bath) { bath.amend(amendment, tx.now) }
 
   planned = plan.lay_out(in_tank, waiting, @recipe, soonest: tx.now.round_up(1m))
   @save_baths(first, planned.baths)
@@ -421,9 +464,9 @@ fn State.replan(edit self, edit tx: Tx, waiting: [Booking]) {
   notices.queue(edit tx, planned.placements)
 
   proof if was.is_valid() {
-    tank_is_found(was, first, in_tank, now)
+    tank_is_found(was, first, in_tank, amendment, now)
     ledger_is(self, was.ledger()[..first - 1] + planned.baths)
-    plan_fits(was.ledger(), first - 1, in_tank, planned, now)
+    plan_fits(was.ledger(), first - 1, in_tank, amendment, planned, now)
   }
 }
 

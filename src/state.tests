@@ -1,7 +1,7 @@
 import server/members
-import ./samples { at, booking, recipe }
+import ./samples { at, booking, keepers_tx, recipe }
 
-with settings.Given = settings.give(Roster.anyone())
+with settings.Given = settings.give(samples.club())
 
 test "a bath leaves the board when the next one's mixing begins" {
   var state = State {}
@@ -216,4 +216,29 @@ test "only a listed member makes a booking, though anyone may cancel one" {
     is_allowed = is_canceling or list == "eve@example.com"
     expect if is_allowed { rule == "none" } else { rule.contains("only a listed member") }
   }
+}
+
+fn amended(take bath: Bath, amendment: Amendment, minute: Int) -> Bath {
+  bath.amend(amendment, at(minute))
+  bath
+}
+
+test "only a keeper discards, and only the bath in the tank" {
+  (over, in_tank, planned) = (bath_with(0, []), bath_with(100, []), bath_with(300, []))
+  discarded = amended(in_tank, :discard, 200)
+  cases: List<(Bath, List<Bath>, Bool)> = [
+    (in_tank, [over, discarded, planned], true),
+    (in_tank, [over, amended(in_tank, :discard, 199), planned], false),
+    (in_tank, [amended(over, :discard, 200), in_tank, planned], false),
+    (in_tank, [over, in_tank, amended(planned, :discard, 200)], false),
+    (amended(in_tank, :discard, 150), [over, discarded, planned], false),
+    (discarded, [over, in_tank, planned], false),
+  ]
+
+  (was, baths, is_keepers_right) = cases[each(0..cases.size)]
+  is_kay = each(true, false)
+  tx = if is_kay { keepers_tx(at(200)) } else { saved_state.fake_tx("ann", at(200)) }
+  before = ledger_of([(1, over), (2, was), (3, planned)], 0)
+  rule = broken_rule(before, ledger_of([(1, baths[0]), (2, baths[1]), (3, baths[2])], 1), tx)
+  expect if is_kay and is_keepers_right { rule == "none" } else { rule.contains("keeper discards") }
 }

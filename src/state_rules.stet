@@ -42,6 +42,14 @@ pub State is saved_state.Stored {
 
     tx.guard_rule("what has begun never changes", are_all_kept)
 
+    current = before.current_number(tx.now)
+    may_discard = is_keeper(tx)
+    are_discards_fair = baths.all_changes(before.baths, (number, old_bath, new_bath) => {
+      is_discard_fair(old_bath, new_bath, may_discard and number == current, tx.now)
+    })
+
+    tx.guard_rule("only a keeper discards, and only the bath in the tank", are_discards_fair)
+
     (was, now) = (before.waiting(tx.now), after.waiting(tx.now))
     are_others_kept = are_only_pushed(not_of(tx.user_id, was), not_of(tx.user_id, now))
     tx.guard_rule("other members' bookings can only be pushed later", are_others_kept)
@@ -66,10 +74,13 @@ pub State is saved_state.Stored {
 
 fn has_left(tx: Tx) -> Bool { tx.members.get(tx.user_id) is none }
 
-// Whether the member who is making the change may book. No list has the empty address.
-fn is_listed(tx: Tx) -> Bool {
-  settings.Given<Roster>.get().lists(tx.members.get(tx.user_id)?.name else "")
-}
+// Whether the member who is making the change may book.
+fn is_listed(tx: Tx) -> Bool { settings.Given<Roster>.get().lists(caller_address(tx)) }
+
+fn is_keeper(tx: Tx) -> Bool { settings.Given<Roster>.get().has_keeper(caller_address(tx)) }
+
+// It's empty if the change isn't a member's, and no list has the empty address.
+fn caller_address(tx: Tx) -> Text { tx.members.get(tx.user_id)?.name else "" }
 
 fn State.follows_previous(self, number: Int) -> Bool {
   bath = @baths.get(number) else return true
@@ -84,6 +95,17 @@ fn keeps_past(old_bath: Bath?, new_bath: Bath?, now: Moment) -> Bool {
     bath.recipe == was.recipe and bath.mixing == was.mixing and begun(bath, now) == begun(was, now)
   } else {
     now <= (new_bath?.mixing.start else now)
+  }
+}
+
+// Once a bath's mixing has begun it may be discarded, and that can't be changed or undone.
+fn is_discard_fair(old_bath: Bath?, new_bath: Bath?, may_discard: Bool, now: Moment) -> Bool {
+  discarded_at = new_bath?.discarded_at
+  if old_bath is some(was) and was.mixing.start <= now {
+    discarded_at == was.discarded_at
+      or may_discard and was.discarded_at is none and discarded_at == some(now)
+  } else {
+    discarded_at is none
   }
 }
 

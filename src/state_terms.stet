@@ -60,6 +60,18 @@ spec fn is_one_more(more: [Booking], fewer: [Booking], member_id: Str) -> Bool {
   }
 }
 
+// Whether the bath in the tank can be amended so. Who may do it is a separate matter.
+spec fn can_amend(baths: [Bath], amendment: Amendment, now: Moment) -> Bool {
+  amendment is :nothing or any place in 0..baths.size {
+    is_current(baths, place, now) and baths[place].discarded_at is none
+  }
+}
+
+// Whether all that had begun in `was` is as it was, but for the amendment.
+spec fn State.keeps_past_of(self, was: State, amendment: Amendment, now: Moment) -> Bool {
+  keeps_past_of(was.ledger(), @ledger(), amendment, now)
+}
+
 // Whether they differ at most in their records of emails.
 spec fn has_same_ledger(before: State, after: State) -> Bool {
   identical(after, State { ..before, quoted: after.quoted, resets_sent: after.resets_sent })
@@ -76,7 +88,9 @@ spec fn is_fair_change(
   opaque
   after.is_valid()
     and after.revision == before.revision + 1
-    and keeps_past_of(before.ledger(), after.ledger(), now)
+    and (any amendment: Amendment {
+      can_amend(before.ledger(), amendment, now) and after.keeps_past_of(before, amendment, now)
+    })
     and all_fit(after.to_come(now), after.recipe)
     and any wanted: List<Booking> {
       may_ask(member_id, is_gone, before.to_come(now), wanted)
@@ -115,6 +129,10 @@ spec fn State.is_bookable(self, start: Moment, minutes: Minutes, film: Film, now
     and film.area() <= @recipe.capacity
     and is_long_enough(minutes, film, @recipe)
     and every bath in @ledger() { leaves_free(bath, start, start + minutes * 1m) }
+}
+
+spec fn is_discardable(baths: [Bath], number: Int, now: Moment) -> Bool {
+  is_current(baths, number - 1, now) and baths[number - 1].discarded_at is none
 }
 
 // The index refuses to save two bookings with one id, but a proof doesn't know that.

@@ -1,5 +1,5 @@
 // What claims say about a run of baths, be it a plan or the whole ledger. Nothing here runs.
-import ./bath { Bath, Booking, Session, periods_are_in_turn, periods_of }
+import ./bath { Amendment, Bath, Booking, Session, periods_are_in_turn, periods_of }
 
 // A bath isn't mixed until the one before it is finished with.
 pub spec fn are_in_turn(baths: [Bath]) -> Bool {
@@ -28,32 +28,47 @@ pub spec fn begun_in(bath: Bath, now: Moment) -> [Session] {
   bath.sessions.filter(session => session.booking.start <= now)
 }
 
-spec fn has_same_past(bath: Bath, was: Bath, now: Moment) -> Bool {
+// Whether what has begun in `bath` is just what had in `was`, but for the amendment.
+pub spec fn has_past_of(bath: Bath, was: Bath, amendment: Amendment, now: Moment) -> Bool {
   bath.recipe == was.recipe
     and bath.mixing == was.mixing
+    and bath.discarded_at == (if amendment is :discard { some(now) } else { was.discarded_at })
     and begun_in(bath, now) == begun_in(was, now)
 }
 
-// Whether each bath and session that had begun is as it was, and no other is put in the past.
-pub spec fn keeps_past_of(was: [Bath], baths: [Bath], now: Moment) -> Bool {
+// Whether the bath at `place` is in the tank or being mixed: it's the last whose mixing has begun.
+pub spec fn is_current(baths: [Bath], place: Int, now: Moment) -> Bool {
+  0 <= place < baths.size
+    and baths[place].mixing.start <= now
+    and every i in place + 1..baths.size { now < baths[i].mixing.start }
+}
+
+// Whether each bath and session that had begun is as it was, but for the amendment to the bath in
+// the tank, and no other is put in the past or discarded.
+pub spec fn keeps_past_of(was: [Bath], baths: [Bath], amendment: Amendment, now: Moment) -> Bool {
   every i in 0..max(was.size, baths.size) {
     if i < was.size and was[i].mixing.start <= now {
-      i < baths.size and has_same_past(baths[i], was[i], now)
+      its_own: Amendment = if is_current(was, i, now) { amendment } else { :nothing }
+      i < baths.size and has_past_of(baths[i], was[i], its_own, now)
     } else {
-      i >= baths.size or now <= baths[i].mixing.start
+      i >= baths.size or now <= baths[i].mixing.start and baths[i].discarded_at is none
     }
   }
 }
 
-// Whether `in_tank` is the last bath whose mixing has begun, with just the sessions that have, and
-// `over` baths came before it. It's none if no mixing has begun.
-pub spec fn is_in_tank(in_tank: Bath?, baths: [Bath], over: Int, now: Moment) -> Bool {
+// Whether `in_tank` is the last bath whose mixing has begun, amended, with just the sessions that
+// have, and `over` baths came before it. It's none if no mixing has begun.
+pub spec fn is_in_tank(
+  in_tank: Bath?,
+  baths: [Bath],
+  over: Int,
+  amendment: Amendment,
+  now: Moment,
+) -> Bool {
   if in_tank is some(bath) {
-    0 <= over < baths.size
-      and has_same_past(bath, baths[over], now)
-      and bath.mixing.start <= now
-      and bath.sessions == begun_in(baths[over], now)
-      and every i in over + 1..baths.size { now < baths[i].mixing.start }
+    is_current(baths, over, now)
+      and has_past_of(bath, baths[over], amendment, now)
+      and bath.sessions == begun_in(bath, now)
   } else {
     over == 0 and every i in 0..baths.size { now < baths[i].mixing.start }
   }

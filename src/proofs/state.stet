@@ -46,7 +46,13 @@ proof fn ledger_is(state: State, baths: [Bath]) {
   rows_from(state, baths, 1, state.baths.entries())
 }
 
-proof fn tank_is_found(state: State, current: Int, in_tank: Bath?, now: Moment) {
+proof fn tank_is_found(
+  state: State,
+  current: Int,
+  in_tank: Bath?,
+  amendment: Amendment,
+  now: Moment,
+) {
   require state.is_valid(), current >= 1
   require every number: Int {
     if number > current and state.baths.row(number) is some(bath) { now < bath.mixing.start }
@@ -54,24 +60,30 @@ proof fn tank_is_found(state: State, current: Int, in_tank: Bath?, now: Moment) 
 
   require if state.baths.row(current) is some(bath) and bath.mixing.start <= now {
     in_tank is some(so_far)
-      and so_far.recipe == bath.recipe
-      and so_far.mixing == bath.mixing
-      and so_far.sessions == timeline.begun_in(bath, now)
+      and timeline.has_past_of(so_far, bath, amendment, now)
+      and so_far.sessions == timeline.begun_in(so_far, now)
   } else {
     current == 1 and in_tank is none
   }
 
-  claim is_in_tank(in_tank, state.ledger(), current - 1, now)
+  claim is_in_tank(in_tank, state.ledger(), current - 1, amendment, now)
 
   prove every i in current..state.ledger().size { now < state.ledger()[i].mixing.start }
 }
 
 // A plan that starts from the tank can follow the baths that are over.
-proof fn plan_fits(was: [Bath], over: Int, in_tank: Bath?, planned: plan.Plan, now: Moment) {
+proof fn plan_fits(
+  was: [Bath],
+  over: Int,
+  in_tank: Bath?,
+  amendment: Amendment,
+  planned: plan.Plan,
+  now: Moment,
+) {
   spec placed = planned.placements.map(placement => placement.session)
   spec earlier = in_tank?.sessions else []
 
-  require are_in_turn(was), is_in_tank(in_tank, was, over, now)
+  require are_in_turn(was), is_in_tank(in_tank, was, over, amendment, now)
   require sessions_of(planned.baths) == earlier + placed
   require every session in placed { now < session.booking.start }
   require every placement in planned.placements { plan.is_in(placement, planned.baths) }
@@ -80,12 +92,12 @@ proof fn plan_fits(was: [Bath], over: Int, in_tank: Bath?, planned: plan.Plan, n
   }
 
   require every i in (if in_tank is none { 0 } else { 1 })..planned.baths.size {
-    now <= planned.baths[i].mixing.start
+    now <= planned.baths[i].mixing.start and planned.baths[i].discarded_at is none
   }
 
   spec baths = was[..over] + planned.baths
   claim are_in_turn(baths)
-  claim keeps_past_of(was, baths, now)
+  claim keeps_past_of(was, baths, amendment, now)
   claim upcoming(baths, now) == placed
   claim every placement in planned.placements { plan.is_in(placement, baths) }
 
