@@ -2,14 +2,29 @@
 // ledger. Only this module can make or change a Bath, so its claims hold for every one that's
 // saved.
 import server/store
-import ./chemistry { Area, Film, Minutes, Recipe }
+import ./chemistry { Area, BookedFilm, Film, Minutes, Recipe }
 
 // A stretch of time that includes its start and not its end, so one may start as another ends.
 pub data Period { start: Moment, end: Moment } where start <= end
 
 pub fn Period.overlaps(self, other: Period) -> Bool { @start < other.end and other.start < @end }
 
-pub data Booking { id: Text, member_id: Text, start: Moment, minutes: Minutes, film: Film }
+// The report is kept here so that it outlasts a new plan, should the clock be set back.
+pub data Booking {
+  id: Text,
+  member_id: Text,
+  start: Moment,
+  minutes: Minutes,
+  film: BookedFilm,
+  reported_film: Film? = none,
+}
+
+// What it's charged for.
+pub fn Booking.area(self) -> Int {
+  claim result == if @reported_film is some(film) { film.area() } else { @film.area() }
+
+  (@reported_film else @film).area()
+}
 
 pub fn Booking.end(self) -> Moment { @start + @minutes * 1m }
 
@@ -22,7 +37,7 @@ pub data Session { booking: Booking, development_seconds: Int }
 
 // The quote for the session that comes after `earlier` in a bath.
 spec fn quote_after(earlier: [Session], recipe: Recipe) -> Int {
-  used = earlier.sum(session => session.booking.film.area())
+  used = earlier.sum(session => session.booking.area())
   recipe.base_seconds + used * recipe.extra_seconds_per_roll / 80
 }
 
@@ -30,7 +45,7 @@ spec fn quote_after(earlier: [Session], recipe: Recipe) -> Int {
 // overflow.
 fn are_quoted_by_use(sessions: [Session], recipe: Recipe) -> Bool {
   claim never panics
-  claim if sessions.sum(session => session.booking.film.area()) <= recipe.capacity {
+  claim if sessions.sum(session => session.booking.area()) <= recipe.capacity {
     result == every i in 0..sessions.size {
       sessions[i].development_seconds == quote_after(sessions[..i], recipe)
     }
@@ -38,13 +53,21 @@ fn are_quoted_by_use(sessions: [Session], recipe: Recipe) -> Bool {
 
   var used: Area = 0
   for done, session in sessions {
-    invariant used == sessions[..done].sum(each => each.booking.film.area())
+    invariant used == sessions[..done].sum(each => each.booking.area())
 
     if session.development_seconds != recipe.development_seconds(used) { return false }
-    used = Area.of(used + session.booking.film.area()) else return false
+    used = Area.of(used + session.booking.area()) else return false
   }
 
   true
+}
+
+fn is_next_quote(seconds: Int, previous: Session) -> Bool {
+  if previous.booking.area() == 0 {
+    seconds == previous.development_seconds
+  } else {
+    seconds > previous.development_seconds
+  }
 }
 
 // A bath keeps the recipe that it was mixed by.
@@ -56,18 +79,19 @@ pub type Bath {
   pub readonly discarded_at: Moment? = none,
 }
   // It's charged for all of its sessions' film, and that's within its capacity.
-  claim @charged == @sessions.sum(session => session.booking.film.area())
+  claim @charged == @sessions.sum(session => session.booking.area())
   claim @charged <= @recipe.capacity
 
   claim are_quoted_by_use(@sessions, @recipe)
 
-  // The first session gets the base time, and each later one a longer time than the one before.
+  // The first session gets the base time, and each later one a longer time than the one before,
+  // or the same if that one had no film.
   claim if @sessions.first() is some(first) { first.development_seconds == @recipe.base_seconds }
   claim every i in 1..@sessions.size {
-    @sessions[i - 1].development_seconds < @sessions[i].development_seconds
+    is_next_quote(@sessions[i].development_seconds, @sessions[i - 1])
   }
   claim if @sessions.last() is some(last) {
-    last.development_seconds < @recipe.development_seconds(@charged)
+    is_next_quote(@recipe.development_seconds(@charged), last)
   }
 
   // The whole mixing period comes first, and then one session at a time.
@@ -103,13 +127,13 @@ pub fn Bath.can_take(self, booking: Booking) -> Bool {
   claim result == is_usable_for(self, booking)
 
   is_too_old = @expires_at() is some(expiry) and expiry < booking.end()
-  booking.film.area() <= @remaining() and not is_too_old and @discarded_at is none
+  booking.area() <= @remaining() and not is_too_old and @discarded_at is none
 }
 
 pub spec fn is_usable_for(bath: Bath, booking: Booking) -> Bool {
   days = bath.recipe.shelf_days
   bath.discarded_at is none
-    and bath.charged + booking.film.area() <= bath.recipe.capacity
+    and bath.charged + booking.area() <= bath.recipe.capacity
     and (days == 0 or booking.end() <= bath.mixing.end + days * 24h)
 }
 
@@ -121,20 +145,43 @@ pub fn Bath.charge(edit self, take booking: Booking) {
   proved require @can_take(booking), @end() <= booking.start
 
   development_seconds = @recipe.development_seconds(@charged)
-  @charged += booking.film.area()
+  @charged += booking.area()
   @sessions.push(Session { booking, development_seconds })
 }
 
-// What someone may tell the ledger about the bath that's in the tank.
-pub type Amendment = nothing | discard
+// What someone may tell the ledger about the bath that's in the tank. A report is of the film that
+// its latest session really had.
+pub type Amendment = nothing | discard | report(Film)
+
+// The most film that its latest session could have had.
+pub fn Bath.most_for_latest(self) -> Int {
+  require @sessions.size > 0
+
+  @remaining() + @sessions[@sessions.size - 1].booking.area()
+}
+
+// The same sessions, with `film` reported for the last.
+pub spec fn with_report(sessions: [Session], film: Film) -> [Session] {
+  last = sessions.last() else return sessions
+  booking = Booking { ..last.booking, reported_film: film }
+  sessions[..sessions.size - 1] + [Session { ..last, booking }]
+}
 
 // The bath mustn't have sessions that have yet to begin.
 pub fn Bath.amend(edit self, amendment: Amendment, now: Moment) {
   proved require every session in @sessions { session.booking.start <= now }
+  proved require if amendment is :report(film) {
+    @sessions.size > 0 and film.area() <= @most_for_latest()
+  }
 
   match amendment {
     :nothing => {}
     :discard => @discarded_at = now
+    :report(film) => {
+      edit latest = @sessions[@sessions.size - 1].booking
+      @charged += film.area() - latest.area()
+      latest.reported_film = film
+    }
   }
 }
 
@@ -194,19 +241,21 @@ pub spec fn is_long_enough(minutes: Minutes, film: Film, recipe: Recipe) -> Bool
   minutes * 60 >= recipe.base_seconds + used * recipe.extra_seconds_per_roll / 80
 }
 
-// Such a booking has time to develop wherever it's put, in any bath of that recipe.
+// Such a booking has time to develop wherever it's put, in any bath of that recipe. Once it's been
+// reported on, its length isn't checked again.
 pub proof fn has_time_to_develop(bath: Bath, place: Int) {
   require 0 <= place < bath.sessions.size
 
   spec session = bath.sessions[place]
 
+  require session.booking.reported_film is none
   require is_long_enough(session.booking.minutes, session.booking.film, bath.recipe)
 
   claim session.booking.start + session.development_seconds * 1s <= session.booking.end()
 
   // What went before it left room for its film, and is what it's quoted by.
-  spec used = bath.sessions[..place].sum(each => each.booking.film.area())
-  prove used <= bath.recipe.capacity - session.booking.film.area()
+  spec used = bath.sessions[..place].sum(each => each.booking.area())
+  prove used <= bath.recipe.capacity - session.booking.area()
   prove session.development_seconds == quote_after(bath.sessions[..place], bath.recipe)
 }
 

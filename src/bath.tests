@@ -37,3 +37,20 @@ test "a session counts from the moment that it begins" {
   expect bath.as_of(at(199)) == after_ann
   expect bath.as_of(at(200)) == bath
 }
+
+test "a report changes what the latest session is charged, and the next one's quote" {
+  (rolls, remaining, next_quote) = each((0, 160, 500), (1, 80, 520))
+  var bath = Bath(recipe, at(0))
+  bath.charge(booking("ann", 60, rolls: 1))
+  bath.charge(booking("bo", 120, rolls: 1))
+  expect bath.most_for_latest() == 160
+
+  bath.amend(:report(Film { rolls_220: 1 }), at(130))
+  expect bath.remaining() == 0 and bath.most_for_latest() == 160
+
+  bath.amend(:report(Film { rolls_120: rolls }), at(140))
+  expect bath.remaining() == remaining and bath.as_of(at(140)) == bath
+
+  bath.charge(booking("cy", 180, rolls: 1))
+  expect bath.sessions.map(session => session.development_seconds) == [480, 500, next_quote]
+}

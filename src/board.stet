@@ -26,7 +26,7 @@ fn session_view(session: Session, viewer_id: Str) -> SessionView {
   SessionView {
     start: booking.start,
     end: booking.end(),
-    area: booking.film.area(),
+    area: booking.area(),
     development_seconds: session.development_seconds,
     is_mine: booking.member_id == viewer_id,
   }

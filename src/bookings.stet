@@ -3,7 +3,7 @@ import json { Json }
 import server/http { Created, Request, Response, SignedIn }
 import server/verbs { Verbs }
 import ./bath { Bath, Session }
-import ./chemistry { Film, Minutes }
+import ./chemistry { BookedFilm, Film, Minutes }
 import ./state { database, State }
 
 pub fn add_routes(edit router: http.Router<Text>) {
@@ -13,15 +13,18 @@ pub fn add_routes(edit router: http.Router<Text>) {
   router.write("DELETE /bookings/:id", cancel)
 }
 
-pub data BookingView is Json {
+pub data BookingView {
   id: Text,
   start: Moment,
   end: Moment,
   film: Film,
+  reported_film: Film?,
   area: Int,
   bath: Int,
   development_seconds: Int,
 }
+
+pub BookingView is Json { writes_null = true }
 
 fn booking_view(bath_number: Int, session: Session) -> BookingView {
   booking = session.booking
@@ -30,7 +33,8 @@ fn booking_view(bath_number: Int, session: Session) -> BookingView {
     start: booking.start,
     end: booking.end(),
     film: booking.film,
-    area: booking.film.area(),
+    reported_film: booking.reported_film,
+    area: booking.area(),
     bath: bath_number,
     development_seconds: session.development_seconds,
   }
@@ -41,7 +45,7 @@ fn own_booking(state: State, member_id: Str, id: Str) -> BookingView {
   booking_view(bath_number, session)
 }
 
-data NewBooking is Json { start: Moment, minutes: Minutes, film: Film }
+data NewBooking is Json { start: Moment, minutes: Minutes, film: BookedFilm }
 
 fn book(caller: SignedIn<Text>, request: Request, new: NewBooking) -> Response {
   database.write(request, caller, (state, tx) => {

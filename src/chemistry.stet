@@ -7,7 +7,7 @@ pub const roll_area = 80
 
 pub type Count = Int where 0 <= it <= 4_000
 
-// What a member will develop in one session.
+// What a member develops in one session. A report may say that there was none.
 pub data Film is Json {
   rolls_35mm: Count = 0,
   rolls_120: Count = 0,
@@ -16,12 +16,16 @@ pub data Film is Json {
   sheets_5x7: Count = 0,
   sheets_8x10: Count = 0,
 }
-  where rolls_35mm + rolls_120 + rolls_220 + sheets_4x5 + sheets_5x7 + sheets_8x10 >= 1,
-    "needs at least one roll or sheet"
+
+pub type BookedFilm = Film where not it.is_empty(), "needs at least one roll or sheet"
+
+pub fn Film.is_empty(self) -> Bool {
+  @rolls_35mm + @rolls_120 + @rolls_220 + @sheets_4x5 + @sheets_5x7 + @sheets_8x10 == 0
+}
 
 pub fn Film.area(self) -> Int {
   // No film is developed for free: the least that can be charged is one 4x5 sheet.
-  claim result >= 20
+  claim if @is_empty() { result == 0 } else { result >= 20 }
 
   rolls = @rolls_35mm + @rolls_120 + 2 * @rolls_220
   rolls * roll_area + @sheets_4x5 * 4 * 5 + @sheets_5x7 * 5 * 7 + @sheets_8x10 * 8 * 10

@@ -6,7 +6,8 @@ expect Film { sheets_5x7: 1 }.area() == 35
 expect Film { sheets_8x10: 1 }.area() == 80
 expect Film { rolls_35mm: 2, rolls_120: 1, sheets_4x5: 3 }.area() == 300
 
-expect json.try_decode<Film>(`{}`) is none
+expect json.try_decode<BookedFilm>(`{}`) is none
+expect json.decode<Film>(`{}`).area() == 0
 expect json.try_decode<Film>(`{"rolls_35mm":2,"rolls_120":-1}`) is none
 
 test "each roll that's been developed adds the same time, and a sheet adds its share" {

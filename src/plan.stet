@@ -87,7 +87,7 @@ spec fn is_prompt(placement: Placement, ahead: Ahead?, soonest: Moment) -> Bool 
 // Places the `waiting` bookings, in their order, after the sessions that `in_tank` has had. Nothing
 // is put before `soonest`, and each new bath is mixed by `recipe`.
 pub fn lay_out(in_tank: Bath?, waiting: [Booking], recipe: Recipe, soonest: Moment) -> Plan {
-  proved require waiting.all(booking => booking.film.area() <= recipe.capacity)
+  proved require waiting.all(booking => booking.area() <= recipe.capacity)
 
   // Every booking is placed once, and none is earlier than it was or overtakes another.
   claim result.placements.size == waiting.size
@@ -131,7 +131,7 @@ pub fn lay_out(in_tank: Bath?, waiting: [Booking], recipe: Recipe, soonest: Mome
 }
 
 fn Plan.place(edit self, booking: Booking, recipe: Recipe, soonest: Moment) {
-  require booking.film.area() <= recipe.capacity
+  require booking.area() <= recipe.capacity
 
   spec fits = old @baths.last() is some(bath) and will_do(bath, booking, soonest)
   spec free = max(soonest, (old @baths).last()?.end() else soonest)

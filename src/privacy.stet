@@ -9,8 +9,8 @@ import ./state { State }
 spec fn sessions_match(one: Session, other: Session, viewer_id: Str) -> Bool {
   (a, b) = (one.booking, other.booking)
   if a.member_id == viewer_id or b.member_id == viewer_id { return one == other }
-  (a.start, a.minutes, a.film, one.development_seconds)
-    == (b.start, b.minutes, b.film, other.development_seconds)
+  (a.start, a.minutes, a.film, a.reported_film, one.development_seconds)
+    == (b.start, b.minutes, b.film, b.reported_film, other.development_seconds)
 }
 
 spec fn baths_match(one: Bath, other: Bath, viewer_id: Str) -> Bool {

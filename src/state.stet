@@ -7,7 +7,7 @@ import server/jobs { Queue }
 import server/saved_state { Tx }
 import server/store
 import ./bath { Amendment, Bath, Booking, Period, Session, is_long_enough, leaves_free }
-import ./chemistry { Film, Minutes, Recipe }
+import ./chemistry { BookedFilm, Film, Minutes, Recipe }
 import ./notices
 import ./plan
 import ./quotes { Quote }
@@ -180,7 +180,13 @@ pub fn State.note_reset_sent(edit self, member_id: Str, now: Moment) {
 
 // Books a session for the member who is making the change, and returns its id. It starts later than
 // `start` if a bath has to be mixed for it and there isn't time for that.
-pub fn State.book(edit self, edit tx: Tx, start: Moment, minutes: Minutes, film: Film) -> Text {
+pub fn State.book(
+  edit self,
+  edit tx: Tx,
+  start: Moment,
+  minutes: Minutes,
+  film: BookedFilm,
+) -> Text {
   spec now = old tx.now
   spec was = old self
   spec member_id = old tx.user_id
@@ -344,7 +350,7 @@ pub fn State.change_recipe(edit self, edit tx: Tx, recipe: Recipe) {
   spec was = old self
 
   claim if was.is_valid() {
-    succeeds == was.to_come(now).all(booking => booking.film.area() <= recipe.capacity)
+    succeeds == was.to_come(now).all(booking => booking.area() <= recipe.capacity)
   }
 
   claim if was.is_valid() and succeeds {
@@ -354,7 +360,7 @@ pub fn State.change_recipe(edit self, edit tx: Tx, recipe: Recipe) {
   }
 
   waiting = @waiting(tx.now)
-  if waiting.map(booking => booking.film.area()).max() is some(area) and area > recipe.capacity {
+  if waiting.map(booking => booking.area()).max() is some(area) and area > recipe.capacity {
     fail error.conflict("the capacity is too small for a booking of {area} square inches")
   }
 
@@ -447,7 +453,7 @@ fn State.replan(edit self, edit tx: Tx, waiting: [Booking], amendment: Amendment
 
   // Each change leaves only bookings that fit. But one that had begun when the capacity was lowered
   // is waiting again if the clock has since been set back, and no plan can hold it.
-  if waiting.any(booking => booking.film.area() > @recipe.capacity) {
+  if waiting.any(booking => booking.area() > @recipe.capacity) {
     fail error.unavailable(
       "the clock has gone back to before a session that's too large for today's capacity",
       code: "clock_set_back",

@@ -23,7 +23,7 @@ spec fn State.to_come(self, now: Moment) -> [Booking] { bookings_of(upcoming(@le
 // Every change leaves this true of the bookings to come, so only a clock that's set back can undo
 // it.
 spec fn all_fit(bookings: [Booking], recipe: Recipe) -> Bool {
-  bookings.all(booking => booking.film.area() <= recipe.capacity)
+  bookings.all(booking => booking.area() <= recipe.capacity)
 }
 
 // ## Changes
@@ -63,8 +63,20 @@ spec fn is_one_more(more: [Booking], fewer: [Booking], member_id: Str) -> Bool {
 // Whether the bath in the tank can be amended so. Who may do it is a separate matter.
 spec fn can_amend(baths: [Bath], amendment: Amendment, now: Moment) -> Bool {
   amendment is :nothing or any place in 0..baths.size {
-    is_current(baths, place, now) and baths[place].discarded_at is none
+    is_current(baths, place, now) and match amendment {
+      :nothing => true
+      :discard => baths[place].discarded_at is none
+      :report(film) => has_room_for_report(baths[place], film, now)
+    }
   }
+}
+
+// Whether a session has begun in the bath, and those before the latest have left room for `film`.
+spec fn has_room_for_report(bath: Bath, film: Film, now: Moment) -> Bool {
+  so_far = timeline.begun_in(bath, now)
+  so_far.size > 0
+    and so_far[..so_far.size - 1].sum(session => session.booking.area()) + film.area()
+      <= bath.recipe.capacity
 }
 
 // Whether all that had begun in `was` is as it was, but for the amendment.

@@ -1,5 +1,5 @@
 // What claims say about a run of baths, be it a plan or the whole ledger. Nothing here runs.
-import ./bath { Amendment, Bath, Booking, Session, periods_are_in_turn, periods_of }
+import ./bath { Amendment, Bath, Booking, Session, periods_are_in_turn, periods_of, with_report }
 
 // A bath isn't mixed until the one before it is finished with.
 pub spec fn are_in_turn(baths: [Bath]) -> Bool {
@@ -33,7 +33,12 @@ pub spec fn has_past_of(bath: Bath, was: Bath, amendment: Amendment, now: Moment
   bath.recipe == was.recipe
     and bath.mixing == was.mixing
     and bath.discarded_at == (if amendment is :discard { some(now) } else { was.discarded_at })
-    and begun_in(bath, now) == begun_in(was, now)
+    and begun_in(bath, now)
+      == if amendment is :report(film) {
+        with_report(begun_in(was, now), film)
+      } else {
+        begun_in(was, now)
+      }
 }
 
 // Whether the bath at `place` is in the tank or being mixed: it's the last whose mixing has begun.
