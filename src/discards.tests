@@ -1,7 +1,7 @@
 // Discarding a spoiled bath.
 import server/scenarios { anonymous, checkpoint, kill, start }
 import ./scenes {
-  book, bookings_of, cancel, discard, set_clock, sign_up, today, told_of_moves, with_keeper,
+  book, bookings_of, cancel, discard, report, set_clock, sign_up, today, told_of_moves, with_keeper,
   with_server,
 }
 
@@ -48,6 +48,8 @@ test "with nobody waiting, no mixing is planned until someone books" {
     expect discard(kay, 1) == 204
     expect live.next(2s).contains("changed") and bob.get("/board").int_at("baths.size") == 1
     live.close()
+    expect report(ann, "10:00", rolls: 2).status() == 204
+    expect bob.get("/board").int_at("baths.0.charged") == 160
 
     _ = book(bob, "18:00", rolls: 1)
     expect bookings_of(bob) == ["18:00 bath 2 480s"]

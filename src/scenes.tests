@@ -83,6 +83,16 @@ pub fn cancel(member: TestClient, made: Reply) -> Int {
   member.delete("/bookings/{made.text_at("id")}").status()
 }
 
+pub fn report_json(start: Str, rolls: Int) -> Text {
+  film = if rolls == 0 { json.object() } else { json.object().put("rolls_35mm", rolls) }
+  json.object().put("start", start).object("film", film).finish()
+}
+
+// Reports on the session that starts at that time today.
+pub fn report(member: TestClient, time: Str, rolls: Int) -> Reply {
+  member.post("/reports", report_json(today(time), rolls))
+}
+
 pub fn discard(member: TestClient, bath: Int) -> Int {
   member.post("/baths/{bath}/discard", "").status()
 }

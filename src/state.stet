@@ -23,7 +23,8 @@ const max_waiting_per_member = 100
 const max_days_ahead = 366
 
 // Canceling a booking doesn't undo its pushes or its emails, so this counts canceled ones too. It
-// lets a member make all the bookings that they may have, cancel them, and make them again.
+// lets a member make all the bookings that they may have, cancel them, and make them again. A
+// report can push bookings too, and counts as one.
 const max_made_per_day = 200
 
 const default_recipe = Recipe {
@@ -45,7 +46,7 @@ pub BathIndexes is store.Indexes<Int, Bath> {
   }
 }
 
-// When a member made each of their latest bookings.
+// When a member made each of their latest bookings and reports.
 data Made { times: List<Moment> }
 
 // Baths are numbered from 1, in the order that they're mixed. Only `replan` changes them.
@@ -162,7 +163,7 @@ fn State.waiting(self, now: Moment) -> List<Booking> {
     .filter(booking => not booking.has_begun(now))
 }
 
-// When the member made each booking in the 24 hours up to `now`.
+// When the member made each booking or report in the 24 hours up to `now`.
 fn State.made_lately(self, member_id: Str, now: Moment) -> List<Moment> {
   made = @made.get(member_id) else return []
   made.times.filter(time => now - 24h < time <= now)
@@ -287,7 +288,7 @@ fn State.count_booking(edit self, member_id: Str, now: Moment) {
   if times.size >= max_made_per_day {
     fail error.new(
       429,
-      "you've made {max_made_per_day} bookings in the last 24 hours",
+      "you've made {max_made_per_day} bookings and reports in the last 24 hours",
       code: "too_many_today",
     )
   }
@@ -366,6 +367,50 @@ pub fn State.change_recipe(edit self, edit tx: Tx, recipe: Recipe) {
 
   @recipe = recipe
   @replan(edit tx, waiting)
+}
+
+// Charges the bath for the film that the session at `start` really had, in place of what it was
+// charged for.
+pub fn State.report(edit self, edit tx: Tx, start: Moment, film: Film) {
+  spec now = old tx.now
+  spec was = old self
+  spec member_id = old tx.user_id
+
+  claim if was.is_valid() and all_fit(was.to_come(now), was.recipe) {
+    succeeds == was.may_report(member_id, is_keeper returned true, start, film, now)
+  }
+
+  claim if was.is_valid() and succeeds {
+    was.may_report(member_id, is_keeper returned true, start, film, now)
+      and @keeps_past_of(was, :report(film), now)
+      and @has_scheduled(was.to_come(now), now)
+  }
+
+  bath = error.found(@baths.get(@current_number(start)))
+  session = error.found(bath.sessions.first_where(each => each.booking.start == start))
+  if session.booking.member_id != tx.user_id and not is_keeper(tx) {
+    fail error.forbidden("only its member or a keeper can report on a session", code: "not_yours")
+  }
+
+  if not session.booking.has_begun(tx.now) {
+    fail error.conflict("the session hasn't begun", code: "not_begun")
+  }
+
+  in_tank = @tank(tx.now) else panic("a session's bath is mixed before it begins")
+  if in_tank.sessions.last() != some(session) {
+    fail error.conflict("a later session or mixing period has begun", code: "too_late")
+  }
+
+  most = in_tank.most_for_latest()
+  if film.area() > most {
+    fail error.conflict(
+      "the bath only had room for {most} square inches of film in that session",
+      code: "too_much_film",
+    )
+  }
+
+  @count_booking(tx.user_id, tx.now)
+  @replan(edit tx, @waiting(tx.now), :report(film))
 }
 
 // Marks the bath that's in the tank as spoiled, so that the next session gets a fresh one.

@@ -242,3 +242,40 @@ test "only a keeper discards, and only the bath in the tank" {
   rule = broken_rule(before, ledger_of([(1, baths[0]), (2, baths[1]), (3, baths[2])], 1), tx)
   expect if is_kay and is_keepers_right { rule == "none" } else { rule.contains("keeper discards") }
 }
+
+fn with_no_film(booking: Booking) -> Booking { Booking { ..booking, reported_film: Film {} } }
+
+// The rule that's broken, if any, by saving these sessions while Bo's is under way, after Ann's.
+fn rule_broken_by_report(sessions: [Booking], take tx: Tx, is_counted: Bool = true) -> Text {
+  before = ledger_of([(1, bath_with(0, [ann_begun, bo_waiting]))], 0)
+  var after = ledger_of([(1, bath_with(0, sessions))], 1)
+  if is_counted { after.count_booking(tx.user_id, tx.now) }
+  broken_rule(before, after, tx)
+}
+
+test "only its member or a keeper reports on a session, and that counts toward their limit" {
+  reported = [ann_begun, with_no_film(bo_waiting)]
+  for tx in [saved_state.fake_tx("bo", at(210)), keepers_tx(at(210))] {
+    expect rule_broken_by_report(reported, copy tx) == "none"
+    expect rule_broken_by_report(reported, copy tx, is_counted: false).contains("limit for the day")
+  }
+
+  for sender in ["ann", ""] {
+    rule = rule_broken_by_report(reported, saved_state.fake_tx(sender, at(210)))
+    expect rule.contains("only its member or a keeper")
+  }
+}
+
+test "even a keeper changes nothing but the report, and only the latest session's" {
+  for sessions in [
+    [with_no_film(ann_begun), bo_waiting],
+    [ann_begun, Booking { ..with_no_film(bo_waiting), minutes: 59 }],
+    [ann_begun, Booking { ..bo_waiting, film: Film { rolls_35mm: 2 } }],
+  ] {
+    expect rule_broken_by_report(sessions, keepers_tx(at(210))).contains("what has begun")
+  }
+
+  before = ledger_of([(1, bath_with(0, [ann_begun])), (2, bath_with(200, []))], 0)
+  after = ledger_of([(1, bath_with(0, [with_no_film(ann_begun)])), (2, bath_with(200, []))], 1)
+  expect broken_rule(before, after, keepers_tx(at(210))).contains("what has begun")
+}

@@ -36,16 +36,21 @@ pub State is saved_state.Stored {
       are_baths_in_turn,
     )
 
-    are_all_kept = baths.all_changes(before.baths, (_, old_bath, new_bath) => {
-      keeps_past(old_bath, new_bath, tx.now)
+    current = before.current_number(tx.now)
+    are_all_kept = baths.all_changes(before.baths, (number, old_bath, new_bath) => {
+      keeps_past(old_bath, new_bath, number == current, tx.now)
     })
 
     tx.guard_rule("what has begun never changes", are_all_kept)
 
-    current = before.current_number(tx.now)
-    may_discard = is_keeper(tx)
+    latest = latest_begun(before.baths.get(current), tx.now)
+    is_report = latest_begun(baths.get(current), tx.now) != latest
+    is_by_keeper = is_keeper(tx)
+    may_report = is_by_keeper or latest?.member_id == some(tx.user_id)
+    tx.guard_rule("only its member or a keeper reports on a session", may_report or not is_report)
+
     are_discards_fair = baths.all_changes(before.baths, (number, old_bath, new_bath) => {
-      is_discard_fair(old_bath, new_bath, may_discard and number == current, tx.now)
+      is_discard_fair(old_bath, new_bath, is_by_keeper and number == current, tx.now)
     })
 
     tx.guard_rule("only a keeper discards, and only the bath in the tank", are_discards_fair)
@@ -65,8 +70,9 @@ pub State is saved_state.Stored {
 
     made = after.made_lately(tx.user_id, tx.now)
     is_counted = made == before.made_lately(tx.user_id, tx.now) + [tx.now]
-    is_allowed = now.size <= was.size or (is_counted and made.size <= max_made_per_day)
-    tx.guard_rule("a new booking counts toward its member's limit for the day", is_allowed)
+    has_to_count = now.size > was.size or is_report
+    is_allowed = not has_to_count or (is_counted and made.size <= max_made_per_day)
+    tx.guard_rule("a booking or a report counts toward its member's limit for the day", is_allowed)
 
     tx.guard_rule("only a listed member makes a booking", now.size <= was.size or is_listed(tx))
   }
@@ -88,11 +94,17 @@ fn State.follows_previous(self, number: Int) -> Bool {
   previous.end() <= bath.mixing.start
 }
 
-// What starts at `now` has begun, so it can't change. But a new bath may be mixed from `now`.
-fn keeps_past(old_bath: Bath?, new_bath: Bath?, now: Moment) -> Bool {
+// What starts at `now` has begun, so it can't change. But a new bath may be mixed from `now`, and
+// the latest session in the tank may be reported on.
+fn keeps_past(old_bath: Bath?, new_bath: Bath?, is_in_tank: Bool, now: Moment) -> Bool {
   if old_bath is some(was) and was.mixing.start <= now {
     bath = new_bath else return false
-    bath.recipe == was.recipe and bath.mixing == was.mixing and begun(bath, now) == begun(was, now)
+    var expected = begun(was, now)
+    if is_in_tank and latest_begun(bath, now)?.reported_film is some(film) and expected.size > 0 {
+      expected[expected.size - 1].booking.reported_film = film
+    }
+
+    bath.recipe == was.recipe and bath.mixing == was.mixing and begun(bath, now) == expected
   } else {
     now <= (new_bath?.mixing.start else now)
   }
@@ -111,6 +123,10 @@ fn is_discard_fair(old_bath: Bath?, new_bath: Bath?, may_discard: Bool, now: Mom
 
 fn begun(bath: Bath, now: Moment) -> List<Session> {
   bath.sessions.filter(session => session.booking.start <= now)
+}
+
+fn latest_begun(bath: Bath?, now: Moment) -> Booking? {
+  (try bath).sessions.last_where(session => session.booking.start <= now)?.booking
 }
 
 fn not_of(member_id: Str, bookings: [Booking]) -> List<Booking> {

@@ -143,6 +143,25 @@ spec fn State.is_bookable(self, start: Moment, minutes: Minutes, film: Film, now
     and every bath in @ledger() { leaves_free(bath, start, start + minutes * 1m) }
 }
 
+// Whether `start` is that of the latest session to begin, with no mixing since, and so on as
+// README.md says.
+spec fn State.may_report(
+  self,
+  member_id: Str,
+  is_keeper: Bool,
+  start: Moment,
+  film: Film,
+  now: Moment,
+) -> Bool {
+  @has_allowance(member_id, now) and any place in 0..@ledger().size {
+    is_current(@ledger(), place, now)
+      and timeline.begun_in(@ledger()[place], now).last() is some(latest)
+      and latest.booking.start == start
+      and (is_keeper or latest.booking.member_id == member_id)
+      and has_room_for_report(@ledger()[place], film, now)
+  }
+}
+
 spec fn is_discardable(baths: [Bath], number: Int, now: Moment) -> Bool {
   is_current(baths, number - 1, now) and baths[number - 1].discarded_at is none
 }
