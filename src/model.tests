@@ -28,7 +28,7 @@ data Model {
   recipe: Recipe,
   uses: List<Use> = [],
   now_ms: Int = 0,
-  made: List<(Member, Int)> = [],  // who made each booking, and at what `now_ms`
+  made: List<(Sender, Int)> = [],  // who made each booking or report, and at what `now_ms`
 }
 
 fn Model.minute(self) -> Int { @now_ms / 60_000 }
@@ -37,8 +37,8 @@ fn Model.waiting(self) -> List<Use> {
   @uses.filter(use => use.member != "" and use.start > @minute())
 }
 
-fn Model.made_in_last_day(self, member: Member) -> Int {
-  @made.count(((maker, ms)) => maker == member and @now_ms - ms < 86_400_000)
+fn Model.made_in_last_day(self, sender: Sender) -> Int {
+  @made.count(((maker, ms)) => maker == sender and @now_ms - ms < 86_400_000)
 }
 
 // A session has to cover its quote in a bath that has just enough left for it.
@@ -61,6 +61,12 @@ fn Model.tank(self) -> Tank? {
   mixed = try @uses.find_last_where(use => use.member == "")
   used = @uses[mixed..].sum(use => use.area)
   Tank { mixing: @uses[mixed], recipe: try @uses[mixed].recipe, used }
+}
+
+// What was left in the bath when the session at `place` began.
+fn Model.room_for(self, place: Int) -> Int {
+  tank = Model { ..self, uses: @uses[..place] }.tank() else panic("a session has a bath")
+  tank.recipe.capacity - tank.used
 }
 
 // What a member's email has to say about one of their bookings.
@@ -120,7 +126,7 @@ fn uses_in(state: State) -> List<Use> {
       id: session.booking.id,
       start: minute_of(session.booking.start),
       end: minute_of(session.booking.end()),
-      area: session.booking.film.area(),
+      area: session.booking.area(),
       seconds: session.development_seconds,
     })
   })
@@ -166,9 +172,10 @@ table Format | area: Int {
   sheet_8x10 | 80
 }
 
+type Reported = List<Format> where it.size <= 3
 type Pieces = List<Format> where 1 <= it.size <= 3
 
-fn film_of(pieces: Pieces) -> Film {
+fn film_of(pieces: [Format]) -> Film {
   Film {
     rolls_35mm: pieces.count(piece => piece == :roll_35mm),
     rolls_120: pieces.count(piece => piece == :roll_120),
@@ -195,7 +202,8 @@ type Step =
   | cancel(Member, Position)
   | leave(Member)
   | change_recipe(SmallRecipe)
-  | discard(Sender, Nudge)  // from the number of the bath in the tank
+  | report(Sender, Nudge, Reported)  // from the latest use of the room to have begun
+  | discard(Sender, Nudge)           // from the number of the bath in the tank
   | wait_until(When)
 
 // Takes the step in both, and returns what the model says that its emails have to tell.
@@ -214,10 +222,10 @@ fn take_step(edit state: State, edit tx: Tx, edit model: Model, step: Step) -> L
         "room_in_use"
       } else if model.waiting().count(use => use.member == member.name) >= 100 {
         "too_many_bookings"
-      } else if model.made_in_last_day(member) >= 200 {
+      } else if model.made_in_last_day(:member(member)) >= 200 {
         "too_many_today"
       } else {
-        model.made.push((member, model.now_ms))
+        model.made.push((:member(member), model.now_ms))
         id = state.book(edit tx, at(start), minutes, film_of(pieces))
         new = Use { member: member.name, id, start, end: start + minutes, area }
         return model.reschedule(model.waiting() + [new])
@@ -239,7 +247,7 @@ fn take_step(edit state: State, edit tx: Tx, edit model: Model, step: Step) -> L
     }
     :leave(member) => {
       state.remove_member(edit tx, member.name)
-      model.made.retain(((maker, _)) => maker != member)
+      model.made.retain(((maker, _)) => maker != :member(member))
       model.reschedule(model.waiting().filter(use => use.member != member.name))
     }
     :change_recipe(recipe) => {
@@ -251,6 +259,28 @@ fn take_step(edit state: State, edit tx: Tx, edit model: Model, step: Step) -> L
       state.change_recipe(edit tx, recipe)
       model.recipe = recipe
       model.reschedule(model.waiting())
+    }
+    :report(sender, nudge, pieces) => {
+      latest = model.uses.count(use => use.start <= model.minute()) - 1
+      target = copy (model.uses.get(latest + nudge) else return [])
+      area = pieces.sum(piece => piece.area)
+      status = if target.member == "" {
+        404
+      } else if sender != :kay and sender.id() != target.member {
+        403
+      } else if nudge != 0 or area > model.room_for(latest) {
+        409
+      } else if model.made_in_last_day(sender) >= 200 {
+        429
+      } else {
+        state.report(edit tx, at(target.start), film_of(pieces))
+        model.made.push((sender, model.now_ms))
+        model.uses[latest].area = area
+        return model.reschedule(model.waiting())
+      }
+
+      expect state.report(edit tx, at(target.start), film_of(pieces)) fails e and e.status == status
+      []
     }
     :discard(sender, nudge) => {
       mixings = model.uses.filter(use => use.member == "")
@@ -284,7 +314,7 @@ fn take_step(edit state: State, edit tx: Tx, edit model: Model, step: Step) -> L
 fn caller_of(step: Step) -> Text {
   match step {
     :book(member, _, _, _) | :cancel(member, _) | :leave(member) => member.name
-    :discard(sender, _) => sender.id()
+    :report(sender, _, _) | :discard(sender, _) => sender.id()
     :change_recipe(_) | :wait_until(_) => ""
   }
 }
@@ -310,6 +340,7 @@ fn play(recipe: SmallRecipe, steps: [Step]) {
     news = take_step(edit state, edit tx, edit model, step)
 
     expect uses_in(state) == model.uses
+    expect state.baths.all().values().sum(bath => bath.charged) == model.uses.sum(use => use.area)
     if model.recipe != recipe { is_same_recipe = false }
     if is_same_recipe {
       expect model.uses.all(use => use.seconds <= (use.end - use.start) * 60)
@@ -346,6 +377,27 @@ test "so do they on a busy board" (
   play(recipe, bookings + steps)
 }
 
+type Gap = Int where 0 <= it <= 120
+
+// Steps that are drawn freely seldom come while a session is the latest, and others are waiting.
+data Visit { gap: Gap, sender: Sender, reported: Reported, is_spoiled: Bool, step: Step? }
+
+test "so do they as a busy board's sessions are reported on, and its baths discarded" (
+  recipe: SmallRecipe,
+  requests: [Request; 12],
+  visits: [Visit; 12],
+) {
+  var steps = requests.map(each => Step.book(each.member, each.when, each.spare, each.pieces))
+  for visit in visits {
+    steps.push(:wait_until(:after(visit.gap)))
+    steps.push(:report(visit.sender, 0, visit.reported))
+    if visit.is_spoiled { steps.push(:discard(visit.sender, 0)) }
+    if visit.step is some(step) { steps.push(step) }
+  }
+
+  play(recipe, steps)
+}
+
 test "so do they once a member has 100 bookings to come" {
   play(samples.recipe, List.filled(101, Step.book(:ann, :near_end(0, 1), 1, [:sheet_4x5])))
 }
@@ -353,4 +405,9 @@ test "so do they once a member has 100 bookings to come" {
 test "so do they once a member has made 200 bookings in a day" {
   round: List<Step> = [:book(:ann, :after(100), 1, [:sheet_4x5]), :cancel(:ann, 0)]
   play(samples.recipe, List.filled(201, round).flat_map(steps => steps))
+}
+
+test "so do they once a keeper has made 200 reports in a day" {
+  opening: List<Step> = [:book(:ann, :after(100), 1, [:sheet_4x5]), :wait_until(:after(100))]
+  play(samples.recipe, opening + List.filled(201, Step.report(:kay, 0, [])))
 }

@@ -1,7 +1,10 @@
 // Reporting the film that a session really had.
-import server/scenarios { anonymous, checkpoint, kill, last_as_reply, move_clock, start, wait }
+import tasks
+import server/scenarios {
+  anonymous, becomes_true, checkpoint, kill, last_as_reply, move_clock, start, wait,
+}
 import ./scenes {
-  book, booking_json, bookings_of, cancel, emails_to, report, set_clock, sign_up, today,
+  book, booking_json, bookings_of, cancel, discard, emails_to, report, set_clock, sign_up, today,
   told_of_moves, with_keeper,
 }
 
@@ -157,5 +160,46 @@ test "a report stands if the clock is set back to before its session" {
 
     move_clock(-10m)
     expect book(bob, "14:00", rolls: 1).int_at("development_seconds") == 540
+  })
+}
+
+test "a report, a booking and two discards at once all count, whichever is first" {
+  with_keeper(() => {
+    (ann, bob, kay) = (sign_up("ann"), sign_up("bob"), sign_up("kay"))
+    _ = book(ann, "10:00", rolls: 1)
+    set_clock("10:30")
+    since = checkpoint()
+    statuses = simulate(only: [], () => {
+      tasks.map_index(4, i => match i {
+        0 => report(ann, "10:00", rolls: 24).status()
+        1 => book(bob, "11:00", rolls: 1).status()
+        else => discard(kay, 1)
+      })
+    })
+
+    expect statuses[..2] == [204, 201] and statuses[2..].sorted() == [204, 409]
+    expect bookings_of(bob) == ["12:00 bath 2 480s"] and told_of_moves(since) == ["bob"]
+    expect bob.get("/board").int_at("baths.0.charged") == 1920
+  })
+}
+
+test "whatever fails, a report is saved with its push and its email, or not at all" {
+  set_time_limit(5m)
+  with_keeper(() => {
+    (ann, bob) = (sign_up("ann"), sign_up("bob"))
+    anns = "/bookings/{book(ann, "10:00", rolls: 1).text_at("id")}"
+    _ = book(bob, "14:00", rolls: 1)
+    set_clock("13:30")
+    since = checkpoint()
+    reply = simulate(() => report(ann, "10:00", rolls: 24))
+
+    is_saved = ann.get(anns).int_at("area") == 1920
+    if reply.end is :status(204) { expect is_saved }
+    if is_saved {
+      expect bob.get("/bookings").int_at("bookings.0.bath") == 2
+      expect becomes_true(20m, () => not emails_to("bob", since).is_empty())
+    } else {
+      expect bookings_of(bob) == ["14:00 bath 1 495s"] and told_of_moves(since).is_empty()
+    }
   })
 }
