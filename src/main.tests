@@ -10,7 +10,7 @@ import server/scenarios {
   last_as_reply, mail_relay_address, move_clock, power_loss, send_sigterm, set_peer, start, wait,
 }
 import ./scenes {
-  book, booking_json, bookings_of, cancel, emails_to, join, log_in, login_json, mailed_code,
+  book, booking_json, bookings_of, cancel, emails_to, join, log_in, login_json, mailed_code, report,
   set_password, sign_up, today, with_server,
 }
 
@@ -568,6 +568,10 @@ test "each route keeps members apart" with scenarios {
   access_test.run(with_server, set_up_customer, [
     :shared_reply("GET /board"),
     :shared_reply("GET /baths"),
+
+    // These need a session to have begun, so keepers.tests tries them.
+    :untested("POST /reports"),
+    :untested("POST /baths/:number/discard"),
   ])
 }
 
@@ -587,5 +591,7 @@ test "nobody can tell which of two other members made a booking" with scenarios 
       () => book(ann, "12:00", rolls: 24),
       () => book(bo, "12:00", rolls: 24),
     )
+
+    expect report(cy, "13:00", rolls: 1).status() == 403
   })
 }
