@@ -156,6 +156,8 @@ pub type Amendment = nothing | discard | report(Film)
 // The most film that its latest session could have had.
 pub fn Bath.most_for_latest(self) -> Int {
   require @sessions.size > 0
+  claim result
+    == @recipe.capacity - @sessions[..@sessions.size - 1].sum(session => session.booking.area())
 
   @remaining() + @sessions[@sessions.size - 1].booking.area()
 }
@@ -167,12 +169,22 @@ pub spec fn with_report(sessions: [Session], film: Film) -> [Session] {
   sessions[..sessions.size - 1] + [Session { ..last, booking }]
 }
 
+pub spec fn is_amended(bath: Bath, was: Bath, amendment: Amendment, now: Moment) -> Bool {
+  bath.recipe == was.recipe
+    and bath.mixing == was.mixing
+    and bath.discarded_at == (if amendment is :discard { some(now) } else { was.discarded_at })
+    and bath.sessions
+      == if amendment is :report(film) { with_report(was.sessions, film) } else { was.sessions }
+}
+
 // The bath mustn't have sessions that have yet to begin.
 pub fn Bath.amend(edit self, amendment: Amendment, now: Moment) {
   proved require every session in @sessions { session.booking.start <= now }
   proved require if amendment is :report(film) {
     @sessions.size > 0 and film.area() <= @most_for_latest()
   }
+
+  claim is_amended(self, old self, amendment, now)
 
   match amendment {
     :nothing => {}

@@ -6,7 +6,7 @@ import settings
 import server/jobs { Queue }
 import server/saved_state { Tx }
 import server/store
-import ./bath { Amendment, Bath, Booking, Period, Session, is_long_enough, leaves_free }
+import ./bath { Amendment, Bath, Booking, Period, Session, is_amended, is_long_enough, leaves_free }
 import ./chemistry { BookedFilm, Film, Minutes, Recipe }
 import ./notices
 import ./plan
@@ -85,6 +85,16 @@ fn State.current_number(self, now: Moment) -> Int {
 
 // The bath that's in the tank or being mixed, with just the sessions that have begun.
 fn State.tank(self, now: Moment) -> Bath? {
+  claim if result is some(bath) {
+    every session in bath.sessions { session.booking.start <= now }
+  }
+
+  claim if @is_valid() {
+    is_in_tank(result, @ledger(), @current_number(now) - 1, :nothing, now)
+  } by {
+    tank_is_found(self, @current_number(now), result, now)
+  }
+
   bath = try @baths.get(@current_number(now))
   if bath.mixing.start <= now { bath.as_of(now) } else { none }
 }
@@ -143,6 +153,9 @@ pub fn State.quote_at(self, moment: Moment) -> Quote? {
   number = @current_number(moment)
   proof if @is_valid() { only_tank_is_in_use(self, number, moment) }
   bath = try @baths.get(number)
+
+  // Without this, the search for the proof is long.
+  proof timeline.one_session_at_a_time(bath, moment)
   session = try bath.sessions.first_where(each => each.booking.start <= moment < each.booking.end())
   quotes.quote_for(number, session)
 }
@@ -381,12 +394,23 @@ pub fn State.report(edit self, edit tx: Tx, start: Moment, film: Film) {
   }
 
   claim if was.is_valid() and succeeds {
+    is_fair_change(was, self, tx.user_id, has_left(tx), tx.now)
+  }
+
+  claim if was.is_valid() and succeeds {
     was.may_report(member_id, is_keeper returned true, start, film, now)
       and @keeps_past_of(was, :report(film), now)
       and @has_scheduled(was.to_come(now), now)
   }
 
-  bath = error.found(@baths.get(@current_number(start)))
+  (number, tank) = (@current_number(start), @tank(tx.now))
+  proof if was.is_valid() {
+    spec over = was.current_number(now) - 1
+    report_is_of_tank(was, over, tank, member_id, start, film, now)
+    latest_is_found(was, number, over, tank, start, now)
+  }
+
+  bath = error.found(@baths.get(number))
   session = error.found(bath.sessions.first_where(each => each.booking.start == start))
   if session.booking.member_id != tx.user_id and not is_keeper(tx) {
     fail error.forbidden("only its member or a keeper can report on a session", code: "not_yours")
@@ -396,7 +420,7 @@ pub fn State.report(edit self, edit tx: Tx, start: Moment, film: Film) {
     fail error.conflict("the session hasn't begun", code: "not_begun")
   }
 
-  in_tank = @tank(tx.now) else panic("a session's bath is mixed before it begins")
+  in_tank = tank else panic("a session's bath is mixed before it begins")
   if in_tank.sessions.last() != some(session) {
     fail error.conflict("a later session or mixing period has begun", code: "too_late")
   }
@@ -478,6 +502,9 @@ fn State.replan(edit self, edit tx: Tx, waiting: [Booking], amendment: Amendment
   }
 
   proved require if @is_valid() { can_amend(@ledger(), amendment, tx.now) }
+  proved require if amendment is :report(film) {
+    @tank(tx.now) is some(bath) and bath.sessions.size > 0 and film.area() <= bath.most_for_latest()
+  }
 
   claim succeeds == all_fit(waiting, was.recipe)
   claim if was.is_valid() and succeeds { @keeps_past_of(was, amendment, now) }
@@ -507,6 +534,7 @@ fn State.replan(edit self, edit tx: Tx, waiting: [Booking], amendment: Amendment
 
   first = @current_number(tx.now)
   var in_tank = @tank(tx.now)
+  spec unamended = in_tank
   if edit in_tank is some(bath) { bath.amend(amendment, tx.now) }
 
   planned = plan.lay_out(in_tank, waiting, @recipe, soonest: tx.now.round_up(1m))
@@ -515,7 +543,7 @@ fn State.replan(edit self, edit tx: Tx, waiting: [Booking], amendment: Amendment
   notices.queue(edit tx, planned.placements)
 
   proof if was.is_valid() {
-    tank_is_found(was, first, in_tank, amendment, now)
+    tank_is_amended(was.ledger(), first - 1, unamended, in_tank, amendment, now)
     ledger_is(self, was.ledger()[..first - 1] + planned.baths)
     plan_fits(was.ledger(), first - 1, in_tank, amendment, planned, now)
   }

@@ -66,17 +66,17 @@ spec fn can_amend(baths: [Bath], amendment: Amendment, now: Moment) -> Bool {
     is_current(baths, place, now) and match amendment {
       :nothing => true
       :discard => baths[place].discarded_at is none
-      :report(film) => has_room_for_report(baths[place], film, now)
+      :report(film) =>
+        has_room_for_report(timeline.begun_in(baths[place], now), baths[place].recipe, film)
     }
   }
 }
 
-// Whether a session has begun in the bath, and those before the latest have left room for `film`.
-spec fn has_room_for_report(bath: Bath, film: Film, now: Moment) -> Bool {
-  so_far = timeline.begun_in(bath, now)
+// Whether a bath has had a session so far, and those before the latest have left room for `film`.
+spec fn has_room_for_report(so_far: [Session], recipe: Recipe, film: Film) -> Bool {
   so_far.size > 0
     and so_far[..so_far.size - 1].sum(session => session.booking.area()) + film.area()
-      <= bath.recipe.capacity
+      <= recipe.capacity
 }
 
 // Whether all that had begun in `was` is as it was, but for the amendment.
@@ -153,12 +153,17 @@ spec fn State.may_report(
   film: Film,
   now: Moment,
 ) -> Bool {
+  opaque
   @has_allowance(member_id, now) and any place in 0..@ledger().size {
     is_current(@ledger(), place, now)
       and timeline.begun_in(@ledger()[place], now).last() is some(latest)
       and latest.booking.start == start
       and (is_keeper or latest.booking.member_id == member_id)
-      and has_room_for_report(@ledger()[place], film, now)
+      and has_room_for_report(
+        timeline.begun_in(@ledger()[place], now),
+        @ledger()[place].recipe,
+        film,
+      )
   }
 }
 

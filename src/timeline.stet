@@ -61,6 +61,29 @@ pub spec fn keeps_past_of(was: [Bath], baths: [Bath], amendment: Amendment, now:
   }
 }
 
+// Whatever the amendment, each session that had begun has the same member, times, booked film, bath
+// and quote. Its charge can only change if it's the latest in the tank.
+pub proof fn amendment_moves_nothing(
+  was: [Bath],
+  baths: [Bath],
+  amendment: Amendment,
+  now: Moment,
+  place: Int,
+) {
+  require keeps_past_of(was, baths, amendment, now)
+  require 0 <= place < was.size and was[place].mixing.start <= now
+
+  spec before = begun_in(was[place], now)
+  claim place < baths.size and baths[place].mixing == was[place].mixing
+  claim begun_in(baths[place], now).size == before.size and every i in 0..before.size {
+    spec after = begun_in(baths[place], now)[i]
+    after.development_seconds == before[i].development_seconds
+      and Booking { ..after.booking, reported_film: none }
+        == Booking { ..before[i].booking, reported_film: none }
+      and (after == before[i] or i == before.size - 1 and is_current(was, place, now))
+  }
+}
+
 // Whether `in_tank` is the last bath whose mixing has begun, amended, with just the sessions that
 // have, and `over` baths came before it. It's none if no mixing has begun.
 pub spec fn is_in_tank(
@@ -132,6 +155,16 @@ pub proof fn lies_within(bath: Bath) {
       and bath.sessions[i].booking.end() <= bath.end()
   } by {
     periods_are_in_turn(bath, i + 1, bath.sessions.size)
+  }
+}
+
+pub proof fn one_session_at_a_time(bath: Bath, moment: Moment) {
+  claim every i in 0..bath.sessions.size {
+    every j in 0..i {
+      bath.sessions[j].booking.end() <= moment or moment < bath.sessions[i].booking.start
+    }
+  } by {
+    periods_are_in_turn(bath, j + 1, i + 1)
   }
 }
 

@@ -46,13 +46,7 @@ proof fn ledger_is(state: State, baths: [Bath]) {
   rows_from(state, baths, 1, state.baths.entries())
 }
 
-proof fn tank_is_found(
-  state: State,
-  current: Int,
-  in_tank: Bath?,
-  amendment: Amendment,
-  now: Moment,
-) {
+proof fn tank_is_found(state: State, current: Int, in_tank: Bath?, now: Moment) {
   require state.is_valid(), current >= 1
   require every number: Int {
     if number > current and state.baths.row(number) is some(bath) { now < bath.mixing.start }
@@ -60,15 +54,106 @@ proof fn tank_is_found(
 
   require if state.baths.row(current) is some(bath) and bath.mixing.start <= now {
     in_tank is some(so_far)
-      and timeline.has_past_of(so_far, bath, amendment, now)
-      and so_far.sessions == timeline.begun_in(so_far, now)
+      and so_far.recipe == bath.recipe
+      and so_far.mixing == bath.mixing
+      and so_far.discarded_at == bath.discarded_at
+      and so_far.sessions == timeline.begun_in(bath, now)
   } else {
     current == 1 and in_tank is none
   }
 
-  claim is_in_tank(in_tank, state.ledger(), current - 1, amendment, now)
+  claim is_in_tank(in_tank, state.ledger(), current - 1, :nothing, now)
+
+  if in_tank is some(so_far) {
+    filter_all(so_far.sessions, session => session.booking.start <= now)
+  }
 
   prove every i in current..state.ledger().size { now < state.ledger()[i].mixing.start }
+}
+
+// A report moves no session, so those that had begun still have.
+proof fn tank_is_amended(
+  baths: [Bath],
+  over: Int,
+  before: Bath?,
+  after: Bath?,
+  amendment: Amendment,
+  now: Moment,
+) {
+  require is_in_tank(before, baths, over, :nothing, now)
+  require if before is some(was) {
+    after is some(bath) and is_amended(bath, was, amendment, now)
+  } else {
+    after is none
+  }
+
+  claim is_in_tank(after, baths, over, amendment, now)
+
+  if after is some(bath) {
+    filter_all(bath.sessions, session => session.booking.start <= now)
+  }
+}
+
+// What a report may do can be read from the bath in the tank.
+proof fn report_is_of_tank(
+  state: State,
+  over: Int,
+  in_tank: Bath?,
+  member_id: Str,
+  start: Moment,
+  film: Film,
+  now: Moment,
+) {
+  require is_in_tank(in_tank, state.ledger(), over, :nothing, now)
+
+  spec fits = in_tank is some(bath) and has_room_for_report(bath.sessions, bath.recipe, film)
+  claim if fits { can_amend(state.ledger(), :report(film), now) }
+
+  spec latest = in_tank?.sessions.last()?.booking
+  spec is_open = fits and state.has_allowance(member_id, now) and latest?.start == some(start)
+  claim state.may_report(member_id, true, start, film, now) == is_open
+  claim state.may_report(member_id, false, start, film, now)
+    == (is_open and latest?.member_id == some(member_id))
+
+  prove every place in 0..state.ledger().size {
+    is_current(state.ledger(), place, now) == (in_tank is not none and place == over)
+  }
+}
+
+// Looking up the start of the latest session to have begun finds that session, and no other. A
+// ChangeTime is short of the last Moment, at which sessions would have no length.
+proof fn latest_is_found(
+  state: State,
+  number: Int,
+  over: Int,
+  in_tank: Bath?,
+  start: Moment,
+  now: saved_state.ChangeTime,
+) {
+  require state.is_valid(), is_in_tank(in_tank, state.ledger(), over, :nothing, now)
+  require number == 1 or state.baths.row(number) is some(bath) and bath.mixing.start <= start
+  require every later: Int {
+    if later > number and state.baths.row(later) is some(bath) { start < bath.mixing.start }
+  }
+
+  claim if in_tank is some(so_far) and so_far.sessions.last() is some(latest) {
+    if latest.booking.start == start {
+      start <= now
+        and state.baths.row(number) is some(bath)
+        and bath.sessions.find_where(each => each.booking.start == start) is some(place)
+        and bath.sessions[place] == latest
+    }
+  }
+
+  if in_tank is some(so_far) and so_far.sessions.last() is some(latest) {
+    if latest.booking.start == start {
+      spec bath = state.ledger()[over]
+      prove bath.sessions.has(latest)
+      only_tank_is_in_use(state, number, start)
+      prove number == over + 1
+      timeline.one_session_at_a_time(bath, start)
+    }
+  }
 }
 
 // A plan that starts from the tank can follow the baths that are over.
