@@ -206,6 +206,7 @@ pub fn Bath.as_of(self, now: Moment) -> Bath {
   // Its sessions are charged again, as they were before any discard.
   var so_far = Bath { recipe: @recipe, mixing: @mixing, discarded_at: none }
   for done, session in @sessions {
+    // It has those that have begun, of the sessions so far.
     invariant so_far.sessions == @sessions[..done].filter(each => each.booking.start <= now)
 
     // The sessions are in order, so none is kept after one has been left out.
@@ -265,9 +266,11 @@ pub proof fn has_time_to_develop(bath: Bath, place: Int) {
 
   claim session.booking.start + session.development_seconds * 1s <= session.booking.end()
 
-  // What went before it left room for its film, and is what it's quoted by.
+  // What went before it left room for its film.
   spec used = bath.sessions[..place].sum(each => each.booking.area())
   prove used <= bath.recipe.capacity - session.booking.area()
+
+  // That's also what it's quoted by.
   prove session.development_seconds == quote_after(bath.sessions[..place], bath.recipe)
 }
 

@@ -118,8 +118,12 @@ pub fn lay_out(in_tank: Bath?, waiting: [Booking], recipe: Recipe, soonest: Mome
   for done, booking in waiting {
     invariant plan.placements.size == done
     invariant sessions_of(plan.baths) == earlier + plan.placements.map(each => each.session)
-    invariant every placement in plan.placements { is_in(placement, plan.baths) }
     invariant ahead_in(plan.baths.last()) == ahead_of(done, plan.placements, in_tank)
+
+    // A later booking takes none out of its bath.
+    invariant every placement in plan.placements { is_in(placement, plan.baths) }
+
+    // Nor does it push any.
     invariant every i in 0..done {
       is_prompt(plan.placements[i], ahead_of(i, plan.placements, in_tank), soonest)
     }

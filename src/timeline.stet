@@ -141,7 +141,6 @@ pub proof fn earlier_baths_are_over(baths: [Bath], current: Int, now: Moment) {
 
   if current > 0 {
     spec previous = baths[current - 1]
-    lies_within(previous)
     earlier_baths_are_over(baths, current - 1, now)
     filter_none(previous.sessions, session => now < session.booking.start)
   }
@@ -153,8 +152,6 @@ pub proof fn lies_within(bath: Bath) {
   claim every i in 0..bath.sessions.size {
     bath.mixing.end <= bath.sessions[i].booking.start
       and bath.sessions[i].booking.end() <= bath.end()
-  } by {
-    periods_are_in_turn(bath, i + 1, bath.sessions.size)
   }
 }
 
@@ -163,8 +160,6 @@ pub proof fn one_session_at_a_time(bath: Bath, moment: Moment) {
     every j in 0..i {
       bath.sessions[j].booking.end() <= moment or moment < bath.sessions[i].booking.start
     }
-  } by {
-    periods_are_in_turn(bath, j + 1, i + 1)
   }
 }
 

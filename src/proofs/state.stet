@@ -67,8 +67,6 @@ proof fn tank_is_found(state: State, current: Int, in_tank: Bath?, now: Moment) 
   if in_tank is some(so_far) {
     filter_all(so_far.sessions, session => session.booking.start <= now)
   }
-
-  prove every i in current..state.ledger().size { now < state.ledger()[i].mixing.start }
 }
 
 // A report moves no session, so those that had begun still have.
@@ -88,10 +86,6 @@ proof fn tank_is_amended(
   }
 
   claim is_in_tank(after, baths, over, amendment, now)
-
-  if after is some(bath) {
-    filter_all(bath.sessions, session => session.booking.start <= now)
-  }
 }
 
 // What a report may do can be read from the bath in the tank.
@@ -114,10 +108,6 @@ proof fn report_is_of_tank(
   claim state.may_report(member_id, true, start, film, now) == is_open
   claim state.may_report(member_id, false, start, film, now)
     == (is_open and latest?.member_id == some(member_id))
-
-  prove every place in 0..state.ledger().size {
-    is_current(state.ledger(), place, now) == (in_tank is not none and place == over)
-  }
 }
 
 // Looking up the start of the latest session to have begun finds that session, and no other. A
@@ -150,7 +140,6 @@ proof fn latest_is_found(
       spec bath = state.ledger()[over]
       prove bath.sessions.has(latest)
       only_tank_is_in_use(state, number, start)
-      prove number == over + 1
       timeline.one_session_at_a_time(bath, start)
     }
   }
@@ -187,9 +176,7 @@ proof fn plan_fits(
   claim every placement in planned.placements { plan.is_in(placement, baths) }
 
   filter_none(earlier, session => now < session.booking.start)
-  filter_all(placed, session => now < session.booking.start)
   prove upcoming(planned.baths, now) == placed
-  upcoming_joins(was[..over], planned.baths, now)
   if in_tank is some(bath) {
     earlier_baths_are_over(was, over, now)
 
@@ -198,11 +185,8 @@ proof fn plan_fits(
     spec added = sessions[earlier.size..]
     prove planned.baths == [planned.baths[0]] + planned.baths[1..]
     prove sessions_of(planned.baths) == sessions + sessions_of(planned.baths[1..])
-    prove every i in 0..added.size { added[i] == placed[i] } by {
-      prove (earlier + placed)[earlier.size + i] == sessions[earlier.size + i]
-    }
+    prove every i in 0..added.size { added[i] == placed[i] }
 
-    prove sessions == earlier + added
     filter_none(added, session => session.booking.start <= now)
     prove timeline.begun_in(planned.baths[0], now) == timeline.begun_in(bath, now)
   }
@@ -218,7 +202,6 @@ proof fn board_bookings(board: [(Int, Bath)], now: Moment) {
   if board.last() is some((_, last)) {
     spec rest = board[..board.size - 1]
     board_bookings(rest, now)
-    prove board == rest + [board[board.size - 1]]
     prove board.map(row => row.1) == rest.map(row => row.1) + [last]
     session_bookings(last.sessions, now)
   }
