@@ -8,13 +8,13 @@ import web
 
 data Joined is Json { token: Text }
 data Booked is Json { id: Text }
-data Bath is Json { mixing_end: Moment }
-data Board is Json { baths: List<Bath> }
+pub data Bath is Json { mixing_end: Moment }
+pub data Board is Json { baths: List<Bath> }
 
-const member_count = 50
+pub const member_count = 50
 
 // Starts the server, and waits until it says that it's ready.
-fn start() -> exec.Child {
+pub fn start(mixing_minutes: Setting = "60") -> exec.Child {
   program = settings.program("PROGRAM") else panic("PROGRAM isn't set")
   options = exec.Start {
     output: :pipe,
@@ -23,6 +23,8 @@ fn start() -> exec.Child {
     settings: [
       exec.EnvVar { name: "SMTP", value: "log" },
       exec.EnvVar { name: "MAIL_FROM", value: "darkroom@example.com" },
+      exec.EnvVar { name: "KEEPERS", value: "member0@example.com" },
+      exec.EnvVar { name: "MIXING_MINUTES", value: mixing_minutes },
     ],
   }
 
@@ -32,7 +34,7 @@ fn start() -> exec.Child {
 }
 
 // What follows each place where the log has `marker`, once there are `count` of those.
-fn logged_after(marker: Str, count: Int) -> List<Text> {
+pub fn logged_after(marker: Str, count: Int) -> List<Text> {
   for _ in 0..3_000 {
     log = io.read_text("server.log")
     if log.count(marker) >= count {
@@ -46,7 +48,7 @@ fn logged_after(marker: Str, count: Int) -> List<Text> {
 }
 
 // Signs up the member with this number, counting from 0, and returns a client who is signed in.
-fn sign_up(number: Int) -> web.Client {
+pub fn sign_up(number: Int) -> web.Client {
   url = settings.url("URL") else panic("URL isn't set")
   var api = web.Client { site: web.site(url) }
   email = "member{number}@example.com"
@@ -61,11 +63,11 @@ fn sign_up(number: Int) -> web.Client {
   api
 }
 
-// Books half an hour, for a whole bath's worth of film.
-fn book(member: web.Client, at: Moment) -> Booked {
-  film = json.object().put("rolls_35mm", 24)
-  form = json.object().put("start", "{at}").put("minutes", 30).object("film", film)
-  member.post_json<Booked>("/bookings", form.finish())
+// 24 rolls are a whole bath's worth of film.
+pub fn book(member: web.Client, at: Moment, rolls: Int = 24, minutes: Int = 30) {
+  film = json.object().put("rolls_35mm", rolls)
+  form = json.object().put("start", "{at}").put("minutes", minutes).object("film", film)
+  _ = member.post_json<Booked>("/bookings", form.finish())
 }
 
 // Fills the board with sessions that each take a whole bath, and then makes one booking that pushes
@@ -76,12 +78,12 @@ pub fn push_whole_board(board_size: Int) {
 
   // After the first session there's a half hour to spare, and from then on no gaps.
   first = Clock.now().round_up(1m) + 24h
-  _ = book(members[0], first)
-  for i in 1..board_size - 1 { _ = book(members[i % member_count], first + 30m + i * 90m) }
+  book(members[0], first)
+  for i in 1..board_size - 1 { book(members[i % member_count], first + 30m + i * 90m) }
 
   planned = members[0].get_json<Board>("/board").baths
   began = Clock.monotonic()
-  _ = book(members[member_count - 1], first + 30m)
+  book(members[member_count - 1], first + 30m)
   Console.print("pushing a full board took {Clock.monotonic() - began}")
   if logged_after("Your darkroom booking has moved", member_count).size != member_count {
     panic("someone got a second email")
