@@ -76,14 +76,17 @@ test "a bath can be discarded from when its mixing begins until the next one's d
 }
 
 test "setting the clock back doesn't put a discarded bath back in use" {
+  // Before its mixing, the first bath is planned afresh.
+  (back_to, bath) = each(("11:00", 2), ("09:30", 2), ("08:30", 1))
   with_keeper(() => {
     (ann, kay) = (sign_up("ann"), sign_up("kay"))
     _ = book(ann, "10:00", rolls: 1)
     set_clock("14:00")
     expect discard(kay, 1) == 204
 
-    set_clock("11:00")
-    expect book(ann, "13:00", rolls: 1).int_at("bath") == 2
+    set_clock(back_to)
+    expect book(ann, "13:00", rolls: 1).int_at("bath") == bath
+    expect ann.get("/baths").json_at("baths.0.discarded_at") == "null"
   })
 }
 

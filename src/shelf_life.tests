@@ -1,6 +1,8 @@
 // Baths that expire.
 import server/scenarios { Reply, TestClient, checkpoint, run_command, send_sigterm, start }
-import ./scenes { book, booking_json, bookings_of, set_clock, sign_up, told_of_moves, with_server }
+import ./scenes {
+  book, booking_json, bookings_of, set_clock, sign_up, told_of_moves, with_keeper, with_server,
+}
 
 with scenarios
 
@@ -30,11 +32,11 @@ test "a session that would end after its bath expires gets a fresh one" {
 }
 
 test "a shelf life applies from the next bath to be mixed" {
-  (restart, second) = each(("10:00", "12:00 bath 2 480s"), ("14:00", "12:00 bath 1 495s"))
-  with_server(() => {
+  (restart, second) = each(("08:00", "10:00 bath 2 480s"), ("12:00", "10:00 bath 1 495s"))
+  with_keeper(() => {
     ann = sign_up("ann")
-    _ = book(ann, "12:00", rolls: 1)
-    expect book_roll(ann, "12-26", "12:00").int_at("bath") == 1  // 300 days later
+    _ = book(ann, "10:00", rolls: 1)
+    expect book_roll(ann, "12-26", "10:00").int_at("bath") == 1  // 300 days later
     expect ann.get("/board").json_at("baths.0.expires_at") == "null"
 
     set_clock(restart)
