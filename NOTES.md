@@ -1,11 +1,11 @@
 # Notes
 
 ## Open questions
-None.
+- May a quote drop within a bath after a late report of less film? Say Ann books 10 rolls, Bob begins with 1 roll at 630 seconds, and Ann then reports none. "Take a report the morning after" would quote Cy 495 from the corrected charge, but SPEC.md says that the time never decreases, and rule 2 that it grows. The ticket names neither, so they stand: the report is accepted and charged, and Cy's quote is *held* at 631. That's longer than the chemistry needs, and it can cost a fresh bath, to keep rule 12. If quotes may drop, both go.
 
 ## What must always hold
 1. A bath is charged exactly the film last reported, or else booked, for each of its sessions, and never more than it's rated for.
-2. Each session in a bath is quoted a longer development time than the one before it, or the same if that one had no film, and the first in a fresh bath gets the base time.
+2. Each session in a bath is quoted a longer development time than the one before it, or at least the same if the ledger had no film for that one when the quote was made. The first in a fresh bath gets the base time.
 3. Nobody has the room while someone else does, or while a bath is being mixed.
 4. If my bookings move, I get one email about that change. If they don't, I get none about it, even if my quote changed.
 5. A replacement never loses my booking, changes its length, makes it earlier or lets a later one overtake it.
@@ -22,9 +22,13 @@ None.
 ## Other rules
 - A bath's age decides only whether it has expired. Its quotes go by the film that it has developed.
 - "Never decreases" means from each session to the next in a bath. If an earlier session is canceled, the later ones meet fresher developer, and their quotes drop to match.
+- A quote is held only where the bath's charge would give a time that breaks rule 2. It's then one second longer than the quote before it, or the same if that session had no film.
+- A session that's too short for a held quote gets a fresh bath, even though its film would fit.
+- A session can be reported on until exactly 24 hours after it ends, and after that only while it's the latest to have begun. The next bath's mixing closes all of the old bath's sessions.
+- A report has to fit beside every other session that has begun in its bath, earlier or later.
 - A pushed booking stays put when its cause is canceled. The limit of 200 bookings and reports a day is what bounds such pushes. Discards don't count toward it, and are bounded by the time that each fresh bath takes to mix.
 - A planned mixing period can't be booked over, even by a booking that would have moved it.
-- The machine's clock decides what has begun. If it's set back by over a minute, or at all while the service is stopped, a session that had begun in that time can be moved or canceled again. It keeps its report. A discarded bath stays discarded, and the next change moves such a session out of it, unless the clock is now before that bath's mixing, which is then planned afresh.
+- The machine's clock decides what has begun. If it's set back by over a minute, or at all while the service is stopped, a session that had begun in that time can be moved, quoted or canceled again. It keeps its report. A discarded bath stays discarded, and the next change moves such a session out of it, unless the clock is now before that bath's mixing, which is then planned afresh.
 - If the clock is set back to before a session that's too large for a capacity that has since been lowered, other bookings, cancellations, reports and discards get 503 until that session has begun again.
 - A new ledger has an empty tank, so the first booking has a mixing period before it.
 - A bath is mixed as late as it can be, just before the first session that needs it. If there's a long enough gap there, nobody moves.
@@ -32,7 +36,7 @@ None.
 - A session isn't split between baths. What's left of the old one is thrown away.
 - Until it's reported on, a session is charged for the film that was booked, whether or not its member comes. A session with no film still has the room.
 - A report that repeats the last one is accepted, and counts toward the limit.
-- A bath that has expired or been discarded stays on the board until the next one's mixing begins. Until then its last session can be reported on, and an expired one can be discarded.
+- A bath that has expired or been discarded stays on the board until the next one's mixing begins. Until then its sessions can be reported on like any others, and an expired one can be discarded.
 - Someone who isn't a keeper gets 403 for a discard even if there's no such bath.
 - A cancellation can put a replacement off to a point where there's no gap for it, and so can push other bookings.
 - When a member leaves, their waiting bookings are canceled. Their past sessions stay in the ledger, without their address.
