@@ -35,39 +35,24 @@ pub fn Booking.has_begun(self, now: Moment) -> Bool { @start <= now }
 // A booking that has been charged to a bath, with the time that's quoted for it.
 pub data Session { booking: Booking, development_seconds: Int }
 
-// The quote for the session that comes after `earlier` in a bath.
-spec fn quote_after(earlier: [Session], recipe: Recipe) -> Int {
+// The time that the recipe gives for the film that `earlier` is charged for.
+spec fn quote_by_use(earlier: [Session], recipe: Recipe) -> Int {
   used = earlier.sum(session => session.booking.area())
   recipe.base_seconds + used * recipe.extra_seconds_per_roll / 80
 }
 
-// This runs on each bath that's read from the disk, so it keeps a running total, and can't
-// overflow.
-fn are_quoted_by_use(sessions: [Session], recipe: Recipe) -> Bool {
-  claim never panics
-  claim if sessions.sum(session => session.booking.area()) <= recipe.capacity {
-    result == every i in 0..sessions.size {
-      sessions[i].development_seconds == quote_after(sessions[..i], recipe)
-    }
-  }
-
-  var used: Area = 0
-  for done, session in sessions {
-    invariant used == sessions[..done].sum(each => each.booking.area())
-
-    if session.development_seconds != recipe.development_seconds(used) { return false }
-    used = Area.of(used + session.booking.area()) else return false
-  }
-
-  true
+// The quote for the session that comes after `earlier` in a bath. A late report of less film leaves
+// their quotes as they were, so it may have to be held above the last of those.
+spec fn quote_after(earlier: [Session], recipe: Recipe) -> Int {
+  by_use = quote_by_use(earlier, recipe)
+  previous = earlier.last() else return by_use
+  max(by_use, previous.development_seconds + if previous.booking.area() > 0 { 1 } else { 0 })
 }
 
+// A report may have changed the previous session's film since this quote was made.
 fn is_next_quote(seconds: Int, previous: Session) -> Bool {
-  if previous.booking.area() == 0 {
-    seconds == previous.development_seconds
-  } else {
-    seconds > previous.development_seconds
-  }
+  seconds > previous.development_seconds
+    or seconds == previous.development_seconds and previous.booking.reported_film is not none
 }
 
 // A bath keeps the recipe that it was mixed by.
@@ -82,16 +67,10 @@ pub type Bath {
   claim @charged == @sessions.sum(session => session.booking.area())
   claim @charged <= @recipe.capacity
 
-  claim are_quoted_by_use(@sessions, @recipe)
-
-  // The first session gets the base time, and each later one a longer time than the one before,
-  // or the same if that one had no film.
+  // The first session gets the base time, and the time never decreases.
   claim if @sessions.first() is some(first) { first.development_seconds == @recipe.base_seconds }
   claim every i in 1..@sessions.size {
     is_next_quote(@sessions[i].development_seconds, @sessions[i - 1])
-  }
-  claim if @sessions.last() is some(last) {
-    is_next_quote(@recipe.development_seconds(@charged), last)
   }
 
   // The whole mixing period comes first, and then one session at a time.
@@ -122,6 +101,15 @@ pub fn Bath.expires_at(self) -> Moment? {
   if @recipe.shelf_days == 0 { none } else { @mixing.end + @recipe.shelf_days * 24h }
 }
 
+// The development time for the bath's next session.
+fn Bath.next_quote(self) -> Int {
+  claim result == quote_after(@sessions, @recipe)
+
+  by_use = @recipe.development_seconds(@charged)
+  previous = @sessions.last() else return by_use
+  max(by_use, previous.development_seconds + min(previous.booking.area(), 1))
+}
+
 // Whether the developer will do for this booking, at the start that it has.
 pub fn Bath.can_take(self, booking: Booking) -> Bool {
   claim result == is_usable_for(self, booking)
@@ -144,29 +132,28 @@ pub fn Bath.end(self) -> Moment { @sessions.last()?.booking.end() else @mixing.e
 pub fn Bath.charge(edit self, take booking: Booking) {
   proved require @can_take(booking), @end() <= booking.start
 
-  development_seconds = @recipe.development_seconds(@charged)
+  development_seconds = @next_quote()
   @charged += booking.area()
   @sessions.push(Session { booking, development_seconds })
 }
 
 // What someone may tell the ledger about the bath that's in the tank. A report is of the film that
-// its latest session really had.
-pub type Amendment = nothing | discard | report(Film)
+// the session at that place in it really had.
+pub type Amendment = nothing | discard | report(place: Int, film: Film)
 
-// The most film that its latest session could have had.
-pub fn Bath.most_for_latest(self) -> Int {
-  require @sessions.size > 0
-  claim result
-    == @recipe.capacity - @sessions[..@sessions.size - 1].sum(session => session.booking.area())
+// The most film that the session at `place` could have had, beside all of the others.
+pub fn Bath.most_for(self, place: Int) -> Int {
+  require 0 <= place < @sessions.size
+  claim result == @recipe.capacity - @sessions.without(place).sum(session => session.booking.area())
 
-  @remaining() + @sessions[@sessions.size - 1].booking.area()
+  @remaining() + @sessions[place].booking.area()
 }
 
-// The same sessions, with `film` reported for the last.
-pub spec fn with_report(sessions: [Session], film: Film) -> [Session] {
-  last = sessions.last() else return sessions
-  booking = Booking { ..last.booking, reported_film: film }
-  sessions[..sessions.size - 1] + [Session { ..last, booking }]
+// The same sessions, with `film` reported for the one at `place`.
+pub spec fn with_report(sessions: [Session], place: Int, film: Film) -> [Session] {
+  session = sessions.get(place) else return sessions
+  booking = Booking { ..session.booking, reported_film: film }
+  sessions.with_item_at(place, Session { ..session, booking })
 }
 
 pub spec fn is_amended(bath: Bath, was: Bath, amendment: Amendment, now: Moment) -> Bool {
@@ -174,14 +161,18 @@ pub spec fn is_amended(bath: Bath, was: Bath, amendment: Amendment, now: Moment)
     and bath.mixing == was.mixing
     and bath.discarded_at == (if amendment is :discard { some(now) } else { was.discarded_at })
     and bath.sessions
-      == if amendment is :report(film) { with_report(was.sessions, film) } else { was.sessions }
+      == if amendment is :report(place, film) {
+        with_report(was.sessions, place, film)
+      } else {
+        was.sessions
+      }
 }
 
 // The bath mustn't have sessions that have yet to begin.
 pub fn Bath.amend(edit self, amendment: Amendment, now: Moment) {
   proved require every session in @sessions { session.booking.start <= now }
-  proved require if amendment is :report(film) {
-    @sessions.size > 0 and film.area() <= @most_for_latest()
+  proved require if amendment is :report(place, film) {
+    0 <= place < @sessions.size and film.area() <= @most_for(place)
   }
 
   claim is_amended(self, old self, amendment, now)
@@ -189,49 +180,22 @@ pub fn Bath.amend(edit self, amendment: Amendment, now: Moment) {
   match amendment {
     :nothing => {}
     :discard => @discarded_at = now
-    :report(film) => {
-      edit latest = @sessions[@sessions.size - 1].booking
-      @charged += film.area() - latest.area()
-      latest.reported_film = film
+    :report(place, film) => {
+      edit booking = @sessions[place].booking
+      @charged += film.area() - booking.area()
+      booking.reported_film = film
     }
   }
 }
 
-// The bath without the sessions that have yet to begin.
+// The bath without the sessions that have yet to begin. The others keep their quotes.
 pub fn Bath.as_of(self, now: Moment) -> Bath {
   claim result.recipe == @recipe and result.mixing == @mixing
   claim result.discarded_at == @discarded_at
   claim result.sessions == @sessions.filter(session => session.booking.start <= now)
 
-  // Its sessions are charged again, as they were before any discard.
-  var so_far = Bath { recipe: @recipe, mixing: @mixing, discarded_at: none }
-  for done, session in @sessions {
-    // It has those that have begun, of the sessions so far.
-    invariant so_far.sessions == @sessions[..done].filter(each => each.booking.start <= now)
-
-    // The sessions are in order, so none is kept after one has been left out.
-    invariant so_far.sessions == @sessions[..done]
-      or done > 0 and now < @sessions[done - 1].booking.start
-
-    if session.booking.has_begun(now) {
-      proof follows_on(self, so_far, done)
-      so_far.charge(session.booking)
-    }
-  }
-
-  so_far.discarded_at = @discarded_at
-  so_far
-}
-
-// A bath that has had the first `done` sessions of `whole` can take the next, at the same quote.
-proof fn follows_on(whole: Bath, so_far: Bath, done: Int) {
-  require 0 <= done < whole.sessions.size and so_far.sessions == whole.sessions[..done]
-  require so_far.recipe == whole.recipe and so_far.mixing == whole.mixing
-  require so_far.discarded_at is none
-
-  spec next = whole.sessions[done]
-  claim so_far.can_take(next.booking) and so_far.end() <= next.booking.start
-  claim next.development_seconds == so_far.recipe.development_seconds(so_far.charged)
+  sessions = @sessions.filter(session => session.booking.has_begun(now))
+  Bath { ..self, sessions, charged: sessions.sum(session => session.booking.area()) }
 }
 
 // Whether its mixing or one of its sessions has the room at any time in `period`.

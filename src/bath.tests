@@ -43,14 +43,53 @@ test "a report changes what the latest session is charged, and the next one's qu
   var bath = Bath(recipe, at(0))
   bath.charge(booking("ann", 60, rolls: 1))
   bath.charge(booking("bo", 120, rolls: 1))
-  expect bath.most_for_latest() == 160
+  expect bath.most_for(1) == 160
 
-  bath.amend(:report(Film { rolls_220: 1 }), at(130))
-  expect bath.remaining() == 0 and bath.most_for_latest() == 160
+  bath.amend(:report(1, Film { rolls_220: 1 }), at(130))
+  expect bath.remaining() == 0 and bath.most_for(1) == 160
 
-  bath.amend(:report(Film { rolls_120: rolls }), at(140))
+  bath.amend(:report(1, Film { rolls_120: rolls }), at(140))
   expect bath.remaining() == remaining and bath.as_of(at(140)) == bath
 
   bath.charge(booking("cy", 180, rolls: 1))
   expect bath.sessions.map(session => session.development_seconds) == [480, 500, next_quote]
+}
+
+fn quotes_in(bath: Bath) -> List<Int> { bath.sessions.map(session => session.development_seconds) }
+
+test "a report on an earlier session changes the charge, and no quote that's been made" {
+  var bath = Bath(Recipe { ..recipe, capacity: 400 }, at(0))
+  bath.charge(booking("ann", 60, rolls: 1))
+  bath.charge(booking("bo", 120, rolls: 2))
+  expect bath.most_for(0) == 240 and bath.most_for(1) == 320
+
+  bath.amend(:report(0, Film { rolls_35mm: 2 }), at(130))
+  expect bath.charged == 320 and bath.as_of(at(130)) == bath
+
+  bath.charge(booking("cy", 180, rolls: 1))
+  expect quotes_in(bath) == [480, 500, 560]
+}
+
+test "after a late report of less film, quotes are held until the charge catches up" {
+  var bath = Bath(Recipe { ..recipe, capacity: 800 }, at(0))
+  bath.charge(booking("ann", 60, rolls: 3))
+  bath.charge(booking("bo", 120, rolls: 1))
+  bath.amend(:report(0, Film {}), at(130))
+
+  // By the charge alone, these would be 500, 540 and 560.
+  for (minute, rolls) in [(180, 2), (240, 1), (300, 1)] {
+    bath.charge(booking("cy", minute, rolls))
+  }
+
+  expect quotes_in(bath) == [480, 540, 541, 542, 560]
+}
+
+test "a held quote is the same as the one before, if that session had no film" {
+  var bath = Bath(recipe, at(0))
+  bath.charge(booking("ann", 60, rolls: 2))
+  bath.charge(booking("bo", 120, rolls: 1))
+  for place in 0..2 { bath.amend(:report(place, Film {}), at(130)) }
+
+  bath.charge(booking("cy", 180, rolls: 1))
+  expect quotes_in(bath) == [480, 520, 520]
 }

@@ -399,7 +399,7 @@ pub fn State.report(edit self, edit tx: Tx, start: Moment, film: Film) {
 
   claim if was.is_valid() and succeeds {
     was.may_report(member_id, is_keeper returned true, start, film, now)
-      and @keeps_past_of(was, :report(film), now)
+      and (any place: Int { @keeps_past_of(was, :report(place, film), now) })
       and @has_scheduled(was.to_come(now), now)
   }
 
@@ -425,7 +425,8 @@ pub fn State.report(edit self, edit tx: Tx, start: Moment, film: Film) {
     fail error.conflict("a later session or mixing period has begun", code: "too_late")
   }
 
-  most = in_tank.most_for_latest()
+  place = in_tank.sessions.size - 1
+  most = in_tank.most_for(place)
   if film.area() > most {
     fail error.conflict(
       "the bath only had room for {most} square inches of film in that session",
@@ -434,7 +435,7 @@ pub fn State.report(edit self, edit tx: Tx, start: Moment, film: Film) {
   }
 
   @count_booking(tx.user_id, tx.now)
-  @replan(edit tx, @waiting(tx.now), :report(film))
+  @replan(edit tx, @waiting(tx.now), :report(place, film))
 }
 
 // Marks the bath that's in the tank as spoiled, so that the next session gets a fresh one.
@@ -502,8 +503,10 @@ fn State.replan(edit self, edit tx: Tx, waiting: [Booking], amendment: Amendment
   }
 
   proved require if @is_valid() { can_amend(@ledger(), amendment, tx.now) }
-  proved require if amendment is :report(film) {
-    @tank(tx.now) is some(bath) and bath.sessions.size > 0 and film.area() <= bath.most_for_latest()
+  proved require if amendment is :report(place, film) {
+    @tank(tx.now) is some(bath)
+      and 0 <= place < bath.sessions.size
+      and film.area() <= bath.most_for(place)
   }
 
   claim succeeds == all_fit(waiting, was.recipe)

@@ -66,8 +66,8 @@ spec fn can_amend(baths: [Bath], amendment: Amendment, now: Moment) -> Bool {
     is_current(baths, place, now) and match amendment {
       :nothing => true
       :discard => baths[place].discarded_at is none
-      :report(film) =>
-        has_room_for_report(timeline.begun_in(baths[place], now), baths[place].recipe, film)
+      :report(reported, film) => reported == timeline.begun_in(baths[place], now).size - 1
+        and has_room_for_report(timeline.begun_in(baths[place], now), baths[place].recipe, film)
     }
   }
 }

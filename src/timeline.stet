@@ -34,8 +34,8 @@ pub spec fn has_past_of(bath: Bath, was: Bath, amendment: Amendment, now: Moment
     and bath.mixing == was.mixing
     and bath.discarded_at == (if amendment is :discard { some(now) } else { was.discarded_at })
     and begun_in(bath, now)
-      == if amendment is :report(film) {
-        with_report(begun_in(was, now), film)
+      == if amendment is :report(place, film) {
+        with_report(begun_in(was, now), place, film)
       } else {
         begun_in(was, now)
       }

@@ -101,7 +101,9 @@ proof fn report_is_of_tank(
   require is_in_tank(in_tank, state.ledger(), over, :nothing, now)
 
   spec fits = in_tank is some(bath) and has_room_for_report(bath.sessions, bath.recipe, film)
-  claim if fits { can_amend(state.ledger(), :report(film), now) }
+  claim if fits and in_tank is some(bath) {
+    can_amend(state.ledger(), :report(bath.sessions.size - 1, film), now)
+  }
 
   spec latest = in_tank?.sessions.last()?.booking
   spec is_open = fits and state.has_allowance(member_id, now) and latest?.start == some(start)
