@@ -55,6 +55,17 @@ fn is_next_quote(seconds: Int, previous: Session) -> Bool {
     or seconds == previous.development_seconds and previous.booking.reported_film is not none
 }
 
+// Whether its quote is within its length, or else within the most that its booked film could be
+// quoted by use. That's for a session that's too short anyway, as after a change of recipe.
+fn is_never_held_too_long(session: Session, recipe: Recipe) -> Bool {
+  booking = session.booking
+  used = recipe.capacity - booking.film.area()
+  booking.reported_film is not none
+    or session.development_seconds <= booking.minutes * 60
+    or session.development_seconds
+      <= recipe.base_seconds + used * recipe.extra_seconds_per_roll / 80
+}
+
 // A bath keeps the recipe that it was mixed by.
 pub type Bath {
   pub readonly recipe: Recipe,
@@ -72,6 +83,8 @@ pub type Bath {
   claim every i in 1..@sessions.size {
     is_next_quote(@sessions[i].development_seconds, @sessions[i - 1])
   }
+
+  claim every session in @sessions { is_never_held_too_long(session, @recipe) }
 
   // The whole mixing period comes first, and then one session at a time.
   claim @mixing.end == @mixing.start + @recipe.mixing_minutes * 1m
@@ -115,14 +128,21 @@ pub fn Bath.can_take(self, booking: Booking) -> Bool {
   claim result == is_usable_for(self, booking)
 
   is_too_old = @expires_at() is some(expiry) and expiry < booking.end()
-  booking.area() <= @remaining() and not is_too_old and @discarded_at is none
+  is_held_too_long =
+    @next_quote() > max(@recipe.development_seconds(@charged), booking.minutes * 60)
+  booking.area() <= @remaining()
+    and not is_too_old
+    and not is_held_too_long
+    and @discarded_at is none
 }
 
 pub spec fn is_usable_for(bath: Bath, booking: Booking) -> Bool {
   days = bath.recipe.shelf_days
+  quote = quote_after(bath.sessions, bath.recipe)
   bath.discarded_at is none
     and bath.charged + booking.area() <= bath.recipe.capacity
     and (days == 0 or booking.end() <= bath.mixing.end + days * 24h)
+    and (quote <= booking.minutes * 60 or quote == quote_by_use(bath.sessions, bath.recipe))
 }
 
 // When the room is free again, after this bath's mixing and all of its sessions.
@@ -229,13 +249,6 @@ pub proof fn has_time_to_develop(bath: Bath, place: Int) {
   require is_long_enough(session.booking.minutes, session.booking.film, bath.recipe)
 
   claim session.booking.start + session.development_seconds * 1s <= session.booking.end()
-
-  // What went before it left room for its film.
-  spec used = bath.sessions[..place].sum(each => each.booking.area())
-  prove used <= bath.recipe.capacity - session.booking.area()
-
-  // That's also what it's quoted by.
-  prove session.development_seconds == quote_after(bath.sessions[..place], bath.recipe)
 }
 
 // Everything that takes the room for this bath.

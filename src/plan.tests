@@ -1,3 +1,4 @@
+import ./chemistry { Film }
 import ./samples { at, booking, recipe }
 
 fn minute_of(moment: Moment) -> Int { (moment - at(0)) / 1m }
@@ -70,4 +71,16 @@ test "a push counts toward the expiry, and a fresh bath lasts for the longest se
   waiting = [booking("ann", 10, rolls: 1, minutes: 1_440), booking("bo", 1_450, 1, minutes: 10)]
   expect outline(lay_out(none, waiting, day_recipe, at(0)))
     == ["mix 0: ann 60 480s", "mix 1500: bo 1560 480s"]
+}
+
+test "a session that's too short for a held quote gets a fresh bath" {
+  // Bo is quoted 540 or 539 seconds, and Ann then reports that she had no film.
+  (base_seconds, expected) = each((500, "mix 240: cy 300 480s"), (499, "bo 120 539s, cy 300 540s"))
+  var in_tank = Bath(Recipe { ..recipe, base_seconds }, at(0))
+  in_tank.charge(booking("ann", 60, rolls: 2))
+  in_tank.charge(booking("bo", 120, rolls: 1))
+  in_tank.amend(:report(0, Film {}), at(130))
+
+  plan = lay_out(in_tank, [booking("cy", 300, rolls: 2, minutes: 9)], recipe, at(130))
+  expect outline(plan).join("; ").ends_with(expected)
 }
