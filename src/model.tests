@@ -49,9 +49,14 @@ fn Model.fewest_minutes(self, area: Int) -> Int {
   minutes
 }
 
-data Tank { mixing: Use, recipe: Recipe, used: Int }
+data Tank { mixing: Use, recipe: Recipe, used: Int, latest: Use }
 
-fn Tank.will_do(self, area: Int, end: Int) -> Bool {
+fn Tank.seconds_by_use(self) -> Int {
+  @recipe.base_seconds + @used * @recipe.extra_seconds_per_roll / 80
+}
+
+fn Tank.will_do(self, area: Int, minutes: Int, end: Int) -> Bool {
+  if @quote() != @seconds_by_use() and @quote() > minutes * 60 { return false }
   if @recipe.shelf_days > 0 and end - @mixing.end > @recipe.shelf_days * 1_440 { return false }
   @used + area <= @recipe.capacity and @mixing.discarded_ms is none
 }
@@ -60,13 +65,30 @@ fn Tank.will_do(self, area: Int, end: Int) -> Bool {
 fn Model.tank(self) -> Tank? {
   mixed = try @uses.find_last_where(use => use.member == "")
   used = @uses[mixed..].sum(use => use.area)
-  Tank { mixing: @uses[mixed], recipe: try @uses[mixed].recipe, used }
+  Tank { mixing: @uses[mixed], recipe: try @uses[mixed].recipe, used, latest: try @uses.last() }
 }
 
-// What was left in the bath when the session at `place` began.
+// The recipe's time, unless that would break the rule that each quote is longer than the last.
+fn Tank.quote(self) -> Int {
+  var seconds = @seconds_by_use()
+  while seconds < @latest.seconds or (seconds == @latest.seconds and @latest.area > 0) {
+    seconds += 1
+  }
+
+  seconds
+}
+
+// What the other sessions that have begun leave for the one at `place`, if its bath is in the tank.
 fn Model.room_for(self, place: Int) -> Int {
-  tank = Model { ..self, uses: @uses[..place] }.tank() else panic("a session has a bath")
+  begun = @uses.filter(use => use.start <= @minute() and use != @uses[place])
+  tank = Model { ..self, uses: begun }.tank() else panic("a session has a bath")
   tank.recipe.capacity - tank.used
+}
+
+fn Model.is_open(self, place: Int) -> Bool {
+  since = @uses[place + 1..].filter(use => use.start <= @minute())
+  if @uses[place].start > @minute() or since.any(use => use.member == "") { return false }
+  since.is_empty() or @now_ms - @uses[place].end * 60_000 <= 86_400_000
 }
 
 // What a member's email has to say about one of their bookings.
@@ -91,8 +113,9 @@ fn Model.reschedule(edit self, waiting: [Use]) -> List<News> {
   var news = List<News>()
   for wanted in waiting.sorted_by(use => use.start) {
     free_from = @uses.last()?.end else 0
-    end_if_kept = max(wanted.start, free_from) + wanted.end - wanted.start
-    needs_mixing = not (@tank() is some(tank) and tank.will_do(wanted.area, end_if_kept))
+    minutes = wanted.end - wanted.start
+    end_if_kept = max(wanted.start, free_from) + minutes
+    needs_mixing = not (@tank() is some(tank) and tank.will_do(wanted.area, minutes, end_if_kept))
     lead = if needs_mixing { @recipe.mixing_minutes } else { 0 }
     var start = wanted.start
     while start - lead < free_from or (start - lead) * 60_000 < @now_ms { start += 1 }
@@ -101,11 +124,10 @@ fn Model.reschedule(edit self, waiting: [Use]) -> List<News> {
       @uses.push(Use { start: start - lead, end: start, recipe: @recipe })
     }
 
-    Tank { mixing, recipe, used } = @tank() else panic("a bath has been mixed")
-    seconds = recipe.base_seconds + used * recipe.extra_seconds_per_roll / 80
-    placed = Use { ..wanted, start, end: start + wanted.end - wanted.start, seconds }
+    tank = @tank() else panic("a bath has been mixed")
+    placed = Use { ..wanted, start, end: start + minutes, seconds: tank.quote() }
     @uses.push(placed)
-    if start != wanted.start { news.push(news_of(wanted, placed, mixing)) }
+    if start != wanted.start { news.push(news_of(wanted, placed, tank.mixing)) }
   }
 
   news
@@ -137,6 +159,7 @@ fn uses_in(state: State) -> List<Use> {
 type Member = ann | bo | cy
 type Position = Int where 0 <= it <= 8  // among the room's uses, counting back from the last
 type Nudge = Int where -1 <= it <= 1
+type Back = Int where -1 <= it <= 3
 type Delay = Int where 0 <= it <= 480
 
 // the minutes that are booked beyond the fewest that would do
@@ -202,8 +225,8 @@ type Step =
   | cancel(Member, Position)
   | leave(Member)
   | change_recipe(SmallRecipe)
-  | report(Sender, Nudge, Reported)  // from the latest use of the room to have begun
-  | discard(Sender, Nudge)           // from the number of the bath in the tank
+  | report(Sender, Back, Reported)  // from the latest use of the room to have begun
+  | discard(Sender, Nudge)          // from the number of the bath in the tank
   | wait_until(When)
 
 // Takes the step in both, and returns what the model says that its emails have to tell.
@@ -260,22 +283,22 @@ fn take_step(edit state: State, edit tx: Tx, edit model: Model, step: Step) -> L
       model.recipe = recipe
       model.reschedule(model.waiting())
     }
-    :report(sender, nudge, pieces) => {
-      latest = model.uses.count(use => use.start <= model.minute()) - 1
-      target = copy (model.uses.get(latest + nudge) else return [])
+    :report(sender, back, pieces) => {
+      place = model.uses.count(use => use.start <= model.minute()) - 1 - back
+      target = copy (model.uses.get(place) else return [])
       area = pieces.sum(piece => piece.area)
       status = if target.member == "" {
         404
       } else if sender != :kay and sender.id() != target.member {
         403
-      } else if nudge != 0 or area > model.room_for(latest) {
+      } else if not model.is_open(place) or area > model.room_for(place) {
         409
       } else if model.made_in_last_day(sender) >= 200 {
         429
       } else {
         state.report(edit tx, at(target.start), film_of(pieces))
         model.made.push((sender, model.now_ms))
-        model.uses[latest].area = area
+        model.uses[place].area = area
         return model.reschedule(model.waiting())
       }
 

@@ -10,7 +10,7 @@ import ./scenes {
 
 with scenarios
 
-test "a bath is charged the film that was last reported, until the next session begins" {
+test "a bath is charged the film that was last reported" {
   with_keeper(() => {
     (ann, bob) = (sign_up("ann"), sign_up("bob"))
     anns = book(ann, "10:00", rolls: 2)
@@ -38,7 +38,7 @@ test "a bath is charged the film that was last reported, until the next session 
     set_clock("13:00")
     expect report(ann, "10:00", rolls: 1).status() == 204
     set_clock("14:00")
-    expect report(ann, "10:00", rolls: 1).status() == 409
+    expect report(ann, "10:00", rolls: 1).status() == 204
     wait(1m)
     expect last_as_reply(emails_to("bob", since)).contains("8 min 15 s")
   })
@@ -122,7 +122,7 @@ test "refusals come in their order, and change nothing" {
       (bob, "10:00", "not_yours"),
       (bob, "14:00", "not_yours"),
       (ann, "14:00", "not_begun"),
-      (ann, "10:00", "too_late"),
+      (ann, "10:00", "too_much_film"),
       (ann, "11:00", "too_much_film"),
     ] {
       expect report(member, time, rolls: 21).text_at("error") == code

@@ -27,6 +27,9 @@ const max_days_ahead = 366
 // report can push bookings too, and counts as one.
 const max_made_per_day = 200
 
+// How long after its end a session can be reported on, once a later one has begun.
+const report_window = 24h
+
 const default_recipe = Recipe {
   capacity: 1_920,
   base_seconds: 480,
@@ -184,6 +187,11 @@ fn State.made_lately(self, member_id: Str, now: Moment) -> List<Moment> {
 
 pub fn State.was_sent_reset_lately(self, member_id: Str, now: Moment) -> Bool {
   @resets_sent.get(member_id) is some(sent) and now - 10m < sent <= now
+}
+
+// Whether the session at `place`, of those that have begun in the tank, can still be reported on.
+fn is_open_to_reports(so_far: [Session], place: Int, now: Moment) -> Bool {
+  place == so_far.size - 1 or now <= so_far[place].booking.end() + report_window
 }
 
 // ## Changing
@@ -421,11 +429,15 @@ pub fn State.report(edit self, edit tx: Tx, start: Moment, film: Film) {
   }
 
   in_tank = tank else panic("a session's bath is mixed before it begins")
-  if in_tank.sessions.last() != some(session) {
-    fail error.conflict("a later session or mixing period has begun", code: "too_late")
+  place = in_tank.sessions.find(session)
+    else fail error.conflict("the next bath's mixing has begun", code: "too_late")
+  if not is_open_to_reports(in_tank.sessions, place, tx.now) {
+    fail error.conflict(
+      "the session ended over 24 hours ago, and a later one has begun",
+      code: "too_late",
+    )
   }
 
-  place = in_tank.sessions.size - 1
   most = in_tank.most_for(place)
   if film.area() > most {
     fail error.conflict(

@@ -266,9 +266,10 @@ test "only its member or a keeper reports on a session, and that counts toward t
   }
 }
 
-test "even a keeper changes nothing but the report, and only the latest session's" {
+test "even a keeper changes nothing but one session's report, and only in the tank" {
   for sessions in [
-    [with_no_film(ann_begun), bo_waiting],
+    [with_no_film(ann_begun), with_no_film(bo_waiting)],
+    [with_no_film(ann_begun), bo_waiting],  // That quotes Bo's session again.
     [ann_begun, Booking { ..with_no_film(bo_waiting), minutes: 59 }],
     [ann_begun, Booking { ..bo_waiting, film: Film { rolls_35mm: 2 } }],
   ] {
@@ -278,4 +279,32 @@ test "even a keeper changes nothing but the report, and only the latest session'
   before = ledger_of([(1, bath_with(0, [ann_begun])), (2, bath_with(200, []))], 0)
   after = ledger_of([(1, bath_with(0, [with_no_film(ann_begun)])), (2, bath_with(200, []))], 1)
   expect broken_rule(before, after, keepers_tx(at(210))).contains("what has begun")
+}
+
+// The rule that's broken, if any, by saving a report on Ann's session once Bo's has begun.
+fn rule_broken_by_late_report(take tx: Tx, is_counted: Bool = true) -> Text {
+  bath = bath_with(0, [ann_begun, bo_waiting])
+  var after = ledger_of([(1, amended(bath, :report(0, Film {}), 200))], 1)
+  if is_counted { after.count_booking(tx.user_id, tx.now) }
+  broken_rule(ledger_of([(1, bath)], 0), after, tx)
+}
+
+test "a late report follows the same rules, until 24 hours after its session ends" {
+  closing = at(120) + 24h
+  for tx in [saved_state.fake_tx("ann", closing), keepers_tx(closing)] {
+    expect rule_broken_by_late_report(copy tx) == "none"
+    expect rule_broken_by_late_report(copy tx, is_counted: false).contains("limit for the day")
+  }
+
+  expect rule_broken_by_late_report(saved_state.fake_tx("bo", closing)).contains("only its member")
+  expect rule_broken_by_late_report(keepers_tx(closing + 1ms)).contains("what has begun")
+}
+
+test "a report exactly 24 hours after its session ends is in time" {
+  var state = ledger_of([(1, bath_with(0, [ann_begun, bo_waiting]))], 0)
+  var tx = saved_state.fake_tx("ann", at(120) + 24h)
+  state.report(edit tx, at(60), Film {})
+
+  tx = saved_state.fake_tx("ann", at(120) + 24h + 1ms)
+  expect state.report(edit tx, at(60), Film {}) fails e and e.code == "too_late"
 }

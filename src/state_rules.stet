@@ -43,11 +43,14 @@ pub State is saved_state.Stored {
 
     tx.guard_rule("what has begun never changes", are_all_kept)
 
-    latest = latest_begun(before.baths.get(current), tx.now)
-    is_report = latest_begun(baths.get(current), tx.now) != latest
+    so_far = begun(before.baths.get(current), tx.now)
+    reported = first_changed(so_far, begun(baths.get(current), tx.now))
     is_by_keeper = is_keeper(tx)
-    may_report = is_by_keeper or latest?.member_id == some(tx.user_id)
-    tx.guard_rule("only its member or a keeper reports on a session", may_report or not is_report)
+    is_anothers = reported is some(place) and so_far[place].booking.member_id != tx.user_id
+    tx.guard_rule(
+      "only its member or a keeper reports on a session",
+      is_by_keeper or not is_anothers,
+    )
 
     are_discards_fair = baths.all_changes(before.baths, (number, old_bath, new_bath) => {
       is_discard_fair(old_bath, new_bath, is_by_keeper and number == current, tx.now)
@@ -70,7 +73,7 @@ pub State is saved_state.Stored {
 
     made = after.made_lately(tx.user_id, tx.now)
     is_counted = made == before.made_lately(tx.user_id, tx.now) + [tx.now]
-    has_to_count = now.size > was.size or is_report
+    has_to_count = now.size > was.size or reported is not none
     is_allowed = not has_to_count or (is_counted and made.size <= max_made_per_day)
     tx.guard_rule("a booking or a report counts toward its member's limit for the day", is_allowed)
 
@@ -95,16 +98,19 @@ fn State.follows_previous(self, number: Int) -> Bool {
 }
 
 // What starts at `now` has begun, so it can't change. But a new bath may be mixed from `now`, and
-// the latest session in the tank may be reported on.
+// one session in the tank may be reported on, while it's open to that.
 fn keeps_past(old_bath: Bath?, new_bath: Bath?, is_in_tank: Bool, now: Moment) -> Bool {
   if old_bath is some(was) and was.mixing.start <= now {
     bath = new_bath else return false
+    so_far = begun(bath, now)
     var expected = begun(was, now)
-    if is_in_tank and latest_begun(bath, now)?.reported_film is some(film) and expected.size > 0 {
-      expected[expected.size - 1].booking.reported_film = film
+    if is_in_tank
+        and first_changed(expected, so_far) is some(place)
+        and is_open_to_reports(expected, place, now) {
+      expected[place].booking.reported_film = so_far[place].booking.reported_film else return false
     }
 
-    bath.recipe == was.recipe and bath.mixing == was.mixing and begun(bath, now) == expected
+    bath.recipe == was.recipe and bath.mixing == was.mixing and so_far == expected
   } else {
     now <= (new_bath?.mixing.start else now)
   }
@@ -121,12 +127,17 @@ fn is_discard_fair(old_bath: Bath?, new_bath: Bath?, may_discard: Bool, now: Mom
   }
 }
 
-fn begun(bath: Bath, now: Moment) -> List<Session> {
-  bath.sessions.filter(session => session.booking.start <= now)
+fn begun(bath: Bath?, now: Moment) -> List<Session> {
+  (bath else return []).sessions.filter(session => session.booking.start <= now)
 }
 
-fn latest_begun(bath: Bath?, now: Moment) -> Booking? {
-  (try bath).sessions.last_where(session => session.booking.start <= now)?.booking
+// The first place at which both have a session, and those differ.
+fn first_changed(was: [Session], now: [Session]) -> Int? {
+  for place in 0..min(was.size, now.size) {
+    if was[place] != now[place] { return place }
+  }
+
+  none
 }
 
 fn not_of(member_id: Str, bookings: [Booking]) -> List<Booking> {
