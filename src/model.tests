@@ -364,6 +364,10 @@ fn play(recipe: SmallRecipe, steps: [Step]) {
 
     expect uses_in(state) == model.uses
     expect state.baths.all().values().sum(bath => bath.charged) == model.uses.sum(use => use.area)
+    expect every i in 1..model.uses.size {
+      model.uses[i].member == "" or model.uses[i - 1].seconds <= model.uses[i].seconds
+    }
+
     if model.recipe != recipe { is_same_recipe = false }
     if is_same_recipe {
       expect model.uses.all(use => use.seconds <= (use.end - use.start) * 60)
@@ -421,6 +425,51 @@ test "so do they as a busy board's sessions are reported on, and its baths disca
   play(recipe, steps)
 }
 
+// Each session follows the last, so that several are open to reports, and each is reported on.
+data Turn { member: Member, spare: Spare, piece: Format }
+data Hindsight { back: Back, reported: Reported, step: Step? }
+
+test "so do they as a busy evening's sessions are reported on late" (
+  recipe: SmallRecipe,
+  turns: [Turn; 10],
+  reports: [Hindsight; 10],
+) {
+  var steps = turns.map(turn => Step.book(turn.member, :near_end(0, 1), turn.spare, [turn.piece]))
+  for i, late in reports {
+    steps.push(:wait_until(:near_start(8 - min(i, 8), 0)))
+    steps.push(:report(:kay, late.back, late.reported))
+    if late.step is some(step) { steps.push(step) }
+  }
+
+  play(recipe, steps)
+}
+
+// A held quote only outlasts a session that has few minutes to spare.
+test "so do they when short sessions follow a late report" (
+  reported: Reported,
+  films: [Pieces; 3],
+) {
+  short = films.map(pieces => Step.book(:cy, :near_end(0, 0), 0, pieces))
+  opening: List<Step> = [
+    :book(:ann, :after(100), 0, [:roll_220, :roll_220]),
+    :book(:bo, :near_end(0, 0), 0, [:sheet_4x5]),
+    :wait_until(:near_start(0, 0)),
+  ]
+
+  steep = Recipe { ..samples.recipe, capacity: 400, extra_seconds_per_roll: 240 }
+  play(steep, opening + short + [Step.report(:kay, 1, reported)] + short)
+}
+
+test "so do they as a session closes to reports" {
+  play(samples.recipe, [
+    :book(:ann, :after(100), 1, [:sheet_4x5]),
+    :book(:bo, :near_end(0, 0), 1, [:sheet_4x5]),
+    :wait_until(:day_after(1, each(-1..=1))),
+    :report(:kay, 1, []),
+    :report(:member(:ann), 1, [:roll_120]),
+  ])
+}
+
 test "so do they once a member has 100 bookings to come" {
   play(samples.recipe, List.filled(101, Step.book(:ann, :near_end(0, 1), 1, [:sheet_4x5])))
 }
@@ -433,4 +482,13 @@ test "so do they once a member has made 200 bookings in a day" {
 test "so do they once a keeper has made 200 reports in a day" {
   opening: List<Step> = [:book(:ann, :after(100), 1, [:sheet_4x5]), :wait_until(:after(100))]
   play(samples.recipe, opening + List.filled(201, Step.report(:kay, 0, [])))
+}
+
+test "late reports count toward the 200 too" {
+  opening: List<Step> = [
+    :book(:ann, :after(100), 1, [:sheet_4x5]),
+    :book(:bo, :near_end(0, 0), 1, [:sheet_4x5]),
+    :wait_until(:after(200)),
+  ]
+  play(samples.recipe, opening + List.filled(200, Step.report(:member(:ann), 1, [])))
 }
