@@ -407,7 +407,9 @@ pub fn State.report(edit self, edit tx: Tx, start: Moment, film: Film) {
 
   claim if was.is_valid() and succeeds {
     was.may_report(member_id, is_keeper returned true, start, film, now)
-      and (any place: Int { @keeps_past_of(was, :report(place, film), now) })
+      and (any place: Int {
+        was.began_at(place, start, now) and @keeps_past_of(was, :report(place, film), now)
+      })
       and @has_scheduled(was.to_come(now), now)
   }
 
@@ -415,7 +417,7 @@ pub fn State.report(edit self, edit tx: Tx, start: Moment, film: Film) {
   proof if was.is_valid() {
     spec over = was.current_number(now) - 1
     report_is_of_tank(was, over, tank, member_id, start, film, now)
-    latest_is_found(was, number, over, tank, start, now)
+    session_is_found(was, number, over, tank, start, now)
   }
 
   bath = error.found(@baths.get(number))

@@ -66,16 +66,24 @@ spec fn can_amend(baths: [Bath], amendment: Amendment, now: Moment) -> Bool {
     is_current(baths, place, now) and match amendment {
       :nothing => true
       :discard => baths[place].discarded_at is none
-      :report(reported, film) => reported == timeline.begun_in(baths[place], now).size - 1
-        and has_room_for_report(timeline.begun_in(baths[place], now), baths[place].recipe, film)
+      :report(reported, film) =>
+        takes_report(timeline.begun_in(baths[place], now), baths[place].recipe, reported, film, now)
     }
   }
 }
 
-// Whether a bath has had a session so far, and those before the latest have left room for `film`.
-spec fn has_room_for_report(so_far: [Session], recipe: Recipe, film: Film) -> Bool {
-  so_far.size > 0
-    and so_far[..so_far.size - 1].sum(session => session.booking.area()) + film.area()
+// Whether the session at `place`, of a bath's sessions so far, is the latest or ended no more than
+// 24 hours ago, and all of the others leave room for `film`.
+spec fn takes_report(
+  so_far: [Session],
+  recipe: Recipe,
+  place: Int,
+  film: Film,
+  now: Moment,
+) -> Bool {
+  0 <= place < so_far.size
+    and (place == so_far.size - 1 or now <= so_far[place].booking.end() + 24h)
+    and so_far.without(place).sum(session => session.booking.area()) + film.area()
       <= recipe.capacity
 }
 
@@ -143,8 +151,16 @@ spec fn State.is_bookable(self, start: Moment, minutes: Minutes, film: Film, now
     and every bath in @ledger() { leaves_free(bath, start, start + minutes * 1m) }
 }
 
-// Whether `start` is that of the latest session to begin, with no mixing since, and so on as
-// README.md says.
+// Whether the session at `place` in the tank has begun, at `start`.
+spec fn State.began_at(self, place: Int, start: Moment, now: Moment) -> Bool {
+  any current in 0..@ledger().size {
+    is_current(@ledger(), current, now)
+      and timeline.begun_in(@ledger()[current], now).get(place)?.booking.start == some(start)
+  }
+}
+
+// Whether `start` is that of a session that has begun, with no mixing since, and so on as README.md
+// says.
 spec fn State.may_report(
   self,
   member_id: Str,
@@ -154,16 +170,33 @@ spec fn State.may_report(
   now: Moment,
 ) -> Bool {
   opaque
-  @has_allowance(member_id, now) and any place in 0..@ledger().size {
-    is_current(@ledger(), place, now)
-      and timeline.begun_in(@ledger()[place], now).last() is some(latest)
-      and latest.booking.start == start
-      and (is_keeper or latest.booking.member_id == member_id)
-      and has_room_for_report(
-        timeline.begun_in(@ledger()[place], now),
-        @ledger()[place].recipe,
+  @has_allowance(member_id, now) and any current in 0..@ledger().size {
+    is_current(@ledger(), current, now)
+      and may_report_in(
+        timeline.begun_in(@ledger()[current], now),
+        @ledger()[current].recipe,
+        member_id,
+        is_keeper,
+        start,
         film,
+        now,
       )
+  }
+}
+
+spec fn may_report_in(
+  so_far: [Session],
+  recipe: Recipe,
+  member_id: Str,
+  is_keeper: Bool,
+  start: Moment,
+  film: Film,
+  now: Moment,
+) -> Bool {
+  any place in 0..so_far.size {
+    so_far[place].booking.start == start
+      and (is_keeper or so_far[place].booking.member_id == member_id)
+      and takes_report(so_far, recipe, place, film, now)
   }
 }
 

@@ -62,7 +62,7 @@ pub spec fn keeps_past_of(was: [Bath], baths: [Bath], amendment: Amendment, now:
 }
 
 // Whatever the amendment, each session that had begun has the same member, times, booked film, bath
-// and quote. Its charge can only change if it's the latest in the tank.
+// and quote. Its charge can only change if it's in the tank, and is the one that's reported on.
 pub proof fn amendment_moves_nothing(
   was: [Bath],
   baths: [Bath],
@@ -80,7 +80,8 @@ pub proof fn amendment_moves_nothing(
     after.development_seconds == before[i].development_seconds
       and Booking { ..after.booking, reported_film: none }
         == Booking { ..before[i].booking, reported_film: none }
-      and (after == before[i] or i == before.size - 1 and is_current(was, place, now))
+      and (after == before[i]
+        or amendment is :report(reported, _) and i == reported and is_current(was, place, now))
   }
 }
 

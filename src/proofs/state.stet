@@ -100,21 +100,25 @@ proof fn report_is_of_tank(
 ) {
   require is_in_tank(in_tank, state.ledger(), over, :nothing, now)
 
-  spec fits = in_tank is some(bath) and has_room_for_report(bath.sessions, bath.recipe, film)
-  claim if fits and in_tank is some(bath) {
-    can_amend(state.ledger(), :report(bath.sessions.size - 1, film), now)
+  spec so_far = in_tank?.sessions else []
+  claim every place in 0..so_far.size {
+    state.began_at(place, so_far[place].booking.start, now)
+      and if in_tank is some(bath) and takes_report(so_far, bath.recipe, place, film, now) {
+        can_amend(state.ledger(), :report(place, film), now)
+      }
   }
 
-  spec latest = in_tank?.sessions.last()?.booking
-  spec is_open = fits and state.has_allowance(member_id, now) and latest?.start == some(start)
-  claim state.may_report(member_id, true, start, film, now) == is_open
-  claim state.may_report(member_id, false, start, film, now)
-    == (is_open and latest?.member_id == some(member_id))
+  claim every is_keeper: Bool {
+    state.may_report(member_id, is_keeper, start, film, now)
+      == (state.has_allowance(member_id, now)
+        and in_tank is some(bath)
+        and may_report_in(so_far, bath.recipe, member_id, is_keeper, start, film, now))
+  }
 }
 
-// Looking up the start of the latest session to have begun finds that session, and no other. A
+// Looking up the start of a session that has begun in the tank finds it, and no other. A
 // ChangeTime is short of the last Moment, at which sessions would have no length.
-proof fn latest_is_found(
+proof fn session_is_found(
   state: State,
   number: Int,
   over: Int,
@@ -128,21 +132,22 @@ proof fn latest_is_found(
     if later > number and state.baths.row(later) is some(bath) { start < bath.mixing.start }
   }
 
-  claim if in_tank is some(so_far) and so_far.sessions.last() is some(latest) {
-    if latest.booking.start == start {
+  spec so_far = in_tank?.sessions else []
+  claim every i in 0..so_far.size {
+    if so_far[i].booking.start == start {
       start <= now
         and state.baths.row(number) is some(bath)
         and bath.sessions.find_where(each => each.booking.start == start) is some(place)
-        and bath.sessions[place] == latest
+        and bath.sessions[place] == so_far[i]
+        and so_far.find(so_far[i]) == some(i)
     }
-  }
-
-  if in_tank is some(so_far) and so_far.sessions.last() is some(latest) {
-    if latest.booking.start == start {
+  } by {
+    if so_far[i].booking.start == start and in_tank is some(tank) {
       spec bath = state.ledger()[over]
-      prove bath.sessions.has(latest)
+      prove bath.sessions.has(so_far[i])
       only_tank_is_in_use(state, number, start)
       timeline.one_session_at_a_time(bath, start)
+      timeline.one_session_at_a_time(tank, start)
     }
   }
 }
