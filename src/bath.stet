@@ -43,10 +43,29 @@ spec fn quote_by_use(earlier: [Session], recipe: Recipe) -> Int {
 
 // The quote for the session that comes after `earlier` in a bath. A late report of less film leaves
 // their quotes as they were, so it may have to be held above the last of those.
-spec fn quote_after(earlier: [Session], recipe: Recipe) -> Int {
+pub spec fn quote_after(earlier: [Session], recipe: Recipe) -> Int {
   by_use = quote_by_use(earlier, recipe)
   previous = earlier.last() else return by_use
   max(by_use, previous.development_seconds + if previous.booking.area() > 0 { 1 } else { 0 })
+}
+
+// Whether the sessions from `first` on are quoted by what's now charged for those before them.
+pub spec fn are_quoted_from(sessions: [Session], first: Int, recipe: Recipe) -> Bool {
+  every i in 0..sessions.size {
+    if first <= i {
+      sessions[i].development_seconds == quote_after(sessions[..i], recipe)
+    }
+  }
+}
+
+// No quote is held unless a late report has left an earlier one out of date.
+pub proof fn only_late_reports_hold_quotes(sessions: [Session], recipe: Recipe) {
+  require are_quoted_from(sessions, 0, recipe)
+  claim quote_after(sessions, recipe) == quote_by_use(sessions, recipe)
+
+  if sessions.size > 0 {
+    only_late_reports_hold_quotes(sessions[..sessions.size - 1], recipe)
+  }
 }
 
 // A report may have changed the previous session's film since this quote was made.
@@ -151,6 +170,10 @@ pub fn Bath.end(self) -> Moment { @sessions.last()?.booking.end() else @mixing.e
 // Adds the bath's next session, and quotes its time from the film that has gone before it.
 pub fn Bath.charge(edit self, take booking: Booking) {
   proved require @can_take(booking), @end() <= booking.start
+
+  claim every first: Int {
+    if are_quoted_from(old @sessions, first, @recipe) { are_quoted_from(@sessions, first, @recipe) }
+  }
 
   development_seconds = @next_quote()
   @charged += booking.area()

@@ -1,6 +1,6 @@
 // Decides which bath each booking gets, when a bath is replaced, and how far that pushes the
 // bookings after it.
-import ./bath { Bath, Booking, Period, Session, is_usable_for }
+import ./bath { Bath, Booking, Period, Session, are_quoted_from, is_usable_for }
 import ./chemistry { Recipe }
 import ./timeline { are_in_turn, sessions_of }
 
@@ -63,6 +63,13 @@ pub spec fn is_in(placement: Placement, baths: [Bath]) -> Bool {
   }
 }
 
+// Whether all but the first `kept` sessions of the first bath are quoted by their bath's charge.
+pub spec fn are_quoted_afresh(baths: [Bath], kept: Int) -> Bool {
+  every i in 0..baths.size {
+    are_quoted_from(baths[i].sessions, if i == 0 { kept } else { 0 }, baths[i].recipe)
+  }
+}
+
 // What a booking is placed after: the latest bath's mixing, and the time that the room is free.
 spec data Ahead { mixing: Period, end: Moment }
 
@@ -95,6 +102,7 @@ pub fn lay_out(in_tank: Bath?, waiting: [Booking], recipe: Recipe, soonest: Mome
   spec earlier = in_tank?.sessions else []
   claim sessions_of(result.baths) == earlier + result.placements.map(each => each.session)
   claim every placement in result.placements { is_in(placement, result.baths) }
+  claim are_quoted_afresh(result.baths, earlier.size)
 
   // None is put in the past, or pushed further than it has to be.
   claim every placement in result.placements { soonest <= placement.session.booking.start }
@@ -117,6 +125,7 @@ pub fn lay_out(in_tank: Bath?, waiting: [Booking], recipe: Recipe, soonest: Mome
   var plan = Plan { baths: if in_tank is some(bath) { [bath] } else { [] } }
   for done, booking in waiting {
     invariant plan.placements.size == done
+    invariant are_quoted_afresh(plan.baths, earlier.size)
     invariant sessions_of(plan.baths) == earlier + plan.placements.map(each => each.session)
     invariant ahead_in(plan.baths.last()) == ahead_of(done, plan.placements, in_tank)
 
@@ -163,6 +172,10 @@ fn Plan.place(edit self, booking: Booking, recipe: Recipe, soonest: Moment) {
     } else {
       bath.sessions == [placed.session] and is_mixed_to_order(bath, recipe, soonest)
     }
+
+  claim every kept: Int {
+    if are_quoted_afresh(old @baths, kept) { are_quoted_afresh(@baths, kept) }
+  }
 
   free_at = max(soonest, @baths.last()?.end() else soonest)
   pushed = Booking { ..booking, start: max(booking.start, free_at) }

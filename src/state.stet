@@ -563,6 +563,7 @@ fn State.replan(edit self, edit tx: Tx, waiting: [Booking], amendment: Amendment
     tank_is_amended(was.ledger(), first - 1, unamended, in_tank, amendment, now)
     ledger_is(self, was.ledger()[..first - 1] + planned.baths)
     plan_fits(was.ledger(), first - 1, in_tank, amendment, planned, now)
+    plan_is_quoted(was.ledger(), first - 1, in_tank, amendment, planned.baths, now)
   }
 }
 

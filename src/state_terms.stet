@@ -112,6 +112,7 @@ spec fn is_fair_change(
       can_amend(before.ledger(), amendment, now) and after.keeps_past_of(before, amendment, now)
     })
     and all_fit(after.to_come(now), after.recipe)
+    and timeline.are_quotes_current(after.ledger(), now)
     and any wanted: List<Booking> {
       may_ask(member_id, is_gone, before.to_come(now), wanted)
         and are_pushed(wanted, after.to_come(now))

@@ -1,5 +1,7 @@
 // What claims say about a run of baths, be it a plan or the whole ledger. Nothing here runs.
-import ./bath { Amendment, Bath, Booking, Session, periods_are_in_turn, periods_of, with_report }
+import ./bath {
+  Amendment, Bath, Booking, Session, periods_are_in_turn, periods_of, quote_after, with_report,
+}
 
 // A bath isn't mixed until the one before it is finished with.
 pub spec fn are_in_turn(baths: [Bath]) -> Bool {
@@ -11,6 +13,17 @@ pub spec fn sessions_of(baths: [Bath]) -> [Session] { baths.flat_map(bath => bat
 // The sessions that have yet to begin, in order.
 pub spec fn upcoming(baths: [Bath], now: Moment) -> [Session] {
   sessions_of(baths).filter(session => now < session.booking.start)
+}
+
+// Whether each session that has yet to begin is quoted by what's now charged for those before it.
+pub spec fn are_quotes_current(baths: [Bath], now: Moment) -> Bool {
+  every bath in baths {
+    every i in 0..bath.sessions.size {
+      if now < bath.sessions[i].booking.start {
+        bath.sessions[i].development_seconds == quote_after(bath.sessions[..i], bath.recipe)
+      }
+    }
+  }
 }
 
 pub spec fn bookings_of(sessions: [Session]) -> [Booking] {

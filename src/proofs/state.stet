@@ -199,6 +199,28 @@ proof fn plan_fits(
   }
 }
 
+// The only sessions that a plan doesn't quote are those that have begun.
+proof fn plan_is_quoted(
+  was: [Bath],
+  over: Int,
+  in_tank: Bath?,
+  amendment: Amendment,
+  planned: [Bath],
+  now: Moment,
+) {
+  require are_in_turn(was), is_in_tank(in_tank, was, over, amendment, now)
+  require if in_tank is some(bath) { planned.size > 0 and plan.carries_on(planned[0], bath) }
+  require plan.are_quoted_afresh(planned, in_tank?.sessions.size else 0)
+  claim timeline.are_quotes_current(was[..over] + planned, now)
+
+  if in_tank is not none { earlier_baths_are_over(was, over, now) }
+  prove every i in 0..over {
+    every session in was[i].sessions { session.booking.start <= now }
+  } by {
+    timeline.lies_within(was[i])
+  }
+}
+
 // `waiting` takes each bath's bookings before it filters them.
 proof fn board_bookings(board: [(Int, Bath)], now: Moment) {
   claim board
