@@ -125,8 +125,6 @@ pub fn lay_out(in_tank: Bath?, waiting: [Booking], recipe: Recipe, soonest: Mome
   var plan = Plan { baths: if in_tank is some(bath) { [bath] } else { [] } }
   for done, booking in waiting {
     invariant plan.placements.size == done
-    invariant are_quoted_afresh(plan.baths, earlier.size)
-    invariant sessions_of(plan.baths) == earlier + plan.placements.map(each => each.session)
     invariant ahead_in(plan.baths.last()) == ahead_of(done, plan.placements, in_tank)
 
     // A later booking takes none out of its bath.

@@ -143,7 +143,6 @@ pub proof fn room_is_never_shared(baths: [Bath], moment: Moment, a: Int, i: Int,
   } else {
     periods_are_in_turn(baths[a], i, first.size - 1)
     baths_are_in_turn(baths, a, b)
-    periods_are_in_turn(baths[b], 0, j)
   }
 }
 

@@ -145,6 +145,8 @@ proof fn session_is_found(
     if so_far[i].booking.start == start and in_tank is some(tank) {
       spec bath = state.ledger()[over]
       prove bath.sessions.has(so_far[i])
+
+      // The lookup comes to the bath in the tank, where no other session has that start.
       only_tank_is_in_use(state, number, start)
       timeline.one_session_at_a_time(bath, start)
       timeline.one_session_at_a_time(tank, start)
@@ -192,10 +194,8 @@ proof fn plan_fits(
     spec added = sessions[earlier.size..]
     prove planned.baths == [planned.baths[0]] + planned.baths[1..]
     prove sessions_of(planned.baths) == sessions + sessions_of(planned.baths[1..])
-    prove every i in 0..added.size { added[i] == placed[i] }
 
     filter_none(added, session => session.booking.start <= now)
-    prove timeline.begun_in(planned.baths[0], now) == timeline.begun_in(bath, now)
   }
 }
 
