@@ -1,5 +1,5 @@
-// The largest report and discard that the server's limits allow. It waits for a session to begin,
-// so it takes minutes. It needs the same folder and variables as full_board.stet.
+// The largest report and discard that the server's limits allow. It waits for two sessions to
+// begin, so it takes minutes. It needs the same folder and variables as full_board.stet.
 import clock
 import exec
 import json
@@ -22,19 +22,25 @@ fn report_json(start: Moment, rolls: Int) -> Text {
 }
 
 fn main() {
-  server = run.start(mixing_minutes: "1")
+  server = run.start(is_quick: true)
   members = List.filled_by(member_count, number => run.sign_up(number))
   keeper = members[0]
 
-  // A day's session is under way. The next one just fills its bath, and there are no gaps.
+  // A short session is over, and a day's is under way. The next one just fills their bath, and
+  // there are no gaps.
   first = Clock.now().round_up(1m) + 2m
-  book(keeper, first, rolls: 1, minutes: 1_440)
-  _ = clock.sleep_until(first + 1s)
-  book(keeper, first + 24h, rolls: 23)
-  for i in 1..board_size { book(members[i % member_count], first + 24h + i * 31m) }
+  second = first + 2m
+  book(keeper, first, rolls: 1, minutes: 2)
+  book(keeper, second, rolls: 1, minutes: 1_440)
+  _ = clock.sleep_until(second + 1s)
+  book(keeper, second + 24h, rolls: 22)
+  for i in 1..board_size { book(members[i % member_count], second + 24h + i * 31m) }
 
-  amend(keeper, "/reports", report_json(first, rolls: 2), board_size + 1)
-  amend(keeper, "/reports", report_json(first, rolls: 1), board_size)
+  for start in [first, second] {
+    amend(keeper, "/reports", report_json(start, rolls: 2), board_size + 1)
+    amend(keeper, "/reports", report_json(start, rolls: 1), board_size)
+  }
+
   amend(keeper, "/baths/1/discard", `{}`, board_size + 1)
   if run.logged_after("Your darkroom booking has moved", member_count).size != member_count {
     panic("someone got a second email")

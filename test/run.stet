@@ -13,8 +13,9 @@ pub data Board is Json { baths: List<Bath> }
 
 pub const member_count = 50
 
-// Starts the server, and waits until it says that it's ready.
-pub fn start(mixing_minutes: Setting = "60") -> exec.Child {
+// Starts the server, and waits until it says that it's ready. A quick one mixes a bath in a minute,
+// and develops any film in two.
+pub fn start(is_quick: Bool = false) -> exec.Child {
   program = settings.program("PROGRAM") else panic("PROGRAM isn't set")
   options = exec.Start {
     output: :pipe,
@@ -24,7 +25,9 @@ pub fn start(mixing_minutes: Setting = "60") -> exec.Child {
       exec.EnvVar { name: "SMTP", value: "log" },
       exec.EnvVar { name: "MAIL_FROM", value: "darkroom@example.com" },
       exec.EnvVar { name: "KEEPERS", value: "member0@example.com" },
-      exec.EnvVar { name: "MIXING_MINUTES", value: mixing_minutes },
+      exec.EnvVar { name: "MIXING_MINUTES", value: if is_quick { "1" } else { "60" } },
+      exec.EnvVar { name: "BASE_SECONDS", value: if is_quick { "1" } else { "480" } },
+      exec.EnvVar { name: "EXTRA_SECONDS_PER_ROLL", value: if is_quick { "4" } else { "15" } },
     ],
   }
 
