@@ -5,7 +5,7 @@ import server/scenarios {
   Checkpoint, Reply, anonymous, as_user, checkpoint, count_writes_containing, last_as_reply,
   move_clock, start, wait,
 }
-import ./scenes { book, cancel, emails_to, mailed_code, set_password, sign_up, with_server }
+import ./scenes { book, cancel, emails_to, join, mailed_code, set_password, sign_up, with_server }
 
 with scenarios
 
@@ -39,6 +39,29 @@ test "a member who has forgotten their password gets back in, and can cancel" {
     expect cancel(as_user("ann").with_login(log_in_with("a new password")), made) == 204
     expect set_password(code, "another password") == 403
   })
+}
+
+test "a wrong, used or expired code is refused in the same words as for joining" {
+  with_server(() => {
+    _ = sign_up("ann")
+    refusal = (403, `{"error":"bad_code","message":"that code is wrong or has expired"}`)
+    code = mailed_code("ann", "/resets")
+    expect join("bo", "a guess").body == refusal.1
+    expect answer_to_code("a guess") == refusal
+    expect answer_to_code(code) == (204, "")
+    expect answer_to_code(code) == refusal
+
+    move_clock(10m)
+    expired = mailed_code("ann", "/resets")
+    move_clock(1h)
+    expect answer_to_code(expired) == refusal
+  })
+}
+
+fn answer_to_code(code: Str) -> (Int, Text) {
+  form = json.object().put("code", code).put("password", "a new password")
+  reply = anonymous().post("/password", form.finish())
+  (reply.status(), reply.body)
 }
 
 test "a password is refused exactly when joining would refuse it, and the code then still works" {
