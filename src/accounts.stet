@@ -52,10 +52,7 @@ data Join is Json { email: Text, password: account.Password, code: Text }
 fn join(_: Anyone<NoLimit>, request: Request, form: Join) -> Response {
   // This comes first, so that only an address's owner can learn whether it has an account or
   // is listed.
-  if not email_codes.is_valid(form.email, form.code, database) {
-    fail error.forbidden("that code is wrong or has expired", code: "bad_code")
-  }
-
+  if not email_codes.is_valid(form.email, form.code, database) { fail bad_code() }
   if not settings.Given<Roster>.get().lists(form.email) { fail roster.not_listed() }
 
   login = members.Login(form.email, form.password)
@@ -63,6 +60,10 @@ fn join(_: Anyone<NoLimit>, request: Request, form: Join) -> Response {
     email_codes.confirm(edit draft.tx, member.owner(), form.code, database)
     http.json_of(201, MemberView { email: member.name })
   })
+}
+
+pub fn bad_code() -> error.Error {
+  error.forbidden("that code is wrong or has expired", code: "bad_code")
 }
 
 // The library adds the session's token to this.

@@ -10,6 +10,7 @@ import server/members { Member }
 import server/password_reset
 import server/rules
 import server/verbs { Verbs }
+import ./accounts
 import ./mailer
 import ./state { database }
 
@@ -61,7 +62,9 @@ fn set_password(_: Anyone<NoLimit>, request: Request, form: NewPassword) -> Resp
     )
 
     http.empty(204)
-  })
+  }) catch error.Error { code: "bad_code", .. } {
+    fail accounts.bad_code()  // The library's refusal has no message.
+  }
 }
 
 fn folded(text: Str) -> Text { unicode.fold_simple(unicode.nfc(unicode.trim(text))) }
