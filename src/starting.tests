@@ -1,0 +1,29 @@
+// Starts that fail, and what they leave behind.
+import server/scenarios {
+  checkpoint, close, listen_at, run_command, send_sigterm, start, stored_rows,
+}
+import ./scenes { book, bookings_of, sign_up, today, told_of_moves, with_keeper }
+
+with scenarios
+
+test "a start on a port that's in use moves nobody, and one that succeeds does so at once" {
+  with_keeper(() => {
+    (ann, bob) = (sign_up("ann"), sign_up("bob"))
+    _ = (book(ann, "10:00", rolls: 24), book(bob, "12:00", rolls: 1))
+    send_sigterm()
+
+    since = checkpoint()
+    listen_at("another program", scenarios.port)
+    refused = run_command("MIXING_MINUTES=90")
+    expect refused.exit_code == 1 and refused.stderr.contains("can't listen")
+    close("another program")
+
+    start([])
+    expect bookings_of(bob) == ["12:00 bath 2 480s"]
+    expect bob.get("/board").text_at("baths.1.mixing_start") == today("11:00")
+    expect told_of_moves(since).is_empty()
+
+    start(["MIXING_MINUTES=90"])
+    expect bookings_of(bob) == ["12:30 bath 2 480s"] and told_of_moves(since) == ["bob"]
+  })
+}
