@@ -27,3 +27,33 @@ test "a start on a port that's in use moves nobody, and one that succeeds does s
     expect bookings_of(bob) == ["12:30 bath 2 480s"] and told_of_moves(since) == ["bob"]
   })
 }
+
+test "however a start fails, it changes nothing that's stored" {
+  recipe = each(
+    "CAPACITY=1840",
+    "BASE_SECONDS=300",
+    "EXTRA_SECONDS_PER_ROLL=20",
+    "MIXING_MINUTES=90",
+    "SHELF_DAYS=1",
+  )
+  (mistake, reason) = each(
+    ("PORT=9000", "already in use"),
+    ("HOST=nowhere.invalid", "can't listen"),
+    ("HOST=nowhere.invalid PORT=0", "can't listen"),
+    ("HOSTS=//", "HOSTS"),
+    ("TIME_ZONE=Nowhere", "TIME_ZONE"),
+    ("MEMBERS=ann", "MEMBERS"),
+    ("CAPACITY=1839", "too small for a booking"),
+  )
+  with_keeper(() => {
+    (ann, bob) = (sign_up("ann"), sign_up("bob"))
+    _ = (book(ann, "10:00", rolls: 23), book(bob, "11:00", rolls: 1), book(bob, "13:00", rolls: 1))
+    send_sigterm()
+
+    before = stored_rows()
+    listen_at("another program", 9000)
+    refused = run_command("{recipe} {mistake}")
+    expect refused.exit_code != 0 and refused.stderr.contains(reason)
+    expect stored_rows() == before
+  })
+}
