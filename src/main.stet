@@ -2,6 +2,7 @@
 // keeps, and README.md says what enforces each.
 
 import cores
+import net
 import settings
 import system
 import server/auth
@@ -48,30 +49,40 @@ fn sign_in(request: http.SignInRequest) -> auth.SignIn<Text> {
   members.identify_caller(request, database.members())
 }
 
+// Clients then wait until the server is serving. Port 0 means any that's free, which can't be
+// reserved, so that only tries the host.
+fn take_port(host: net.Host, port: net.Port) {
+  if port == 0 { _ = net.listen(host, port) } else { config.reserve_port(host, port) }
+}
+
 fn main() {
   system.private_file_modes()  // so that this machine's other users can't read what it saves
   host = settings.host("HOST") else "127.0.0.1"
   port = settings.port("PORT") else 8080
   http_config = http.Config { max_body: 65_536, logged_params: ["id"] }
 
-  // Check the settings first, since opening the data may upgrade it, and that can't be undone.
+  // Check the settings and take the port first, since opening the data may upgrade it, and a new
+  // recipe may push bookings. Neither can be undone.
   http_config.validate(host)
   recipe = recipe_settings.read()
+  core_count = config.core_count(port)
   with settings.Given = settings.give(mailer.from_settings()),
       settings.Given = settings.give(notice_mail.zone_from_settings()),
-      settings.Given = settings.give(roster.from_settings()),
-      saved_state.Store = database.open(saved_state.Options { members: accounts.options }) {
-    recipe.apply()
-    cores.each(config.core_count(port), _ => {
-      http.serve(
-        host,
-        port,
-        http_config,
-        sign_in,
-        http.coded_errors,
-        add_routes,
-        store: database.upkeep(),
-      )
-    })
+      settings.Given = settings.give(roster.from_settings()) {
+    take_port(host, port)
+    with saved_state.Store = database.open(saved_state.Options { members: accounts.options }) {
+      recipe.apply()
+      cores.each(core_count, _ => {
+        http.serve(
+          host,
+          port,
+          http_config,
+          sign_in,
+          http.coded_errors,
+          add_routes,
+          store: database.upkeep(),
+        )
+      })
+    }
   }
 }
