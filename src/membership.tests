@@ -6,7 +6,8 @@ import server/scenarios {
 }
 import ./roster { Roster }
 import ./scenes {
-  book, bookings_of, cancel, emails_to, join, log_in, mailed_code, sign_up, with_server,
+  book, bookings_of, cancel, code_for, discard, emails_to, join, join_as, log_in, mailed_code,
+  report, set_clock, sign_up, sign_up_as, with_server,
 }
 
 with scenarios
@@ -80,6 +81,42 @@ test "an address is listed exactly when logging in would take it for the same on
 
 fn form_for(email: Str) -> json.Writer {
   json.object().put("email", email).put("password", "a long password")
+}
+
+test "a stranger at a lookalike domain gets no code, and can't join as a listed keeper" {
+  with_server(() => {
+    earlier_code = code_for("kay@φωσ.com")
+    start(["MEMBERS=ann@example.com,kay@φως.com", "KEEPERS=kay@φως.com"])
+    since = checkpoint()
+    for stranger in ["kay@φωσ.com", "KAY@ΦΩΣ.COM"] {
+      expect ask_for_code(stranger) == 202 and join_as(stranger, earlier_code).status() == 403
+    }
+
+    expect join_as("kay@φως.com", earlier_code).status() == 403
+    wait(1m)
+    expect since.outgoing_calls("MAIL").is_empty()
+
+    kay = sign_up_as("KAY@φως.COM")
+    expect book(kay, "12:00", rolls: 1).status() == 201
+    set_clock("11:00")
+    expect discard(kay, 1) == 204
+  })
+}
+
+test "an account at a lookalike domain isn't a keeper's, or a listed member's" {
+  with_server(() => {
+    start(["KEEPERS=kay@φως.com"])
+    (ann, eve) = (sign_up("ann"), sign_up_as("kay@φωσ.com"))
+    expect book(ann, "12:00", rolls: 1).status() == 201
+    set_clock("12:00")
+    expect discard(eve, 1) == 403 and report(eve, "12:00", rolls: 0).status() == 403
+
+    // Logging in takes the two for one address, so they can't both have accounts.
+    expect join_as("kay@φως.com", code_for("kay@φως.com")).status() == 409
+
+    start(["MEMBERS=ann@example.com,kay@φως.com"])
+    expect book(eve, "15:00", rolls: 1).status() == 403
+  })
 }
 
 test "the service won't start with an empty list, or an entry that isn't an address" {

@@ -42,6 +42,28 @@ pub fn join(name: Str, code: Str) -> Reply {
 
 pub fn sign_up(name: Str) -> TestClient { as_user(name).with_login(join(name, mailed_code(name))) }
 
+// Joins by an address that's spelled just so, with the password "a long password".
+pub fn join_as(email: Str, code: Str) -> Reply {
+  form = json.object().put("email", email).put("password", "a long password").put("code", code)
+  anonymous().post("/join", form.finish())
+}
+
+pub fn sign_up_as(email: Str) -> TestClient {
+  joined = join_as(email, code_for(email))
+  expect joined.status() == 201
+  as_user("member").with_login(joined)
+}
+
+pub fn code_for(email: Str) -> Text {
+  since = checkpoint()
+  expect anonymous().post("/codes", json.object().put("email", email).finish()).status() == 202
+  expect becomes_true(20s, () => since.outgoing_calls("MAIL").any(is_code))
+  email_sent = last_as_reply(since.outgoing_calls("MAIL").filter(is_code))
+  email_sent.body.words().last() else panic("the email is empty")
+}
+
+fn is_code(email: OutgoingCall) -> Bool { email.header("subject") == "Your darkroom code" }
+
 pub fn log_in(name: Str) -> TestClient {
   as_user(name).with_login(anonymous().post("/login", login_json(name).finish()))
 }
