@@ -2,12 +2,17 @@
 // They aren't stored.
 import error
 import settings
+import smtp
 import system
 import unicode
 import server/account
 
 // With no list of members, anyone belongs.
-pub type Roster { keys: Set<Text>? = none, keeper_keys: Set<Text> = Set() }
+pub type Roster { keys: Set<Key>? = none, keeper_keys: Set<Key> = Set() }
+
+// What an address shares with an entry that it matches. Logging in takes φως.com and φωσ.com for
+// one domain, but they may have different owners.
+data Key { login: Text, mail_domain: Text }
 
 pub fn Roster.anyone() -> Roster { Roster {} }
 
@@ -60,12 +65,26 @@ pub fn not_listed() -> error.Error {
   error.forbidden("your address isn't on the club's list of members", code: "not_listed")
 }
 
+fn key_of(address: Str) -> Key {
+  Key { login: login_key(address), mail_domain: mail_domain(address) }
+}
+
+// Where the address's email goes. A domain that has no ASCII form is sent as it's spelled.
+fn mail_domain(address: Str) -> Text {
+  domain = unicode.trim(address).cut('@').1 else ""
+
+  // The library only converts the domain after a name that's ASCII.
+  plain = "x@{domain}"
+  converted = smtp.Address.parse_international(plain)?.with_ascii_domain()
+  (converted?.as_str() else plain)[2..].lower_ascii()
+}
+
 // Such as the long s and the Kelvin sign. Case folding or normalizing would make them ASCII.
 const lookalikes = ['\u{17f}', '\u{37e}', '\u{1fef}', '\u{212a}']
 
 // Logging in ignores the spaces around an address, its case, and how its accents are encoded. But
 // an address with a lookalike is another account, so it mustn't pass for one that's listed.
-fn key_of(address: Str) -> Text {
+fn login_key(address: Str) -> Text {
   var marked = ""
   for c in unicode.trim(address).chars {
     if lookalikes.has(c) { marked.add("<{Int(c)}>") } else { marked.push_char(c) }
