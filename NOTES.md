@@ -18,6 +18,7 @@
 12. On a ledger whose settings never changed, no new session is shorter than its development time.
 13. No session begins in a bath after it was discarded, or ends after its bath expires.
 14. Only a keeper can discard a bath or report on someone else's session.
+15. A start that can't listen moves nobody's booking, and changes no stored setting.
 
 ## Other rules
 - A bath's age decides only whether it has expired. Its quotes go by the film that it has developed.
@@ -46,7 +47,8 @@
 - An email about a move is tried until the relay takes it, unless the member has left. If the relay refuses the address or the message, it's still tried until it's a week old, and then given up with a line in the log.
 - The email with a development time is tried again within half a minute of each failure until its session ends, even if the relay refuses it. A member who has left doesn't get it.
 - If the clock is set back and a session begins again, its member gets a second such email only if its start, bath or time has changed.
+- A domain that the mailer can't put in ASCII, such as one with an emoji, matches an entry in `MEMBERS` or `KEEPERS` only if it's spelled the same, but for the case of ASCII letters.
 - A stray comma in `MEMBERS` or `KEEPERS` is an entry that isn't an address, so the service won't start.
-- A newer reset code doesn't end an older one, but using one ends all of that member's others. If the relay refuses its email, the member has to ask again.
+- A newer reset code doesn't end an older one, but using one ends all of that member's others.
 - An account that isn't listed can still reset its password, since it needs that to cancel.
 - A new recipe applies from the next bath to be mixed, and may push bookings. The service won't start with a capacity that's too small for a waiting booking.
