@@ -156,6 +156,57 @@ test "a late report of less film never makes a bath's quotes drop, or a session 
   })
 }
 
+test "a quote that would be held far above the charge's time gets a fresh bath" {
+  with_keeper(() => {
+    (ann, bob, cy, kay) = (sign_up("ann"), sign_up("bob"), sign_up("cy"), sign_up("kay"))
+    _ = (book(ann, "10:00", rolls: 23), book(bob, "11:00", rolls: 1), book(cy, "18:00", rolls: 1))
+    set_clock("11:30")
+    since = checkpoint()
+    expect report(kay, "10:00", rolls: 0).status() == 204
+    expect bookings_of(cy) == ["18:00 bath 2 480s"] and told_of_moves(since).is_empty()
+    expect charged(cy) == 80 and bookings_of(bob) == ["11:00 bath 1 825s"]
+    expect cy.get("/board").text_at("baths.1.mixing_start") == today("17:00")
+
+    expect bob.post("/bookings", booking_json(today("19:00"), 12, minutes: 11)).status() == 201
+    expect bookings_of(bob) == ["11:00 bath 1 825s", "19:00 bath 2 495s"]
+  })
+}
+
+// Ann books 10:00 with this film, Bob 11:00 with two rolls and Cy 12:00 with one. It's then 11:30.
+fn book_three_hours(film: Str) -> (TestClient, TestClient) {
+  (ann, bob, cy) = (sign_up("ann"), sign_up("bob"), sign_up("cy"))
+  form = "\{\"start\":\"{today("10:00")}\",\"minutes\":60,\"film\":{film}}"
+  _ = (ann.post("/bookings", form), book(bob, "11:00", rolls: 2), book(cy, "12:00", rolls: 1))
+  set_clock("11:30")
+  (ann, cy)
+}
+
+test "a quote may be held exactly a tenth above the charge's time" {
+  with_keeper(() => {
+    (_, cy) = book_three_hours(`{"rolls_35mm":4,"sheets_5x7":2,"sheets_4x5":2}`)
+    (kay, since) = (sign_up("kay"), checkpoint())
+    expect report(kay, "10:00", rolls: 0).status() == 204
+    expect quotes(cy) == [480, 560, 561] and bookings_of(cy) == ["12:00 bath 1 561s"]
+    expect told_of_moves(since).is_empty()
+  })
+}
+
+test "a second more brings a fresh bath, until a later report makes it needless" {
+  with_keeper(() => {
+    (ann, cy) = book_three_hours(`{"rolls_35mm":5,"sheets_5x7":1}`)
+    (kay, since) = (sign_up("kay"), checkpoint())
+    expect report(kay, "10:00", rolls: 0).status() == 204
+    expect quotes(cy) == [480, 561] and bookings_of(cy) == ["13:00 bath 2 480s"]
+    expect cy.get("/board").text_at("baths.1.mixing_start") == today("12:00")
+    expect told_of_moves(since) == ["cy"]
+
+    set_clock("11:40")
+    expect report(ann, "10:00", rolls: 1).status() == 204
+    expect cy.get("/board").int_at("baths.size") == 1 and bookings_of(cy) == ["13:00 bath 1 562s"]
+    expect told_of_moves(since) == ["cy"]
+  })
+}
+
 test "two reports at once can't both have the last of a bath" {
   with_keeper(() => {
     (ann, bob) = (sign_up("ann"), sign_up("bob"))
