@@ -49,11 +49,17 @@ pub spec fn quote_after(earlier: [Session], recipe: Recipe) -> Int {
   max(by_use, previous.development_seconds + if previous.booking.area() > 0 { 1 } else { 0 })
 }
 
+// Whether `seconds` is at most a tenth over the time that the charge for `earlier` gives.
+pub spec fn is_safe_for_film(seconds: Int, earlier: [Session], recipe: Recipe) -> Bool {
+  10 * seconds <= 11 * quote_by_use(earlier, recipe)
+}
+
 // Whether the sessions from `first` on are quoted by what's now charged for those before them.
 pub spec fn are_quoted_from(sessions: [Session], first: Int, recipe: Recipe) -> Bool {
   every i in 0..sessions.size {
     if first <= i {
       sessions[i].development_seconds == quote_after(sessions[..i], recipe)
+        and is_safe_for_film(sessions[i].development_seconds, sessions[..i], recipe)
     }
   }
 }

@@ -56,6 +56,7 @@ fn Tank.seconds_by_use(self) -> Int {
 }
 
 fn Tank.will_do(self, area: Int, minutes: Int, end: Int) -> Bool {
+  if @quote() - @seconds_by_use() > @seconds_by_use() / 10 { return false }
   if @quote() != @seconds_by_use() and @quote() > minutes * 60 { return false }
   if @recipe.shelf_days > 0 and end - @mixing.end > @recipe.shelf_days * 1_440 { return false }
   @used + area <= @recipe.capacity and @mixing.discarded_ms is none
@@ -456,8 +457,12 @@ test "so do they when short sessions follow a late report" (
     :wait_until(:near_start(0, 0)),
   ]
 
+  // The longer the base time, the more of these holds are within a tenth.
   steep = Recipe { ..samples.recipe, capacity: 400, extra_seconds_per_roll: 240 }
-  play(steep, opening + short + [Step.report(:kay, 1, reported)] + short)
+  for base_seconds in [480, 4_800, 9_600] {
+    steps = opening + short + [Step.report(:kay, 1, reported)] + short
+    play(Recipe { ..steep, base_seconds }, steps)
+  }
 }
 
 test "so do they as a session closes to reports" {

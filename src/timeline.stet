@@ -1,6 +1,6 @@
 // What claims say about a run of baths, be it a plan or the whole ledger. Nothing here runs.
 import ./bath {
-  Amendment, Bath, Booking, Session, periods_are_in_turn, periods_of, quote_after, with_report,
+  Amendment, Bath, Booking, Session, is_safe_for_film, periods_are_in_turn, periods_of, quote_after, with_report,
 }
 
 // A bath isn't mixed until the one before it is finished with.
@@ -15,12 +15,14 @@ pub spec fn upcoming(baths: [Bath], now: Moment) -> [Session] {
   sessions_of(baths).filter(session => now < session.booking.start)
 }
 
-// Whether each session that has yet to begin is quoted by what's now charged for those before it.
+// Whether each session that has yet to begin is quoted by what's now charged for those before it,
+// and is never held far above that.
 pub spec fn are_quotes_current(baths: [Bath], now: Moment) -> Bool {
   every bath in baths {
     every i in 0..bath.sessions.size {
       if now < bath.sessions[i].booking.start {
         bath.sessions[i].development_seconds == quote_after(bath.sessions[..i], bath.recipe)
+          and is_safe_for_film(bath.sessions[i].development_seconds, bath.sessions[..i], bath.recipe)
       }
     }
   }
