@@ -1,7 +1,7 @@
 # Notes
 
 ## Open questions
-- May a quote drop within a bath after a late report of less film? Say Ann books 10 rolls, Bob begins with 1 roll at 630 seconds, and Ann then reports none. "Take a report the morning after" would quote Cy 495 from the corrected charge, but SPEC.md says that the time never decreases, and rule 2 that it grows. The ticket names neither, so they stand: the report is accepted and charged, and Cy's quote is *held* at 631. That's longer than the chemistry needs, and it can cost a fresh bath, to keep rule 12. If quotes may drop, both go.
+None.
 
 ## What must always hold
 1. A bath is charged exactly the film last reported, or else booked, for each of its sessions, and never more than it's rated for.
@@ -19,12 +19,14 @@
 13. No session begins in a bath after it was discarded, or ends after its bath expires.
 14. Only a keeper can discard a bath or report on someone else's session.
 15. A start that can't listen moves nobody's booking, and changes no stored setting.
+16. No new quote is over a tenth longer than the whole seconds that its bath's charge gives.
 
 ## Other rules
 - A bath's age decides only whether it has expired. Its quotes go by the film that it has developed.
 - "Never decreases" means from each session to the next in a bath. If an earlier session is canceled, the later ones meet fresher developer, and their quotes drop to match.
 - A quote is held only where the bath's charge would give a time that breaks rule 2. It's then one second longer than the quote before it, or the same if that session had no film.
-- A session that's too short for a held quote gets a fresh bath, even though its film would fit.
+- Where a held quote would break rule 16, or be too long for its session, that session gets a fresh bath, even though its film would fit. If a later report makes that bath needless before its mixing begins, it goes, and whoever it pushed stays put.
+- A quote from before rule 16 stands until the next change to the ledger, and for good if its session begins first. A start isn't such a change, unless it changes the recipe.
 - A session can be reported on until exactly 24 hours after it ends, and after that only while it's the latest to have begun. The next bath's mixing closes all of the old bath's sessions.
 - A report has to fit beside every other session that has begun in its bath, earlier or later.
 - A pushed booking stays put when its cause is canceled. The limit of 200 bookings and reports a day is what bounds such pushes. Discards don't count toward it, and are bounded by the time that each fresh bath takes to mix.

@@ -153,8 +153,10 @@ pub fn Bath.can_take(self, booking: Booking) -> Bool {
   claim result == is_usable_for(self, booking)
 
   is_too_old = @expires_at() is some(expiry) and expiry < booking.end()
-  is_held_too_long =
-    @next_quote() > max(@recipe.development_seconds(@charged), booking.minutes * 60)
+
+  // A held quote has to be within a tenth of what the film needs, and within the session.
+  by_use = @recipe.development_seconds(@charged)
+  is_held_too_long = @next_quote() > max(by_use, min(by_use + by_use / 10, booking.minutes * 60))
   booking.area() <= @remaining()
     and not is_too_old
     and not is_held_too_long
@@ -167,6 +169,7 @@ pub spec fn is_usable_for(bath: Bath, booking: Booking) -> Bool {
   bath.discarded_at is none
     and bath.charged + booking.area() <= bath.recipe.capacity
     and (days == 0 or booking.end() <= bath.mixing.end + days * 24h)
+    and is_safe_for_film(quote, bath.sessions, bath.recipe)
     and (quote <= booking.minutes * 60 or quote == quote_by_use(bath.sessions, bath.recipe))
 }
 

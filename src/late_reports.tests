@@ -139,20 +139,20 @@ test "each session keeps the quote that it began with, through several late repo
 test "a late report of less film never makes a bath's quotes drop, or a session too short" {
   with_keeper(() => {
     (ann, bob, cy) = (sign_up("ann"), sign_up("bob"), sign_up("cy"))
-    _ = (book(ann, "10:00", rolls: 10), book(bob, "11:00", rolls: 1), book(cy, "18:00", rolls: 1))
+    _ = (book(ann, "10:00", rolls: 4), book(bob, "11:00", rolls: 1), book(cy, "18:00", rolls: 1))
     set_clock("11:30")
     expect report(ann, "10:00", rolls: 0).status() == 204
     kill()
     start([])
-    expect charged(cy) == 160 and quotes(cy) == [480, 630, 631]
+    expect charged(cy) == 160 and quotes(cy) == [480, 540, 541]
 
     // Nine minutes cover any quote by use for 20 rolls, but not a held one.
     expect cy.post("/bookings", booking_json(today("21:00"), rolls: 20, minutes: 9)).status() == 201
-    expect bookings_of(cy) == ["18:00 bath 1 631s", "21:00 bath 2 480s"]
+    expect bookings_of(cy) == ["18:00 bath 1 541s", "21:00 bath 2 480s"]
 
     // The latest report stands, and ends the hold.
-    expect report(ann, "10:00", rolls: 11).status() == 204
-    expect quotes(cy) == [480, 630, 660]
+    expect report(ann, "10:00", rolls: 5).status() == 204
+    expect quotes(cy) == [480, 540, 570]
   })
 }
 
