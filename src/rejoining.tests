@@ -1,0 +1,78 @@
+// The 200 bookings and reports a day belong to an address, however often its owner leaves and
+// joins.
+import time
+import server/scenarios { TestClient, checkpoint, kill, move_clock, start, wait }
+import ./scenes {
+  book, booking_json, bookings_of, cancel, emails_to, report, set_clock, sign_up, sign_up_as,
+  with_keeper,
+}
+
+with scenarios
+
+fn leave(eve: TestClient) -> Int {
+  eve.call("DELETE", "/me", `{"password":"eve password"}`).status()
+}
+
+fn book_and_cancel(member: TestClient, times: Int) {
+  for _ in 0..times {
+    expect cancel(member, book(member, "15:00", rolls: 1)) == 204
+  }
+}
+
+fn book_in_april(member: TestClient) -> Int {
+  member.post("/bookings", booking_json("2027-04-01T12:00:00Z", rolls: 1)).status()
+}
+
+fn start_of(member: TestClient) -> Moment {
+  time.parse(member.get("/bookings").text_at("bookings.0.start")) else panic("that's a time")
+}
+
+test "leaving and joining again doesn't let a member go on pushing another's booking" {
+  with_keeper(() => {
+    (ann, eve) = (sign_up("ann"), sign_up("eve"))
+    _ = ann.post("/bookings", booking_json("2027-03-09T10:00:00Z", rolls: 1))
+    day_before = booking_json("2027-03-08T10:00:00Z", rolls: 1)
+    _ = eve.post("/bookings", day_before)
+    (asked_for, since) = (start_of(ann), checkpoint())
+    for _ in 0..199 {
+      expect cancel(eve, eve.post("/bookings", booking_json("{start_of(ann) - 1h}", 23))) == 204
+    }
+
+    expect leave(eve) == 204
+    again = sign_up_as("EVE@example.com")
+    for _ in 0..2 {
+      expect again.post("/bookings", day_before).status() == 429
+      wait(1m)
+      kill()
+      start([])
+    }
+
+    expect start_of(ann) == asked_for + 199h and emails_to("ann", since).size == 199
+    expect book(ann, "15:00", rolls: 1).status() == 201
+
+    move_clock(23h + 55m)
+    wait(1m)
+    expect book_in_april(again) == 429
+    move_clock(3m)
+    expect book_in_april(again) == 201
+  })
+}
+
+test "a new account inherits its address's count, and nothing else" {
+  with_keeper(() => {
+    eve = sign_up("eve")
+    _ = book(eve, "10:00", rolls: 1)
+    book_and_cancel(eve, times: 147)
+    _ = book(eve, "20:00", rolls: 1)
+    set_clock("10:30")
+    expect report(eve, "10:00", rolls: 2).status() == 204 and leave(eve) == 204
+
+    again = sign_up("eve")
+    expect bookings_of(again).is_empty() and report(again, "10:00", rolls: 1).status() == 403
+    book_and_cancel(again, times: 50)
+    expect book(again, "15:00", rolls: 1).status() == 429
+
+    // Nor does the limit keep her from leaving, or from joining a third time.
+    expect leave(again) == 204 and book_in_april(sign_up("eve")) == 429
+  })
+}
