@@ -7,12 +7,13 @@ import server/saved_state { Tx }
 import ./chemistry { Film, Recipe }
 import ./notice_mail
 import ./notices { Outbox }
-import ./samples { at, keepers_tx }
+import ./samples { Accounts, at }
 import ./state { State }
 
 with settings.Given = settings.give(samples.club())
 
-// A mixing period has no member, and has the recipe that it's mixed by and any discard.
+// `member` is an account's id. A mixing period has none, and has the recipe that it's mixed by and
+// any discard.
 data Use {
   member: Text = "",
   id: Text = "",
@@ -217,8 +218,8 @@ type SmallRecipe = Recipe
 // Kay is the keeper, and books nothing.
 type Sender = kay | member(Member)
 
-fn Sender.id(self) -> Text {
-  if self is :member(member) { member.name } else { "kay" }
+fn Sender.address(self) -> Text {
+  "{if self is :member(member) { member.name } else { "kay" }}@example.com"
 }
 
 type Step =
@@ -244,24 +245,24 @@ fn take_step(edit state: State, edit tx: Tx, edit model: Model, step: Step) -> L
         "too_short"
       } else if model.uses.any(use => use.start < start + minutes and start < use.end) {
         "room_in_use"
-      } else if model.waiting().count(use => use.member == member.name) >= 100 {
+      } else if model.waiting().count(use => use.member == tx.user_id) >= 100 {
         "too_many_bookings"
       } else if model.made_in_last_day(:member(member)) >= 200 {
         "too_many_today"
       } else {
         model.made.push((:member(member), model.now_ms))
         id = state.book(edit tx, at(start), minutes, film_of(pieces))
-        new = Use { member: member.name, id, start, end: start + minutes, area }
+        new = Use { member: tx.user_id, id, start, end: start + minutes, area }
         return model.reschedule(model.waiting() + [new])
       }
 
       expect state.book(edit tx, at(start), minutes, film_of(pieces)) fails e and e.code == refusal
       []
     }
-    :cancel(member, position) => {
+    :cancel(_, position) => {
       target = model.use_at(position) else return []
-      if target.member != member.name or target.start <= model.minute() {
-        status = if target.member != member.name { 404 } else { 409 }
+      if target.member != tx.user_id or target.start <= model.minute() {
+        status = if target.member != tx.user_id { 404 } else { 409 }
         expect state.cancel(edit tx, target.id) fails e and e.status == status
         return []
       }
@@ -269,10 +270,9 @@ fn take_step(edit state: State, edit tx: Tx, edit model: Model, step: Step) -> L
       state.cancel(edit tx, target.id)
       model.reschedule(model.waiting().filter(use => use != target))
     }
-    :leave(member) => {
-      state.remove_member(edit tx, member.name)
-      model.made.retain(((maker, _)) => maker != :member(member))
-      model.reschedule(model.waiting().filter(use => use.member != member.name))
+    :leave(_) => {
+      state.remove_member(edit tx, copy tx.user_id)
+      model.reschedule(model.waiting().filter(use => use.member != tx.user_id))
     }
     :change_recipe(recipe) => {
       if model.waiting().any(use => use.area > recipe.capacity) {
@@ -290,7 +290,7 @@ fn take_step(edit state: State, edit tx: Tx, edit model: Model, step: Step) -> L
       area = pieces.sum(piece => piece.area)
       status = if target.member == "" {
         404
-      } else if sender != :kay and sender.id() != target.member {
+      } else if sender != :kay and tx.user_id != target.member {
         403
       } else if not model.is_open(place) or area > model.room_for(place) {
         409
@@ -335,20 +335,20 @@ fn take_step(edit state: State, edit tx: Tx, edit model: Model, step: Step) -> L
   }
 }
 
-fn caller_of(step: Step) -> Text {
+fn caller_of(step: Step) -> Sender? {
   match step {
-    :book(member, _, _, _) | :cancel(member, _) | :leave(member) => member.name
-    :report(sender, _, _) | :discard(sender, _) => sender.id()
-    :change_recipe(_) | :wait_until(_) => ""
+    :book(member, _, _, _) | :cancel(member, _) | :leave(member) => Sender.member(member)
+    :report(sender, _, _) | :discard(sender, _) => sender
+    :change_recipe(_) | :wait_until(_) => none
   }
 }
 
 // Expects one email to the member with just these paragraphs, or no email if there are none.
-fn expect_email(tx: Tx, member: Member, paragraphs: [Text]) {
-  expect Outbox {}.count_for(tx, member.name) == min(paragraphs.size, 1)
-  job = Outbox {}.first_for(tx, member.name) else return
+fn expect_email(tx: Tx, member_id: Str, paragraphs: [Text]) {
+  expect Outbox {}.count_for(tx, member_id) == min(paragraphs.size, 1)
+  job = Outbox {}.first_for(tx, member_id) else return
   text = notice_mail.body(job.value.moves, Zone.new_utc())
-  expect job.value.member_id == member.name
+  expect job.value.member_id == member_id
   expect text.contains(paragraphs.join("\n\n")) and text.count("has moved") == paragraphs.size
 }
 
@@ -356,10 +356,24 @@ fn play(recipe: SmallRecipe, steps: [Step]) {
   var state = State(), model = Model { recipe }, setup = saved_state.fake_tx("", at(0))
   state.change_recipe(edit setup, recipe)
 
+  var accounts = Accounts(), ids = Map<Sender, Text>()
+  for sender in Member.all.map(member => Sender.member(member)) + [Sender.kay] {
+    ids[sender] = accounts.join(sender.address())
+  }
+
   var is_same_recipe = true
-  for step in steps {
-    (caller, now) = (caller_of(step), at(0) + model.now_ms * 1ms)
-    var tx = if caller == "kay" { keepers_tx(now) } else { saved_state.fake_tx(caller, now) }
+  for number, step in steps {
+    caller_id = caller_of(step).map(sender => copy ids[sender]) else ""
+
+    // Whoever leaves joins again at once, and may spell their address another way.
+    if step is :leave(member) {
+      accounts.leave(caller_id)
+      address = Sender.member(member).address()
+      ids[:member(member)] =
+        accounts.join(if number % 2 == 0 { address } else { address.upper_ascii() })
+    }
+
+    var tx = accounts.tx(caller_id, at(0) + model.now_ms * 1ms)
     before = copy state
     news = take_step(edit state, edit tx, edit model, step)
 
@@ -374,9 +388,9 @@ fn play(recipe: SmallRecipe, steps: [Step]) {
       expect model.uses.all(use => use.seconds <= (use.end - use.start) * 60)
     }
 
-    for member in Member.all {
-      theirs = news.filter(each => each.member == member.name)
-      expect_email(tx, member, theirs.map(each => each.paragraph))
+    for _, id in ids {
+      theirs = news.filter(each => each.member == id)
+      expect_email(tx, id, theirs.map(each => each.paragraph))
     }
 
     saved_state.run_rules(before, state, edit tx)
@@ -482,6 +496,17 @@ test "so do they once a member has 100 bookings to come" {
 test "so do they once a member has made 200 bookings in a day" {
   round: List<Step> = [:book(:ann, :after(100), 1, [:sheet_4x5]), :cancel(:ann, 0)]
   play(samples.recipe, List.filled(201, round).flat_map(steps => steps))
+}
+
+type Few = Int where 0 <= it <= 3
+
+test "so do they whatever a member does near their 200, such as leaving" (
+  short_by: Few,
+  steps: [Step; 8],
+) {
+  booking = Step.book(:ann, :after(100), 1, [:sheet_4x5])
+  opening = List.filled(200 - short_by, [booking, :cancel(:ann, 0)]).flat_map(round => round)
+  play(samples.recipe, opening + steps.flat_map(step => [step, booking, :leave(:ann)]))
 }
 
 test "so do they once a keeper has made 200 reports in a day" {

@@ -7,7 +7,7 @@ import ./bath { Booking }
 import ./chemistry { Film }
 import ./notices { Outbox }
 import ./roster { Roster }
-import ./samples { at, recipe }
+import ./samples { Accounts, at, recipe }
 import ./state { State }
 
 with settings.Given = settings.give(Roster.anyone())
@@ -18,8 +18,16 @@ type Rolls = Int where 1 <= it <= 3
 type Pause = Int where 0 <= it <= 80
 
 // Bo books nine minutes that end `gap` minutes before one of Ann's sessions, perhaps cancels one of
-// his own, and waits `pause` seconds.
-data Round { before: Position, gap: Gap, rolls: Rolls, cancel: Position?, pause: Pause }
+// his own, perhaps leaves and joins again, and waits `pause` seconds.
+data Round {
+  before: Position,
+  gap: Gap,
+  rolls: Rolls,
+  cancel: Position?,
+  rejoins: Bool,
+  pause: Pause,
+}
+
 type Rounds = List<Round> where 1 <= it.size <= 3
 
 fn booking_of(member_id: Str, position: Position, state: State) -> Booking? {
@@ -37,7 +45,7 @@ fn play(edit state: State, edit tx: Tx, round: Round) {
     expect e.status is 409 | 429
   }
 
-  if round.cancel is some(position) and booking_of("bo", position, state) is some(bos) {
+  if round.cancel is some(position) and booking_of(tx.user_id, position, state) is some(bos) {
     state.cancel(edit tx, bos.id)
   }
 }
@@ -51,13 +59,22 @@ fn expect_at_most_400_emails_each(rounds: Rounds) {
   }
 
   var now = at(0), to_ann = 0, to_bo = 0
+  var accounts = Accounts(), bo = accounts.join("bo@example.com")
   for i in 0..600 {
     round = rounds[i % rounds.size]
     now += round.pause * 1s + 1ms  // Each change needs a time of its own, to get a new id.
-    var tx = saved_state.fake_tx("bo", now)
+    var tx = accounts.tx(bo, now)
     play(edit state, edit tx, round)
     to_ann += Outbox {}.count_for(tx, "ann")
-    to_bo += Outbox {}.count_for(tx, "bo")
+    to_bo += Outbox {}.count_for(tx, bo)
+
+    if round.rejoins {
+      accounts.leave(bo)
+      tx = accounts.tx(bo, now)
+      state.remove_member(edit tx, bo)
+      to_ann += Outbox {}.count_for(tx, "ann")
+      bo = accounts.join("bo@example.com")
+    }
   }
 
   expect to_ann <= 400 and to_bo <= 400
@@ -66,7 +83,9 @@ fn expect_at_most_400_emails_each(rounds: Rounds) {
 test "no round that a member repeats for a day sends anyone over 400 emails" {
   (before, gap, rolls) = (each(0..3), each(0, 2), each(1..=3))
   cancel: Position? = each(none, some(0), some(1))
-  expect_at_most_400_emails_each([Round { before, gap, rolls, cancel, pause: 0 }])
+  expect_at_most_400_emails_each([
+    Round { before, gap, rolls, cancel, rejoins: each(false, true), pause: 0 },
+  ])
 }
 
 test "nor does a mix of them" (rounds: Rounds) { expect_at_most_400_emails_each(rounds) }

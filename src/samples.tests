@@ -25,11 +25,35 @@ pub fn booking(member: Str, minute: Int, rolls: Count, minutes: Minutes = 60) ->
 // Anyone may book, and Kay is the keeper.
 pub fn club() -> Roster { Roster.anyone().with_keepers("kay@example.com") }
 
-// A change that Kay makes. She needs an account, since a keeper is known by her address.
-pub fn keepers_tx(now: Moment) -> Tx {
-  var joining = saved_state.fake_tx("", at(0))
-  kay = members.add_account(edit joining, "kay@example.com", members.no_password(), database).id
-  var tx = saved_state.fake_tx(kay, now)
-  tx.members = take joining.members
+// A caller needs an account wherever they're known by their address.
+pub type Accounts { all: members.Members }
+
+pub fn Accounts.new() -> Accounts { Accounts { all: saved_state.fake_tx("", at(0)).members } }
+
+// Returns the new account's id.
+pub fn Accounts.join(edit self, address: Str) -> Text {
+  var tx = @tx("", at(0))
+  id = members.add_account(edit tx, address, members.no_password(), database).id
+  @all = take tx.members
+  id
+}
+
+pub fn Accounts.leave(edit self, id: Str) {
+  var tx = @tx(id, at(0))
+  members.remove_account(edit tx, id, members.allowed_by_app(), database)
+  @all = take tx.members
+}
+
+// A change that's made for the account with this id.
+pub fn Accounts.tx(self, id: Str, now: Moment) -> Tx {
+  var tx = saved_state.fake_tx(id, now)
+  tx.members = copy @all
   tx
+}
+
+// A change that Kay makes.
+pub fn keepers_tx(now: Moment) -> Tx {
+  var accounts = Accounts()
+  kay = accounts.join("kay@example.com")
+  accounts.tx(kay, now)
 }
