@@ -12,7 +12,7 @@ None.
 6. A session or a mixing period that has begun never changes, except that a report changes what a session is charged. No report or discard changes the times or the quote of anything that has begun.
 7. Only I can cancel my booking, and making or canceling one costs me none of my others.
 8. No other member is told that a booking is mine, not even a keeper.
-9. There's a limit to how often one member can move my bookings, or have me emailed, in a day.
+9. There's a limit to how often one member can move my bookings, or have me emailed, in a day: no address makes over 200 bookings and reports in 24 hours, however often it leaves and joins.
 10. The time in my "Your development time" email is the one that the ledger keeps for that session, and I get one for each session.
 11. When the club lists its members, nobody else can make a booking.
 12. On a ledger whose settings never changed, no new session is shorter than its development time.
@@ -42,7 +42,9 @@ None.
 - A bath that has expired or been discarded stays on the board until the next one's mixing begins. Until then its sessions can be reported on like any others, and an expired one can be discarded.
 - Someone who isn't a keeper gets 403 for a discard even if there's no such bath.
 - A cancellation can put a replacement off to a point where there's no gap for it, and so can push other bookings.
-- When a member leaves, their waiting bookings are canceled. Their past sessions stay in the ledger, without their address.
+- Two addresses that logging in takes for the same one share their 200 a day, even if their email goes to different domains.
+- Old data has no count for an account that left before the upgrade, so its address starts from 0.
+- A count is dropped once the clock says that it's a day old, and doesn't come back if the clock is then set back.
 - A new booking that starts later than was asked counts as moved, so its member gets the email as well as the reply.
 - If the relay takes an email and its answer is lost, the email is sent again, so there's a rare second copy.
 - Emails about different changes can arrive out of order, so each says to go by the latest start.

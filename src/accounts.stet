@@ -29,6 +29,7 @@ pub fn add_routes(edit router: http.Router<Text>) {
 
   router.background(() => email_codes.send_codes(database, send_code))
   members.on_removed(edit router, database, State.remove_member)
+  router.background(() => jobs.when_due(database, State.count_expiries, State.forget_count))
 }
 
 data CodeRequest is Json { email: Text }

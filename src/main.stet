@@ -10,6 +10,7 @@ import server/config
 import server/http
 import server/jobs
 import server/members
+import server/rules
 import server/saved_state
 import ./accounts
 import ./amendments
@@ -72,6 +73,10 @@ fn main() {
     take_port(host, port)
     with saved_state.Store = database.open(saved_state.Options { members: accounts.options }) {
       recipe.apply()
+      if database.state().has_old_counts() {
+        database.change(rules.no_caller(), state.State.carry_over_counts)
+      }
+
       cores.each(core_count, _ => {
         http.serve(
           host,

@@ -1,7 +1,10 @@
 // The 200 bookings and reports a day belong to an address, however often its owner leaves and
 // joins.
+import tasks
 import time
-import server/scenarios { TestClient, checkpoint, kill, move_clock, start, wait }
+import server/scenarios {
+  TestClient, checkpoint, count_files_containing, kill, move_clock, start, stored_rows, wait,
+}
 import ./scenes {
   book, booking_json, bookings_of, cancel, emails_to, report, set_clock, sign_up, sign_up_as,
   with_keeper,
@@ -74,5 +77,47 @@ test "a new account inherits its address's count, and nothing else" {
 
     // Nor does the limit keep her from leaving, or from joining a third time.
     expect leave(again) == 204 and book_in_april(sign_up("eve")) == 429
+  })
+}
+
+test "bookings that are sent while their member leaves can't slip past the limit" {
+  with_keeper(() => {
+    eve = sign_up("eve")
+    book_and_cancel(eve, times: 199)
+
+    // A slow request is let in before she leaves, and makes its change afterward.
+    sender = if each(false, true) { eve.with_slow_body(2s) } else { copy eve }
+    statuses = simulate(only: [], () => {
+      tasks.map_index(3, i => if i == 0 {
+        leave(eve)
+      } else {
+        book(sender, "1{3 * i}:00", 1).status()
+      })
+    })
+
+    expect statuses.sorted() is [201, 204, 401 | 429] | [204, 401, 401]
+    expect book_in_april(sign_up("eve")) == if statuses.has(201) { 429 } else { 201 }
+  })
+}
+
+fn tables_with(text: Str) -> List<Text> {
+  stored_rows().filter(row => "{row.key} {row.value}".contains(text)).map(row => copy row.table)
+}
+
+test "the address of someone who has left is kept until 24 hours after their last booking" {
+  with_keeper(() => {
+    eve = sign_up("eve")
+    _ = book(eve, "10:00", rolls: 1)
+    set_clock("12:00")
+    expect book_in_april(eve) == 201 and leave(eve) == 204
+
+    wait(24h - 1m)
+    expect tables_with("eve@") == ["made_by_address"]
+    start([])
+    wait(2m)
+    expect tables_with("eve@").is_empty()
+
+    wait(24h)
+    expect count_files_containing("eve@") == 0
   })
 }

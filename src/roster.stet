@@ -84,7 +84,7 @@ const lookalikes = ['\u{17f}', '\u{37e}', '\u{1fef}', '\u{212a}']
 
 // Logging in ignores the spaces around an address, its case, and how its accents are encoded. But
 // an address with a lookalike is another account, so it mustn't pass for one that's listed.
-fn login_key(address: Str) -> Text {
+pub fn login_key(address: Str) -> Text {
   var marked = ""
   for c in unicode.trim(address).chars {
     if lookalikes.has(c) { marked.add("<{Int(c)}>") } else { marked.push_char(c) }

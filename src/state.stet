@@ -49,20 +49,29 @@ pub BathIndexes is store.Indexes<Int, Bath> {
   }
 }
 
-// When a member made each of their latest bookings and reports.
+// When an address made each of its latest bookings and reports, under any account.
 data Made { times: List<Moment> }
+
+data MadeIndexes { expiry: store.Due }
+
+MadeIndexes is store.Indexes<Text, Made> {
+  fn add_keys(edit self, _address: Text, made: Made) {
+    @expiry.add(made.times.max().map(latest => latest + 24h))
+  }
+}
 
 // Baths are numbered from 1, in the order that they're mixed. Only `replan` changes them.
 pub type State {
   pub readonly baths: store.Table<Int, Bath, store.InMemory, BathIndexes> = store.Table(),
   pub readonly recipe: Recipe = default_recipe,  // for the baths that have yet to be mixed
   pub readonly revision: Int = 0,  // goes up with each new plan, which tells open boards to refresh
-  made: store.Table<Text, Made> = store.Table(),  // by the member's id
-  quoted: store.Table<Text, Quote> = store.Table(),  // what was queued, by the booking's id
-  resets_sent: store.Table<Text, Moment> = store.Table(),  // the latest, by the member's id
+  made_by_address: store.Table<Text, Made, store.InMemory, MadeIndexes> = store.Table(),
+  made_by_account: store.Table<Text, Made> = store.Table(),  // only in an older build's data
+  quoted: store.Table<Text, Quote> = store.Table(),          // what was queued, by the booking's id
+  resets_sent: store.Table<Text, Moment> = store.Table(),    // the latest, by the member's id
 }
 
-pub State is store.Tables
+pub State is store.Tables { made_by_account as "made" }
 
 pub fn State.new() -> State { State {} }
 
@@ -179,11 +188,15 @@ fn State.waiting(self, now: Moment) -> List<Booking> {
     .filter(booking => not booking.has_begun(now))
 }
 
-// When the member made each booking or report in the 24 hours up to `now`.
-fn State.made_lately(self, member_id: Str, now: Moment) -> List<Moment> {
-  made = @made.get(member_id) else return []
+// When each booking or report was made in the 24 hours up to `now`. `address` is a login key.
+fn State.made_lately(self, address: Str, now: Moment) -> List<Moment> {
+  made = @made_by_address.get(address) else return []
   made.times.filter(time => now - 24h < time <= now)
 }
+
+pub fn State.count_expiries(self) -> store.Times<Text> { @made_by_address.times(it => it.expiry) }
+
+pub fn State.has_old_counts(self) -> Bool { @made_by_account.size() > 0 }
 
 pub fn State.was_sent_reset_lately(self, member_id: Str, now: Moment) -> Bool {
   @resets_sent.get(member_id) is some(sent) and now - 10m < sent <= now
@@ -200,6 +213,21 @@ pub fn State.note_reset_sent(edit self, member_id: Str, now: Moment) {
   @resets_sent.put(member_id, now)
 }
 
+// An address isn't kept for longer than its count matters, since its owner may have left.
+pub fn State.forget_count(edit self, edit tx: Tx, address: Str) {
+  if @made_lately(address, tx.now).is_empty() { @made_by_address.remove(address) }
+}
+
+// Older builds counted by the account. One that has since been removed has no address to go to.
+pub fn State.carry_over_counts(edit self, edit tx: Tx) {
+  for (member_id, made) in @made_by_account.all().to_list() {
+    address = roster.login_key(tx.members.get(member_id)?.name else continue)
+    @made_by_address.put(address, Made { times: @made_lately(address, tx.now) + made.times })
+  }
+
+  @made_by_account.clear()
+}
+
 // Books a session for the member who is making the change, and returns its id. It starts later than
 // `start` if a bath has to be mixed for it and there isn't time for that.
 pub fn State.book(
@@ -212,9 +240,13 @@ pub fn State.book(
   spec now = old tx.now
   spec was = old self
   spec member_id = old tx.user_id
+  spec address = caller_key(old tx)
 
   claim if was.is_valid() and all_fit(was.to_come(now), was.recipe) {
-    succeeds == (is_listed returned true and was.may_book(member_id, start, minutes, film, now))
+    succeeds
+      == (is_listed returned true
+        and was.may_book(member_id, start, minutes, film, now)
+        and was.has_allowance(address, now))
   }
 
   claim if was.is_valid() and succeeds {
@@ -239,7 +271,7 @@ pub fn State.book(
   var waiting = @waiting(tx.now)
   @check_booking(booking, tx.now)
   check_quotas(waiting, tx.user_id)
-  @count_booking(tx.user_id, tx.now)
+  @count_booking(caller_key(tx), tx.now)
 
   place = waiting.partition_point(other => other.start < start)
   prove if was.is_valid() { is_place_for(start, waiting, place) } by {
@@ -302,10 +334,10 @@ fn check_quotas(waiting: [Booking], member_id: Str) {
   }
 }
 
-fn State.count_booking(edit self, member_id: Str, now: Moment) {
-  claim succeeds == (old self).has_allowance(member_id, now)
+fn State.count_booking(edit self, address: Str, now: Moment) {
+  claim succeeds == (old self).has_allowance(address, now)
 
-  times = @made_lately(member_id, now)
+  times = @made_lately(address, now)
   if times.size >= max_made_per_day {
     fail error.new(
       429,
@@ -314,7 +346,7 @@ fn State.count_booking(edit self, member_id: Str, now: Moment) {
     )
   }
 
-  @made.put(member_id, Made { times: times + [now] })
+  @made_by_address.put(address, Made { times: times + [now] })
 }
 
 pub fn State.cancel(edit self, edit tx: Tx, booking_id: Str) {
@@ -348,7 +380,7 @@ pub fn State.cancel(edit self, edit tx: Tx, booking_id: Str) {
 }
 
 // Cancels the waiting bookings of a member who has left. Those that have begun stay in the ledger,
-// since their film has used the developer.
+// since their film has used the developer, and their address keeps its count for the day.
 pub fn State.remove_member(edit self, edit tx: Tx, member_id: Str) {
   spec now = old tx.now
   spec was = old self
@@ -361,7 +393,6 @@ pub fn State.remove_member(edit self, edit tx: Tx, member_id: Str) {
       and @keeps_past_of(was, :nothing, now)
   }
 
-  @made.remove(member_id)
   @resets_sent.remove(member_id)
   @replan(edit tx, @waiting(tx.now).filter(booking => booking.member_id != member_id))
 }
@@ -396,9 +427,12 @@ pub fn State.report(edit self, edit tx: Tx, start: Moment, film: Film) {
   spec now = old tx.now
   spec was = old self
   spec member_id = old tx.user_id
+  spec address = caller_key(old tx)
 
   claim if was.is_valid() and all_fit(was.to_come(now), was.recipe) {
-    succeeds == was.may_report(member_id, is_keeper returned true, start, film, now)
+    succeeds
+      == (was.may_report(member_id, is_keeper returned true, start, film, now)
+        and was.has_allowance(address, now))
   }
 
   claim if was.is_valid() and succeeds {
@@ -448,7 +482,7 @@ pub fn State.report(edit self, edit tx: Tx, start: Moment, film: Film) {
     )
   }
 
-  @count_booking(tx.user_id, tx.now)
+  @count_booking(caller_key(tx), tx.now)
   @replan(edit tx, @waiting(tx.now), :report(place, film))
 }
 

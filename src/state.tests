@@ -1,5 +1,10 @@
 import server/members
-import ./samples { at, booking, keepers_tx, recipe }
+import server/rules
+import server/scenarios
+import ./accounts as account_routes
+import ./main
+import ./scenes
+import ./samples { Accounts, at, booking, keepers_tx, recipe }
 
 with settings.Given = settings.give(samples.club())
 
@@ -28,21 +33,58 @@ test "a member may have 100 bookings to come, and those that have begun don't co
 }
 
 test "a member may make all of their bookings twice in 24 hours, and can still cancel them" {
-  var state = State {}, tx = saved_state.fake_tx("ann", at(0))
+  var accounts = Accounts()
+  ann = accounts.join("Ann@example.com")
+  var state = State {}, tx = accounts.tx(ann, at(0))
   for _ in 0..2 {
     for i in 1..=100 { book_sheet(edit state, edit tx, 2_000 + i * 100) }
     for each in state.waiting(at(0)) { state.cancel(edit tx, each.id) }
   }
 
-  tx = saved_state.fake_tx("ann", at(1_440) - 1ms)
+  tx = accounts.tx(ann, at(1_440) - 1ms)
   expect book_sheet(edit state, edit tx, 2_000) fails e and e.code == "too_many_today"
 
-  tx = saved_state.fake_tx("ann", at(1_440))
+  tx = accounts.tx(ann, at(1_440))
   book_sheet(edit state, edit tx, 2_000)
-  expect state.made.get("ann") == some(Made { times: [at(1_440)] })
+  expect state.made_by_address.get("ann@example.com") == some(Made { times: [at(1_440)] })
+}
 
-  state.remove_member(edit tx, "ann")
-  expect not state.made.has("ann")
+// Stands in for an older build, on which Eve made 199 bookings, as did an account that's gone.
+fn count_by_account(_program: Str) -> u8 {
+  {
+    with settings.Given = settings.give(samples.club()),
+        saved_state.Store = database.open(saved_state.Options { members: account_routes.options }) {
+      eve = database.members().by_name("eve@example.com") else panic("Eve has joined")
+      database.change(rules.no_caller(), (state, tx) => {
+        for id in [eve.id, "gone"] {
+          state.made_by_account.put(id, Made { times: List.filled(199, tx.now) })
+        }
+      })
+    }
+  } catch _ {
+    return 1
+  }
+
+  0
+}
+
+test "counts in old data carry over to their addresses, once" with scenarios {
+  relay = "SMTP={scenarios.mail_relay_address("smtp")}"
+  scenarios.run(
+    main.main,
+    settings: [relay, "MAIL_FROM=darkroom@example.com"],
+    other_programs: count_by_account,
+    () => {
+      eve = scenes.sign_up("eve")
+      scenarios.send_sigterm()
+      expect scenarios.run_command("", program: "older").exit_code == 0
+
+      for _ in 0..2 { scenarios.start([]) }
+      expect scenarios.stored_rows("made").is_empty() and eve.delete("/me").status() == 204
+      again = scenes.sign_up("eve")
+      expect ["12:00", "13:00"].map(time => scenes.book(again, time, 1).status()) == [201, 429]
+    },
+  )
 }
 
 test "the board takes 5,000 bookings to come" {
@@ -185,7 +227,7 @@ test "a member makes or cancels one booking and keeps the rest, unless they have
   (bookings, is_allowed) = cases[each(0..cases.size)]
   before = ledger_of([(1, bath_with(0, [early, bos, late]))], 0)
   var after = ledger_of([(1, bath_with(0, bookings))], 1)
-  after.count_booking(ann, at(0))
+  after.count_booking(caller_key(tx), at(0))
   rule = broken_rule(before, after, tx)
   expect if is_allowed { rule == "none" } else { rule.contains("keeps the rest") }
 }
@@ -193,10 +235,12 @@ test "a member makes or cancels one booking and keeps the rest, unless they have
 test "a new booking counts toward its member's limit for the day" {
   (counted_before, counted_after, is_allowed) =
     each((0, 1, true), (199, 200, true), (0, 0, false), (199, 1, false), (200, 201, false))
-  var before = State {}, after = ledger_of([(1, bath_with(0, [sheet_for("ann", 100)]))], 1)
-  before.made.put("ann", Made { times: List.filled(counted_before, at(0)) })
-  after.made.put("ann", Made { times: List.filled(counted_after, at(0)) })
-  rule = broken_rule(before, after, saved_state.fake_tx("ann", at(0)))
+  var accounts = Accounts()
+  ann = accounts.join("ANN@example.com")
+  var before = State {}, after = ledger_of([(1, bath_with(0, [sheet_for(ann, 100)]))], 1)
+  before.made_by_address.put("ann@example.com", Made { times: List.filled(counted_before, at(0)) })
+  after.made_by_address.put("ann@example.com", Made { times: List.filled(counted_after, at(0)) })
+  rule = broken_rule(before, after, accounts.tx(ann, at(0)))
   expect if is_allowed { rule == "none" } else { rule.contains("limit for the day") }
 }
 
@@ -207,7 +251,7 @@ test "only a listed member makes a booking, though anyone may cancel one" {
   tx.members = take joining.members
 
   var booked = ledger_of([(1, bath_with(0, [sheet_for(eve, 100)]))], 1)
-  booked.count_booking(eve, at(0))
+  booked.count_booking(caller_key(tx), at(0))
   (list, is_canceling) = (each("eve@example.com", "ann@example.com"), each(false, true))
   with settings.Given = settings.give(Roster.parse(list)) {
     emptied = ledger_of([(1, bath_with(0, []))], 2)
@@ -249,7 +293,7 @@ fn with_no_film(booking: Booking) -> Booking { Booking { ..booking, reported_fil
 fn rule_broken_by_report(sessions: [Booking], take tx: Tx, is_counted: Bool = true) -> Text {
   before = ledger_of([(1, bath_with(0, [ann_begun, bo_waiting]))], 0)
   var after = ledger_of([(1, bath_with(0, sessions))], 1)
-  if is_counted { after.count_booking(tx.user_id, tx.now) }
+  if is_counted { after.count_booking(caller_key(tx), tx.now) }
   broken_rule(before, after, tx)
 }
 
@@ -285,7 +329,7 @@ test "even a keeper changes nothing but one session's report, and only in the ta
 fn rule_broken_by_late_report(take tx: Tx, is_counted: Bool = true) -> Text {
   bath = bath_with(0, [ann_begun, bo_waiting])
   var after = ledger_of([(1, amended(bath, :report(0, Film {}), 200))], 1)
-  if is_counted { after.count_booking(tx.user_id, tx.now) }
+  if is_counted { after.count_booking(caller_key(tx), tx.now) }
   broken_rule(ledger_of([(1, bath)], 0), after, tx)
 }
 

@@ -18,7 +18,16 @@ pub State is saved_state.Stored {
 
     // The rest is checked as each change is saved, and doesn't rely on the proofs or what they
     // assume.
-    State { baths, recipe: _, revision, made: _, quoted: _, resets_sent: _ } = after
+    State {
+      baths,
+      recipe: _,
+      revision,
+      made_by_address: _,
+      made_by_account: _,
+      quoted: _,
+      resets_sent: _,
+    } = after
+
     are_baths_unchanged = baths.all_changes(before.baths, (_, _, _) => false)
 
     // A second plan would send a second email, and open boards learn of a plan by the revision.
@@ -71,8 +80,8 @@ pub State is saved_state.Stored {
       are_moves_announced(was, now, tx),
     )
 
-    made = after.made_lately(tx.user_id, tx.now)
-    is_counted = made == before.made_lately(tx.user_id, tx.now) + [tx.now]
+    made = after.made_lately(caller_key(tx), tx.now)
+    is_counted = made == before.made_lately(caller_key(tx), tx.now) + [tx.now]
     has_to_count = now.size > was.size or reported is not none
     is_allowed = not has_to_count or (is_counted and made.size <= max_made_per_day)
     tx.guard_rule("a booking or a report counts toward its member's limit for the day", is_allowed)
@@ -87,6 +96,9 @@ fn has_left(tx: Tx) -> Bool { tx.members.get(tx.user_id) is none }
 fn is_listed(tx: Tx) -> Bool { settings.Given<Roster>.get().lists(caller_address(tx)) }
 
 fn is_keeper(tx: Tx) -> Bool { settings.Given<Roster>.get().has_keeper(caller_address(tx)) }
+
+// The same for every account that the caller's address has had.
+fn caller_key(tx: Tx) -> Text { roster.login_key(caller_address(tx)) }
 
 // It's empty if the change isn't a member's, and no list has the empty address.
 fn caller_address(tx: Tx) -> Text { tx.members.get(tx.user_id)?.name else "" }

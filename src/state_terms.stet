@@ -92,9 +92,15 @@ spec fn State.keeps_past_of(self, was: State, amendment: Amendment, now: Moment)
   keeps_past_of(was.ledger(), @ledger(), amendment, now)
 }
 
-// Whether they differ at most in their records of emails.
+// Whether they differ at most in their records of emails, and their counts for the day.
 spec fn has_same_ledger(before: State, after: State) -> Bool {
-  identical(after, State { ..before, quoted: after.quoted, resets_sent: after.resets_sent })
+  identical(after, State {
+    ..before,
+    quoted: after.quoted,
+    resets_sent: after.resets_sent,
+    made_by_address: after.made_by_address,
+    made_by_account: after.made_by_account,
+  })
 }
 
 // What every change to the ledger comes to.
@@ -137,11 +143,10 @@ spec fn State.may_book(
   @is_bookable(start, minutes, film, now)
     and @to_come(now).count(booking => booking.member_id == member_id) < 100
     and @to_come(now).size < 5_000
-    and @has_allowance(member_id, now)
 }
 
-spec fn State.has_allowance(self, member_id: Str, now: Moment) -> Bool {
-  (@made.row(member_id)?.times else []).count(time => now - 24h < time <= now) < 200
+spec fn State.has_allowance(self, address: Str, now: Moment) -> Bool {
+  (@made_by_address.row(address)?.times else []).count(time => now - 24h < time <= now) < 200
 }
 
 spec fn State.is_bookable(self, start: Moment, minutes: Minutes, film: Film, now: Moment) -> Bool {
@@ -171,7 +176,7 @@ spec fn State.may_report(
   now: Moment,
 ) -> Bool {
   opaque
-  @has_allowance(member_id, now) and any current in 0..@ledger().size {
+  any current in 0..@ledger().size {
     is_current(@ledger(), current, now)
       and may_report_in(
         timeline.begun_in(@ledger()[current], now),

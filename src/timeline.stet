@@ -1,6 +1,7 @@
 // What claims say about a run of baths, be it a plan or the whole ledger. Nothing here runs.
 import ./bath {
-  Amendment, Bath, Booking, Session, is_safe_for_film, periods_are_in_turn, periods_of, quote_after, with_report,
+  Amendment, Bath, Booking, Session, is_safe_for_film, periods_are_in_turn, periods_of, quote_after,
+  with_report,
 }
 
 // A bath isn't mixed until the one before it is finished with.
@@ -22,7 +23,11 @@ pub spec fn are_quotes_current(baths: [Bath], now: Moment) -> Bool {
     every i in 0..bath.sessions.size {
       if now < bath.sessions[i].booking.start {
         bath.sessions[i].development_seconds == quote_after(bath.sessions[..i], bath.recipe)
-          and is_safe_for_film(bath.sessions[i].development_seconds, bath.sessions[..i], bath.recipe)
+          and is_safe_for_film(
+            bath.sessions[i].development_seconds,
+            bath.sessions[..i],
+            bath.recipe,
+          )
       }
     }
   }

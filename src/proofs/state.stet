@@ -110,8 +110,7 @@ proof fn report_is_of_tank(
 
   claim every is_keeper: Bool {
     state.may_report(member_id, is_keeper, start, film, now)
-      == (state.has_allowance(member_id, now)
-        and in_tank is some(bath)
+      == (in_tank is some(bath)
         and may_report_in(so_far, bath.recipe, member_id, is_keeper, start, film, now))
   }
 }
