@@ -249,6 +249,7 @@ pub fn State.book(
         and was.has_allowance(address, now))
   }
 
+  claim if succeeds { @has_counted(was, address, now) }
   claim if was.is_valid() and succeeds {
     is_fair_change(was, self, tx.user_id, has_left(tx), tx.now)
   }
@@ -334,8 +335,9 @@ fn check_quotas(waiting: [Booking], member_id: Str) {
   }
 }
 
-fn State.count_booking(edit self, address: Str, now: Moment) {
+fn State.count_booking(edit self, address: Str, now: saved_state.ChangeTime) {
   claim succeeds == (old self).has_allowance(address, now)
+  claim if succeeds { @has_counted(old self, address, now) }
 
   times = @made_lately(address, now)
   if times.size >= max_made_per_day {
@@ -435,6 +437,7 @@ pub fn State.report(edit self, edit tx: Tx, start: Moment, film: Film) {
         and was.has_allowance(address, now))
   }
 
+  claim if succeeds { @has_counted(was, address, now) }
   claim if was.is_valid() and succeeds {
     is_fair_change(was, self, tx.user_id, has_left(tx), tx.now)
   }

@@ -241,7 +241,27 @@ test "a new booking counts toward its member's limit for the day" {
   before.made_by_address.put("ann@example.com", Made { times: List.filled(counted_before, at(0)) })
   after.made_by_address.put("ann@example.com", Made { times: List.filled(counted_after, at(0)) })
   rule = broken_rule(before, after, accounts.tx(ann, at(0)))
-  expect if is_allowed { rule == "none" } else { rule.contains("limit for the day") }
+  refusal = if counted_after < counted_before { "counts for 24 hours" } else { "limit for the day" }
+  expect if is_allowed { rule == "none" } else { rule.contains(refusal) }
+}
+
+test "nothing takes back what an address has made in the last 24 hours" {
+  cases: List<(List<Int>, Bool)> = [
+    ([1, 1, 9, 1_440], true),
+    ([1, 1, 9], true),
+    ([0, 1, 9], false),
+    ([0, 1, 1], false),
+    ([], false),
+  ]
+  (minutes, is_allowed) = cases[each(0..cases.size)]
+  var before = State {}, after = State {}
+  before.made_by_address.put("ann@example.com", Made { times: [0, 1, 1, 9].map(at) })
+  if not minutes.is_empty() {
+    after.made_by_address.put("ann@example.com", Made { times: minutes.map(at) })
+  }
+
+  rule = broken_rule(before, after, saved_state.fake_tx("", at(1_440)))
+  expect if is_allowed { rule == "none" } else { rule.contains("counts for 24 hours") }
 }
 
 test "only a listed member makes a booking, though anyone may cancel one" {
@@ -254,7 +274,8 @@ test "only a listed member makes a booking, though anyone may cancel one" {
   booked.count_booking(caller_key(tx), at(0))
   (list, is_canceling) = (each("eve@example.com", "ann@example.com"), each(false, true))
   with settings.Given = settings.give(Roster.parse(list)) {
-    emptied = ledger_of([(1, bath_with(0, []))], 2)
+    var emptied = ledger_of([(1, bath_with(0, []))], 2)
+    emptied.count_booking(caller_key(tx), at(0))
     (before, after) = if is_canceling { (booked, emptied) } else { (State {}, booked) }
     rule = broken_rule(before, after, tx)
     is_allowed = is_canceling or list == "eve@example.com"

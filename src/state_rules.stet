@@ -16,6 +16,14 @@ pub State is saved_state.Stored {
       }
     }
 
+    // Not even leaving takes back what an address has made. This is both proved and checked.
+    are_counts_kept = after.made_by_address.all_changes(before.made_by_address, (_, was, now) => {
+      still_counting(now, tx.now).starts_with(still_counting(was, tx.now))
+    })
+
+    kept_counts = tx.keeps_rule("a booking or a report counts for 24 hours", are_counts_kept)
+    proved require kept_counts
+
     // The rest is checked as each change is saved, and doesn't rely on the proofs or what they
     // assume.
     State {
@@ -88,6 +96,10 @@ pub State is saved_state.Stored {
 
     tx.guard_rule("only a listed member makes a booking", now.size <= was.size or is_listed(tx))
   }
+}
+
+fn still_counting(made: Made?, now: Moment) -> List<Moment> {
+  (made else return []).times.filter(time => now - 24h < time <= now)
 }
 
 fn has_left(tx: Tx) -> Bool { tx.members.get(tx.user_id) is none }

@@ -145,8 +145,21 @@ spec fn State.may_book(
     and @to_come(now).size < 5_000
 }
 
+// When the address made each booking or report in the 24 hours up to `now`.
+spec fn State.counted(self, address: Str, now: Moment) -> [Moment] {
+  (@made_by_address.row(address)?.times else []).filter(time => now - 24h < time <= now)
+}
+
 spec fn State.has_allowance(self, address: Str, now: Moment) -> Bool {
-  (@made_by_address.row(address)?.times else []).count(time => now - 24h < time <= now) < 200
+  @counted(address, now).size < 200
+}
+
+// Whether the address had made under 200, and has now made one more, and no other count has
+// changed.
+spec fn State.has_counted(self, was: State, address: Str, now: Moment) -> Bool {
+  was.has_allowance(address, now)
+    and @counted(address, now) == was.counted(address, now) + [now]
+    and @made_by_address.differs_only_at(was.made_by_address, address)
 }
 
 spec fn State.is_bookable(self, start: Moment, minutes: Minutes, film: Film, now: Moment) -> Bool {
