@@ -44,7 +44,7 @@ None.
 - A cancellation can put a replacement off to a point where there's no gap for it, and so can push other bookings.
 - Two addresses that logging in takes for the same one share their 200 a day, even if their email goes to different domains.
 - Old data has no count for an account that left before the upgrade, so its address starts from 0.
-- A count is dropped once the clock says that it's a day old, and doesn't come back if the clock is then set back.
+- A count is dropped once the clock says that it's a day old, and doesn't come back if the clock is then set back. What was made at a time that's now in the future isn't counted.
 - A new booking that starts later than was asked counts as moved, so its member gets the email as well as the reply.
 - If the relay takes an email and its answer is lost, the email is sent again, so there's a rare second copy.
 - Emails about different changes can arrive out of order, so each says to go by the latest start.
