@@ -1,5 +1,4 @@
 // Reporting on a session once a later one has begun.
-import sim
 import tasks
 import server/scenarios { TestClient, checkpoint, kill, last_as_reply, move_clock, start, wait }
 import ./scenes {
@@ -85,13 +84,16 @@ test "a late report has to fit beside later sessions, and may bring a replacemen
 }
 
 test "after 24 hours, only the latest session can be reported on" {
-  sim.set_max_delay(0ms)  // so that the first report arrives on the very millisecond
   with_keeper(() => {
     (ann, bob, di, kay) = (sign_up("ann"), sign_up("bob"), sign_up("di"), sign_up("kay"))
     _ = (book(ann, "10:00", rolls: 1), book(bob, "11:00", rolls: 1))
+
+    // A request may take a millisecond to arrive, so the clock is stopped for the first report.
+    scenarios.main_host().set_clock_speed(0)
     set_clock("11:00")
     move_clock(24h)
     expect report(ann, "10:00", rolls: 2).status() == 204
+    scenarios.main_host().set_clock_speed(100)
 
     move_clock(1m)
     expect [ann, kay].map(sender => report(sender, "10:00", rolls: 3).status()) == [409, 409]
