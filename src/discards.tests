@@ -106,3 +106,18 @@ test "a keeper can't see or cancel another's booking, and is one only while KEEP
     expect discard(kay, 1) == 403 and discard(ann, 1) == 204
   })
 }
+
+test "a discard doesn't count toward the 200 a day, and isn't refused for it" {
+  with_keeper(() => {
+    kay = sign_up("kay")
+    _ = book(kay, "10:00", rolls: 1)
+    for _ in 0..198 { expect cancel(kay, book(kay, "15:00", rolls: 1)) == 204 }
+
+    set_clock("09:30")
+    expect discard(kay, 1) == 204
+    expect ["15:00", "17:00"].map(time => book(kay, time, rolls: 1).status()) == [201, 429]
+
+    set_clock("10:30")
+    expect discard(kay, 2) == 204
+  })
+}

@@ -3,11 +3,12 @@
 import tasks
 import time
 import server/scenarios {
-  TestClient, checkpoint, count_files_containing, kill, move_clock, start, stored_rows, wait,
+  TestClient, anonymous, as_user, checkpoint, count_files_containing, kill, move_clock, start,
+  stored_rows, wait,
 }
 import ./scenes {
-  book, booking_json, bookings_of, cancel, emails_to, report, set_clock, sign_up, sign_up_as,
-  with_keeper,
+  book, booking_json, bookings_of, cancel, emails_to, join, mailed_code, report, set_clock, sign_up,
+  sign_up_as, with_keeper,
 }
 
 with scenarios
@@ -77,6 +78,36 @@ test "a new account inherits its address's count, and nothing else" {
 
     // Nor does the limit keep her from leaving, or from joining a third time.
     expect leave(again) == 204 and book_in_april(sign_up("eve")) == 429
+  })
+}
+
+test "addresses that logging in takes for one share a count, though their domains differ" {
+  with_keeper(() => {
+    eve = sign_up_as("kay@φωσ.com")
+    book_and_cancel(eve, times: 200)
+
+    since = checkpoint()
+    expect anonymous().post("/resets", `{"email":"kay@φως.com"}`).status() == 202
+    wait(1m)
+    expect since.outgoing_calls("MAIL").size == 1
+    expect since.outgoing_calls("MAIL kay@xn--4xafj.com").size == 1  // That's φωσ.com.
+
+    expect eve.delete("/me").status() == 204
+    expect book(sign_up_as("kay@φως.com"), "15:00", rolls: 1).status() == 429
+  })
+}
+
+test "a code still works after its owner has left, and makes a new account" {
+  with_keeper(() => {
+    code = mailed_code("ann")
+    ann = as_user("ann").with_login(join("ann", code))
+    anns = "/bookings/{book(ann, "10:00", rolls: 1).text_at("id")}"
+    expect join("ann", code).status() == 409
+    expect ann.delete("/me").status() == 204 and ann.get(anns).status() == 401
+
+    set_clock("07:59")
+    joined = join("ann", code)
+    expect joined.status() == 201 and as_user("ann").with_login(joined).get(anns).status() == 404
   })
 }
 

@@ -3,7 +3,7 @@ import json
 import tasks
 import server/scenarios {
   Checkpoint, Reply, anonymous, as_user, checkpoint, count_writes_containing, last_as_reply,
-  move_clock, start, wait,
+  move_clock, set_peer, start, wait,
 }
 import ./scenes { book, cancel, emails_to, join, mailed_code, set_password, sign_up, with_server }
 
@@ -123,6 +123,26 @@ test "using a code doesn't let another be sent within the ten minutes, even afte
     :ask,
     :use_code(0),
   ])
+}
+
+test "an email that the relay refuses uses up the ten minutes" {
+  with_server(() => {
+    _ = sign_up("bob")
+    set_peer("smtp", :status(550))
+    expect ask_for_reset("bob@example.com").status() == 202
+
+    set_peer("smtp", :ok)
+    since = checkpoint()
+    wait(1m)
+    expect ask_for_reset("bob@example.com").status() == 202
+    wait(10m)
+    expect since.outgoing_calls("MAIL").is_empty()
+
+    expect ask_for_reset("bob@example.com").status() == 202
+    wait(1m)
+    expect since.outgoing_calls("MAIL").size == 1
+    expect set_password(latest_code("bob", since), "a new password") == 204
+  })
 }
 
 test "requests at the same time send one email, and only one of them can use its code" {

@@ -1,7 +1,10 @@
 // Baths that expire.
-import server/scenarios { Reply, TestClient, checkpoint, run_command, send_sigterm, start }
+import server/scenarios {
+  Reply, TestClient, checkpoint, move_clock, run_command, send_sigterm, start,
+}
 import ./scenes {
-  book, booking_json, bookings_of, set_clock, sign_up, told_of_moves, with_keeper, with_server,
+  book, booking_json, bookings_of, discard, report, set_clock, sign_up, told_of_moves, with_keeper,
+  with_server,
 }
 
 with scenarios
@@ -42,6 +45,23 @@ test "a shelf life applies from the next bath to be mixed" {
     set_clock(restart)
     start(["SHELF_DAYS=7"])
     expect bookings_of(ann).last() == some(second)
+  })
+}
+
+test "a bath that has expired stays on the board, and can be reported on and discarded" {
+  with_keeper(() => {
+    start(["SHELF_DAYS=1"])
+    (ann, kay) = (sign_up("ann"), sign_up("kay"))
+    _ = book(ann, "10:00", rolls: 1)
+
+    move_clock(3 * 24h)
+    board = ann.get("/board")
+    expect board.int_at("baths.size") == 1 and board.int_at("baths.0.number") == 1
+    expect board.text_at("baths.0.expires_at") == "2027-03-02T10:00:00.000Z"
+
+    expect report(ann, "10:00", rolls: 2).status() == 204
+    expect ann.get("/board").int_at("baths.0.charged") == 160
+    expect discard(kay, 1) == 204
   })
 }
 

@@ -1,6 +1,6 @@
 // Starts that fail, and what they leave behind.
 import server/scenarios {
-  checkpoint, close, listen_at, run_command, send_sigterm, start, stored_rows,
+  anonymous, checkpoint, close, listen_at, run_command, send_sigterm, start, stored_rows,
 }
 import ./scenes { book, bookings_of, sign_up, today, told_of_moves, with_keeper }
 
@@ -55,5 +55,23 @@ test "however a start fails, it changes nothing that's stored" {
     refused = run_command("{recipe} {mistake}")
     expect refused.exit_code != 0 and refused.stderr.contains(reason)
     expect stored_rows() == before
+  })
+}
+
+test "the service starts at either end of a number's range, and not just beyond it" {
+  (name, lowest, highest) = each(
+    ("CAPACITY", 20, 80_000),
+    ("BASE_SECONDS", 1, 86_400),
+    ("EXTRA_SECONDS_PER_ROLL", 4, 3_600),
+    ("MIXING_MINUTES", 1, 1_440),
+  )
+  (allowed, beyond) = each((lowest, lowest - 1), (highest, highest + 1))
+  with_keeper(() => {
+    start(["{name}={allowed}"])
+    expect anonymous().get("/healthz").status() == 200
+
+    send_sigterm()
+    refused = run_command("{name}={beyond}")
+    expect refused.exit_code == 2 and refused.stderr.contains(name)
   })
 }
