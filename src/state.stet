@@ -1,5 +1,5 @@
 // The stored ledger, and the changes that can be made to it.
-part state_rules, state_terms, proofs/state
+part state_caller, state_counts, state_rules, state_terms, proofs/state
 
 import error
 import settings
@@ -21,11 +21,6 @@ import ./timeline {
 const max_waiting = 5_000
 const max_waiting_per_member = 100
 const max_days_ahead = 366
-
-// Canceling a booking doesn't undo its pushes or its emails, so this counts canceled ones too. It
-// lets a member make all the bookings that they may have, cancel them, and make them again. A
-// report can push bookings too, and counts as one.
-const max_made_per_day = 200
 
 // How long after its end a session can be reported on, once a later one has begun.
 const report_window = 24h
@@ -49,29 +44,22 @@ pub BathIndexes is store.Indexes<Int, Bath> {
   }
 }
 
-// When an address made each of its latest bookings and reports, under any account.
-data Made { times: List<Moment> }
-
-data MadeIndexes { expiry: store.Due }
-
-MadeIndexes is store.Indexes<Text, Made> {
-  fn add_keys(edit self, _address: Text, made: Made) {
-    @expiry.add(made.times.max().map(latest => latest + 24h))
-  }
-}
-
 // Baths are numbered from 1, in the order that they're mixed. Only `replan` changes them.
 pub type State {
   pub readonly baths: store.Table<Int, Bath, store.InMemory, BathIndexes> = store.Table(),
   pub readonly recipe: Recipe = default_recipe,  // for the baths that have yet to be mixed
   pub readonly revision: Int = 0,  // goes up with each new plan, which tells open boards to refresh
-  made_by_address: store.Table<Text, Made, store.InMemory, MadeIndexes> = store.Table(),
+  made_by_login: store.Table<Text, Made, store.InMemory, MadeIndexes> = store.Table(),
   made_by_account: store.Table<Text, Made> = store.Table(),  // only in an older build's data
   quoted: store.Table<Text, Quote> = store.Table(),          // what was queued, by the booking's id
   resets_sent: store.Table<Text, Moment> = store.Table(),    // the latest, by the member's id
 }
 
-pub State is store.Tables { made_by_account as "made" }
+// The names that these tables were first stored under.
+pub State is store.Tables {
+  made_by_login as "made_by_address"
+  made_by_account as "made"
+}
 
 pub fn State.new() -> State { State {} }
 
@@ -188,16 +176,6 @@ fn State.waiting(self, now: Moment) -> List<Booking> {
     .filter(booking => not booking.has_begun(now))
 }
 
-// When each booking or report was made in the 24 hours up to `now`. `address` is a login key.
-fn State.made_lately(self, address: Str, now: Moment) -> List<Moment> {
-  made = @made_by_address.get(address) else return []
-  made.times.filter(time => now - 24h < time <= now)
-}
-
-pub fn State.count_expiries(self) -> store.Times<Text> { @made_by_address.times(it => it.expiry) }
-
-pub fn State.has_old_counts(self) -> Bool { @made_by_account.size() > 0 }
-
 pub fn State.was_sent_reset_lately(self, member_id: Str, now: Moment) -> Bool {
   @resets_sent.get(member_id) is some(sent) and now - 10m < sent <= now
 }
@@ -213,21 +191,6 @@ pub fn State.note_reset_sent(edit self, member_id: Str, now: Moment) {
   @resets_sent.put(member_id, now)
 }
 
-// An address isn't kept for longer than its count matters, since its owner may have left.
-pub fn State.forget_count(edit self, edit tx: Tx, address: Str) {
-  if @made_lately(address, tx.now).is_empty() { @made_by_address.remove(address) }
-}
-
-// Older builds counted by the account. One that has since been removed has no address to go to.
-pub fn State.carry_over_counts(edit self, edit tx: Tx) {
-  for (member_id, made) in @made_by_account.all().to_list() {
-    address = roster.login_key(tx.members.get(member_id)?.name else continue)
-    @made_by_address.put(address, Made { times: @made_lately(address, tx.now) + made.times })
-  }
-
-  @made_by_account.clear()
-}
-
 // Books a session for the member who is making the change, and returns its id. It starts later than
 // `start` if a bath has to be mixed for it and there isn't time for that.
 pub fn State.book(
@@ -240,16 +203,16 @@ pub fn State.book(
   spec now = old tx.now
   spec was = old self
   spec member_id = old tx.user_id
-  spec address = caller_key(old tx)
+  spec login_key = caller_key(old tx)
 
   claim if was.is_valid() and all_fit(was.to_come(now), was.recipe) {
     succeeds
       == (is_listed returned true
         and was.may_book(member_id, start, minutes, film, now)
-        and was.has_allowance(address, now))
+        and was.has_allowance(login_key, now))
   }
 
-  claim if succeeds { @has_counted(was, address, now) }
+  claim if succeeds { @has_counted(was, login_key, now) }
   claim if was.is_valid() and succeeds {
     is_fair_change(was, self, tx.user_id, has_left(tx), tx.now)
   }
@@ -272,7 +235,7 @@ pub fn State.book(
   var waiting = @waiting(tx.now)
   @check_booking(booking, tx.now)
   check_quotas(waiting, tx.user_id)
-  @count_booking(caller_key(tx), tx.now)
+  @add_to_count(caller_key(tx), tx.now)
 
   place = waiting.partition_point(other => other.start < start)
   prove if was.is_valid() { is_place_for(start, waiting, place) } by {
@@ -333,22 +296,6 @@ fn check_quotas(waiting: [Booking], member_id: Str) {
   if waiting.size >= max_waiting {
     fail error.conflict("the board already has {max_waiting} bookings to come", code: "board_full")
   }
-}
-
-fn State.count_booking(edit self, address: Str, now: saved_state.ChangeTime) {
-  claim succeeds == (old self).has_allowance(address, now)
-  claim if succeeds { @has_counted(old self, address, now) }
-
-  times = @made_lately(address, now)
-  if times.size >= max_made_per_day {
-    fail error.new(
-      429,
-      "you've made {max_made_per_day} bookings and reports in the last 24 hours",
-      code: "too_many_today",
-    )
-  }
-
-  @made_by_address.put(address, Made { times: times + [now] })
 }
 
 pub fn State.cancel(edit self, edit tx: Tx, booking_id: Str) {
@@ -429,15 +376,15 @@ pub fn State.report(edit self, edit tx: Tx, start: Moment, film: Film) {
   spec now = old tx.now
   spec was = old self
   spec member_id = old tx.user_id
-  spec address = caller_key(old tx)
+  spec login_key = caller_key(old tx)
 
   claim if was.is_valid() and all_fit(was.to_come(now), was.recipe) {
     succeeds
       == (was.may_report(member_id, is_keeper returned true, start, film, now)
-        and was.has_allowance(address, now))
+        and was.has_allowance(login_key, now))
   }
 
-  claim if succeeds { @has_counted(was, address, now) }
+  claim if succeeds { @has_counted(was, login_key, now) }
   claim if was.is_valid() and succeeds {
     is_fair_change(was, self, tx.user_id, has_left(tx), tx.now)
   }
@@ -485,7 +432,7 @@ pub fn State.report(edit self, edit tx: Tx, start: Moment, film: Film) {
     )
   }
 
-  @count_booking(caller_key(tx), tx.now)
+  @add_to_count(caller_key(tx), tx.now)
   @replan(edit tx, @waiting(tx.now), :report(place, film))
 }
 

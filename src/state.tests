@@ -46,7 +46,7 @@ test "a member may make all of their bookings twice in 24 hours, and can still c
 
   tx = accounts.tx(ann, at(1_440))
   book_sheet(edit state, edit tx, 2_000)
-  expect state.made_by_address.get("ann@example.com") == some(Made { times: [at(1_440)] })
+  expect state.made_by_login.get("ann@example.com") == some(Made { times: [at(1_440)] })
 }
 
 // Stands in for an older build, on which Eve made 199 bookings, as did an account that's gone.
@@ -227,7 +227,7 @@ test "a member makes or cancels one booking and keeps the rest, unless they have
   (bookings, is_allowed) = cases[each(0..cases.size)]
   before = ledger_of([(1, bath_with(0, [early, bos, late]))], 0)
   var after = ledger_of([(1, bath_with(0, bookings))], 1)
-  after.count_booking(caller_key(tx), at(0))
+  after.add_to_count(caller_key(tx), at(0))
   rule = broken_rule(before, after, tx)
   expect if is_allowed { rule == "none" } else { rule.contains("keeps the rest") }
 }
@@ -238,8 +238,8 @@ test "a new booking counts toward its member's limit for the day" {
   var accounts = Accounts()
   ann = accounts.join("ANN@example.com")
   var before = State {}, after = ledger_of([(1, bath_with(0, [sheet_for(ann, 100)]))], 1)
-  before.made_by_address.put("ann@example.com", Made { times: List.filled(counted_before, at(0)) })
-  after.made_by_address.put("ann@example.com", Made { times: List.filled(counted_after, at(0)) })
+  before.made_by_login.put("ann@example.com", Made { times: List.filled(counted_before, at(0)) })
+  after.made_by_login.put("ann@example.com", Made { times: List.filled(counted_after, at(0)) })
   rule = broken_rule(before, after, accounts.tx(ann, at(0)))
   refusal = if counted_after < counted_before { "counts for 24 hours" } else { "limit for the day" }
   expect if is_allowed { rule == "none" } else { rule.contains(refusal) }
@@ -255,9 +255,9 @@ test "nothing takes back what an address has made in the last 24 hours" {
   ]
   (minutes, is_allowed) = cases[each(0..cases.size)]
   var before = State {}, after = State {}
-  before.made_by_address.put("ann@example.com", Made { times: [0, 1, 1, 9].map(at) })
+  before.made_by_login.put("ann@example.com", Made { times: [0, 1, 1, 9].map(at) })
   if not minutes.is_empty() {
-    after.made_by_address.put("ann@example.com", Made { times: minutes.map(at) })
+    after.made_by_login.put("ann@example.com", Made { times: minutes.map(at) })
   }
 
   rule = broken_rule(before, after, saved_state.fake_tx("", at(1_440)))
@@ -271,11 +271,11 @@ test "only a listed member makes a booking, though anyone may cancel one" {
   tx.members = take joining.members
 
   var booked = ledger_of([(1, bath_with(0, [sheet_for(eve, 100)]))], 1)
-  booked.count_booking(caller_key(tx), at(0))
+  booked.add_to_count(caller_key(tx), at(0))
   (list, is_canceling) = (each("eve@example.com", "ann@example.com"), each(false, true))
   with settings.Given = settings.give(Roster.parse(list)) {
     var emptied = ledger_of([(1, bath_with(0, []))], 2)
-    emptied.count_booking(caller_key(tx), at(0))
+    emptied.add_to_count(caller_key(tx), at(0))
     (before, after) = if is_canceling { (booked, emptied) } else { (State {}, booked) }
     rule = broken_rule(before, after, tx)
     is_allowed = is_canceling or list == "eve@example.com"
@@ -314,7 +314,7 @@ fn with_no_film(booking: Booking) -> Booking { Booking { ..booking, reported_fil
 fn rule_broken_by_report(sessions: [Booking], take tx: Tx, is_counted: Bool = true) -> Text {
   before = ledger_of([(1, bath_with(0, [ann_begun, bo_waiting]))], 0)
   var after = ledger_of([(1, bath_with(0, sessions))], 1)
-  if is_counted { after.count_booking(caller_key(tx), tx.now) }
+  if is_counted { after.add_to_count(caller_key(tx), tx.now) }
   broken_rule(before, after, tx)
 }
 
@@ -350,7 +350,7 @@ test "even a keeper changes nothing but one session's report, and only in the ta
 fn rule_broken_by_late_report(take tx: Tx, is_counted: Bool = true) -> Text {
   bath = bath_with(0, [ann_begun, bo_waiting])
   var after = ledger_of([(1, amended(bath, :report(0, Film {}), 200))], 1)
-  if is_counted { after.count_booking(caller_key(tx), tx.now) }
+  if is_counted { after.add_to_count(caller_key(tx), tx.now) }
   broken_rule(ledger_of([(1, bath)], 0), after, tx)
 }
 

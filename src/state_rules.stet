@@ -17,7 +17,7 @@ pub State is saved_state.Stored {
     }
 
     // Not even leaving takes back what an address has made. This is both proved and checked.
-    are_counts_kept = after.made_by_address.all_changes(before.made_by_address, (_, was, now) => {
+    are_counts_kept = after.made_by_login.all_changes(before.made_by_login, (_, was, now) => {
       still_counting(now, tx.now).starts_with(still_counting(was, tx.now))
     })
 
@@ -30,7 +30,7 @@ pub State is saved_state.Stored {
       baths,
       recipe: _,
       revision,
-      made_by_address: _,
+      made_by_login: _,
       made_by_account: _,
       quoted: _,
       resets_sent: _,
@@ -101,19 +101,6 @@ pub State is saved_state.Stored {
 fn still_counting(made: Made?, now: Moment) -> List<Moment> {
   (made else return []).times.filter(time => now - 24h < time <= now)
 }
-
-fn has_left(tx: Tx) -> Bool { tx.members.get(tx.user_id) is none }
-
-// Whether the member who is making the change may book.
-fn is_listed(tx: Tx) -> Bool { settings.Given<Roster>.get().lists(caller_address(tx)) }
-
-fn is_keeper(tx: Tx) -> Bool { settings.Given<Roster>.get().has_keeper(caller_address(tx)) }
-
-// The same for every account that the caller's address has had.
-fn caller_key(tx: Tx) -> Text { roster.login_key(caller_address(tx)) }
-
-// It's empty if the change isn't a member's, and no list has the empty address.
-fn caller_address(tx: Tx) -> Text { tx.members.get(tx.user_id)?.name else "" }
 
 fn State.follows_previous(self, number: Int) -> Bool {
   bath = @baths.get(number) else return true

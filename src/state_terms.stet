@@ -98,7 +98,7 @@ spec fn has_same_ledger(before: State, after: State) -> Bool {
     ..before,
     quoted: after.quoted,
     resets_sent: after.resets_sent,
-    made_by_address: after.made_by_address,
+    made_by_login: after.made_by_login,
     made_by_account: after.made_by_account,
   })
 }
@@ -143,23 +143,6 @@ spec fn State.may_book(
   @is_bookable(start, minutes, film, now)
     and @to_come(now).count(booking => booking.member_id == member_id) < 100
     and @to_come(now).size < 5_000
-}
-
-// When the address made each booking or report in the 24 hours up to `now`.
-spec fn State.counted(self, address: Str, now: Moment) -> [Moment] {
-  (@made_by_address.row(address)?.times else []).filter(time => now - 24h < time <= now)
-}
-
-spec fn State.has_allowance(self, address: Str, now: Moment) -> Bool {
-  @counted(address, now).size < 200
-}
-
-// Whether the address had made under 200, and has now made one more, and no other count has
-// changed.
-spec fn State.has_counted(self, was: State, address: Str, now: Moment) -> Bool {
-  was.has_allowance(address, now)
-    and @counted(address, now) == was.counted(address, now) + [now]
-    and @made_by_address.differs_only_at(was.made_by_address, address)
 }
 
 spec fn State.is_bookable(self, start: Moment, minutes: Minutes, film: Film, now: Moment) -> Bool {
@@ -235,4 +218,23 @@ spec fn may_cancel(baths: [Bath], member_id: Str, booking_id: Str, now: Moment) 
         }
       }
     }
+}
+
+// ## The count for the day
+
+// When the address made each booking or report in the 24 hours up to `now`.
+spec fn State.counted(self, login_key: Str, now: Moment) -> [Moment] {
+  (@made_by_login.row(login_key)?.times else []).filter(time => now - 24h < time <= now)
+}
+
+spec fn State.has_allowance(self, login_key: Str, now: Moment) -> Bool {
+  @counted(login_key, now).size < 200
+}
+
+// Whether the address had made under 200, and has now made one more, and no other count has
+// changed.
+spec fn State.has_counted(self, was: State, login_key: Str, now: Moment) -> Bool {
+  was.has_allowance(login_key, now)
+    and @counted(login_key, now) == was.counted(login_key, now) + [now]
+    and @made_by_login.differs_only_at(was.made_by_login, login_key)
 }
