@@ -1,5 +1,12 @@
-// The stored ledger, and the changes that can be made to it.
-part state_caller, state_counts, state_rules, state_terms, proofs/state
+// The stored ledger, and the changes that can be made to it. What's stored beside the ledger is
+// looked after by the parts for the daily count, the quote emails and the resets.
+part state_caller
+part state_counts
+part state_quote_emails
+part state_resets
+part state_rules
+part state_terms
+part proofs/state
 
 import error
 import settings
@@ -132,34 +139,6 @@ pub fn State.own_session(self, member_id: Str, booking_id: Str) -> (Int, Session
   (number, session)
 }
 
-// The quote for the session that has the room at `moment`, if one does.
-pub fn State.quote_at(self, moment: Moment) -> Quote? {
-  claim if result is some(quote) {
-    quote.start <= moment < quote.end
-      and @baths.row(quote.bath) is some(bath)
-      and any session in bath.sessions { quotes.tells_of(quote, quote.bath, session) }
-  }
-
-  claim if @is_valid() {
-    every i in 0..@ledger().size {
-      every session in @ledger()[i].sessions {
-        if session.booking.start <= moment < session.booking.end() {
-          result is some(quote) and quotes.tells_of(quote, i + 1, session)
-        }
-      }
-    }
-  }
-
-  number = @current_number(moment)
-  proof if @is_valid() { only_tank_is_in_use(self, number, moment) }
-  bath = try @baths.get(number)
-
-  // Without this, the search for the proof is long.
-  proof timeline.one_session_at_a_time(bath, moment)
-  session = try bath.sessions.first_where(each => each.booking.start <= moment < each.booking.end())
-  quotes.quote_for(number, session)
-}
-
 // The bookings that have yet to begin, in order.
 fn State.waiting(self, now: Moment) -> List<Booking> {
   claim if @is_valid() { result == @to_come(now) } by {
@@ -176,20 +155,12 @@ fn State.waiting(self, now: Moment) -> List<Booking> {
     .filter(booking => not booking.has_begun(now))
 }
 
-pub fn State.was_sent_reset_lately(self, member_id: Str, now: Moment) -> Bool {
-  @resets_sent.get(member_id) is some(sent) and now - 10m < sent <= now
-}
-
 // Whether the session at `place`, of those that have begun in the tank, can still be reported on.
 fn is_open_to_reports(so_far: [Session], place: Int, now: Moment) -> Bool {
   place == so_far.size - 1 or now <= so_far[place].booking.end() + report_window
 }
 
 // ## Changing
-
-pub fn State.note_reset_sent(edit self, member_id: Str, now: Moment) {
-  @resets_sent.put(member_id, now)
-}
 
 // Books a session for the member who is making the change, and returns its id. It starts later than
 // `start` if a bath has to be mixed for it and there isn't time for that.
@@ -464,26 +435,6 @@ pub fn State.discard(edit self, edit tx: Tx, number: Int) {
   }
 
   @replan(edit tx, @waiting(tx.now), :discard)
-}
-
-// Queues the email for the session that's under way, unless it has had one. It only gets another if
-// the clock has been set back, and it has changed before beginning again.
-pub fn State.announce_quote(edit self, edit tx: Tx) {
-  spec was = old self
-  spec under_way = was.quote_at(old tx.now)
-  spec is_owed = under_way is some(quote) and was.quoted.row(quote.booking_id) != under_way
-
-  claim quotes.post.calls.size == if is_owed { 1 } else { 0 }
-  claim before quotes.post(_, posted) { under_way == some(posted) }
-  claim every id: Text {
-    @quoted.row(id)
-      == if under_way?.booking_id == some(id) { under_way } else { was.quoted.row(id) }
-  }
-
-  quote = @quote_at(tx.now) else return
-  if @quoted.get(quote.booking_id) == some(quote) { return }
-  @quoted.put(quote.booking_id, quote)
-  quotes.post(edit tx, quote)
 }
 
 // Keeps all that has begun, but for any amendment to the bath in the tank. Replaces the rest of the
