@@ -4,14 +4,14 @@ import tasks
 import time
 import server/access_test { Customer }
 import server/request_search
-import server/two_worlds
 import server/scenarios {
-  Checkpoint, OutgoingCall, Reply, TestClient, anonymous, as_user, becomes_true, checkpoint, kill,
-  last_as_reply, mail_relay_address, move_clock, power_loss, send_sigterm, set_peer, start, wait,
+  anonymous, becomes_true, checkpoint, kill, last_as_reply, move_clock, power_loss, send_sigterm,
+  set_peer, start, wait,
 }
+import server/two_worlds
 import ./scenes {
-  book, booking_json, bookings_of, cancel, emails_to, join, log_in, login_json, mailed_code, report,
-  set_password, sign_up, today, with_server,
+  book, booking_json, bookings_of, cancel, emails_to, join, leave, log_in, mailed_code, password_of,
+  report, set_password, sign_up, today, with_server,
 }
 
 test "only the owner of an address can join with it" with scenarios {
@@ -242,7 +242,7 @@ test "a member who leaves frees their later times, and their past film stays cha
     move_clock(3h)
 
     expect ann.delete("/me").status() == 403
-    expect ann.call("DELETE", "/me", `{"password":"ann password"}`).status() == 204
+    expect leave(ann) == 204
     expect becomes_true(10s, () => bookings_of(bo) == ["15:00 bath 1 540s"])
   })
 }
@@ -537,7 +537,7 @@ test "if the clock is set back to before a session that no longer fits a bath, c
     move_clock(-10m)
     expect book(ann, "16:00", rolls: 1).text_at("error") == "clock_set_back"
     expect cancel(ann, small) == 503
-    expect bo.call("DELETE", "/me", `{"password":"bo password"}`).status() == 204
+    expect leave(bo) == 204
 
     wait(20m)  // The session begins again, and then Bo's booking goes.
     expect book(ann, "17:00", rolls: 1).status() == 201
@@ -549,7 +549,7 @@ test "if the clock is set back to before a session that no longer fits a bath, c
 // The next two tests find each route by themselves, and copy the requests that are made here.
 fn set_up_customer(name: Str) -> Customer {
   _ = sign_up(name)
-  expect set_password(mailed_code(name, "/resets"), "{name} password") == 204
+  expect set_password(mailed_code(name, :reset), password_of(name)).status() == 204
   member = log_in(name)
   date = 10 + (access_test.names.find(name) else panic("an unknown customer"))
   for hour in 11..=13 {

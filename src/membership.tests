@@ -1,20 +1,14 @@
 // Who may join and book, when the club lists its members, and who its keepers are.
-import json
 import server/scenarios {
-  anonymous, checkpoint, last_as_reply, move_clock, run_command, send_sigterm, set_peer, start,
-  start_command, wait,
+  checkpoint, move_clock, run_command, send_sigterm, set_peer, start, start_command, wait,
 }
 import ./roster { Roster }
 import ./scenes {
-  book, bookings_of, cancel, code_for, discard, emails_to, join, join_as, log_in, mailed_code,
-  report, set_clock, sign_up, sign_up_as, with_server,
+  ask_for_code, book, bookings_of, cancel, discard, emails_to, join, leave, log_in, mailed_code,
+  password_of, report, set_clock, sign_up, try_log_in, with_server,
 }
 
 with scenarios
-
-fn ask_for_code(email: Str) -> Int {
-  anonymous().post("/codes", json.object().put("email", email).finish()).status()
-}
 
 test "a stranger gets no code, and can't join even with an earlier one" {
   with_server(() => {
@@ -23,7 +17,7 @@ test "a stranger gets no code, and can't join even with an earlier one" {
     expect book(sign_up("ann"), "12:00", rolls: 1).status() == 201
 
     since = checkpoint()
-    expect ask_for_code("eve@example.com") == 202
+    expect ask_for_code("eve@example.com").status() == 202
     expect join("eve", earlier_code).status() == 403
     wait(1m)
     expect since.outgoing_calls("MAIL").is_empty()
@@ -33,7 +27,7 @@ test "a stranger gets no code, and can't join even with an earlier one" {
 test "the answers don't show who is listed" {
   with_server(() => {
     start(["MEMBERS=ann@example.com"])
-    expect ask_for_code("ann") == 400 and ask_for_code("eve") == 400
+    expect ask_for_code("ann").status() == 400 and ask_for_code("eve").status() == 400
     expect join("ann", "a guess").body == join("eve", "a guess").body
   })
 }
@@ -41,7 +35,8 @@ test "the answers don't show who is listed" {
 test "a code that's still waiting when its address is left off the list isn't sent" {
   with_server(() => {
     set_peer("smtp", :down)
-    expect ask_for_code("ann@example.com") == 202 and ask_for_code("eve@example.com") == 202
+    expect ask_for_code("ann@example.com").status() == 202
+      and ask_for_code("eve@example.com").status() == 202
     start(["MEMBERS=ann@example.com"])
 
     since = checkpoint()
@@ -64,14 +59,10 @@ test "an address is listed exactly when logging in would take it for the same on
   email = spellings[0]
   with_server(() => {
     start(["MEMBERS={email.upper_ascii()}"])
-    since = checkpoint()
-    expect ask_for_code(email) == 202
-    wait(5s)
-    code = last_as_reply(since.outgoing_calls("MAIL")).body.words().last() else ""
-    expect anonymous().post("/join", form_for(email).put("code", code).finish()).status() == 201
+    _ = sign_up(email)
 
     for spelling in spellings {
-      is_same = anonymous().post("/login", form_for(spelling).finish()).status() == 200
+      is_same = try_log_in(spelling, password_of(email)).status() == 200
       expect Roster.parse(spelling).lists(email) == is_same
       expect Roster.parse(email).lists(spelling) == is_same
       expect Roster.anyone().with_keepers(spelling).has_keeper(email) == is_same
@@ -79,24 +70,20 @@ test "an address is listed exactly when logging in would take it for the same on
   })
 }
 
-fn form_for(email: Str) -> json.Writer {
-  json.object().put("email", email).put("password", "a long password")
-}
-
 test "a stranger at a lookalike domain gets no code, and can't join as a listed keeper" {
   with_server(() => {
-    earlier_code = code_for("kay@φωσ.com")
+    earlier_code = mailed_code("kay@φωσ.com")
     start(["MEMBERS=ann@example.com,kay@φως.com", "KEEPERS=kay@φως.com"])
     since = checkpoint()
     for stranger in ["kay@φωσ.com", "KAY@ΦΩΣ.COM"] {
-      expect ask_for_code(stranger) == 202 and join_as(stranger, earlier_code).status() == 403
+      expect ask_for_code(stranger).status() == 202 and join(stranger, earlier_code).status() == 403
     }
 
-    expect join_as("kay@φως.com", earlier_code).status() == 403
+    expect join("kay@φως.com", earlier_code).status() == 403
     wait(1m)
     expect since.outgoing_calls("MAIL").is_empty()
 
-    kay = sign_up_as("KAY@φως.COM")
+    kay = sign_up("KAY@φως.COM")
     expect book(kay, "12:00", rolls: 1).status() == 201
     set_clock("11:00")
     expect discard(kay, 1) == 204
@@ -106,13 +93,13 @@ test "a stranger at a lookalike domain gets no code, and can't join as a listed 
 test "an account at a lookalike domain isn't a keeper's, or a listed member's" {
   with_server(() => {
     start(["KEEPERS=kay@φως.com"])
-    (ann, eve) = (sign_up("ann"), sign_up_as("kay@φωσ.com"))
+    (ann, eve) = (sign_up("ann"), sign_up("kay@φωσ.com"))
     expect book(ann, "12:00", rolls: 1).status() == 201
     set_clock("12:00")
     expect discard(eve, 1) == 403 and report(eve, "12:00", rolls: 0).status() == 403
 
     // Logging in takes the two for one address, so they can't both have accounts.
-    expect join_as("kay@φως.com", code_for("kay@φως.com")).status() == 409
+    expect join("kay@φως.com", mailed_code("kay@φως.com")).status() == 409
 
     start(["MEMBERS=ann@example.com,kay@φως.com"])
     expect book(eve, "15:00", rolls: 1).status() == 403
@@ -178,7 +165,7 @@ test "an account that isn't listed can't book, and keeps everything else" {
     wait(1m)
     expect emails_to("eve", since).map(email => email.header("subject")).sorted()
       == ["Your darkroom booking has moved", "Your development time"]
-    expect eve.call("DELETE", "/me", `{"password":"eve password"}`).status() == 204
+    expect leave(eve) == 204
   })
 }
 

@@ -14,7 +14,7 @@ fn expect_words(reply: Reply) {
 
 // Each is a mistake, or becomes one when it's sent again or to another route.
 fn bodies() -> List<Text> {
-  reset_code = mailed_code("ann", "/resets")
+  reset_code = mailed_code("ann", :reset)
   new_password = json.object().put("password", "a new password")
   [
     "",

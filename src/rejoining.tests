@@ -3,19 +3,15 @@
 import tasks
 import time
 import server/scenarios {
-  TestClient, anonymous, as_user, checkpoint, count_files_containing, kill, move_clock, start,
-  stored_rows, wait,
+  TestClient, as_user, checkpoint, count_files_containing, kill, move_clock, start, stored_rows,
+  wait,
 }
 import ./scenes {
-  book, booking_json, bookings_of, cancel, emails_to, join, mailed_code, report, set_clock, sign_up,
-  sign_up_as, with_keeper,
+  ask_for_code, book, booking_json, bookings_of, cancel, emails_to, join, leave, mailed_code,
+  report, set_clock, sign_up, with_keeper,
 }
 
 with scenarios
-
-fn leave(eve: TestClient) -> Int {
-  eve.call("DELETE", "/me", `{"password":"eve password"}`).status()
-}
 
 fn book_and_cancel(member: TestClient, times: Int) {
   for _ in 0..times {
@@ -43,7 +39,7 @@ test "leaving and joining again doesn't let a member go on pushing another's boo
     }
 
     expect leave(eve) == 204
-    again = sign_up_as("EVE@example.com")
+    again = sign_up("EVE@example.com")
     for _ in 0..2 {
       expect again.post("/bookings", day_before).status() == 429
       wait(1m)
@@ -83,17 +79,17 @@ test "a new account inherits its address's count, and nothing else" {
 
 test "addresses that logging in takes for one share a count, though their domains differ" {
   with_keeper(() => {
-    eve = sign_up_as("kay@φωσ.com")
+    eve = sign_up("kay@φωσ.com")
     book_and_cancel(eve, times: 200)
 
     since = checkpoint()
-    expect anonymous().post("/resets", `{"email":"kay@φως.com"}`).status() == 202
+    expect ask_for_code("kay@φως.com", :reset).status() == 202
     wait(1m)
     expect since.outgoing_calls("MAIL").size == 1
     expect since.outgoing_calls("MAIL kay@xn--4xafj.com").size == 1  // That's φωσ.com.
 
-    expect eve.delete("/me").status() == 204
-    expect book(sign_up_as("kay@φως.com"), "15:00", rolls: 1).status() == 429
+    expect leave(eve) == 204
+    expect book(sign_up("kay@φως.com"), "15:00", rolls: 1).status() == 429
   })
 }
 
@@ -103,7 +99,7 @@ test "a code still works after its owner has left, and makes a new account" {
     ann = as_user("ann").with_login(join("ann", code))
     anns = "/bookings/{book(ann, "10:00", rolls: 1).text_at("id")}"
     expect join("ann", code).status() == 409
-    expect ann.delete("/me").status() == 204 and ann.get(anns).status() == 401
+    expect leave(ann) == 204 and ann.get(anns).status() == 401
 
     set_clock("07:59")
     joined = join("ann", code)

@@ -4,8 +4,8 @@ import server/scenarios {
   anonymous, becomes_true, checkpoint, kill, last_as_reply, move_clock, start, wait,
 }
 import ./scenes {
-  book, booking_json, bookings_of, cancel, discard, emails_to, report, set_clock, sign_up, today,
-  told_of_moves, with_keeper,
+  book, booking_json, bookings_of, cancel, discard, emails_to, leave, report, set_clock, sign_up,
+  today, told_of_moves, with_keeper,
 }
 
 with scenarios
@@ -145,7 +145,7 @@ test "a member who isn't listed can report, and a keeper can for one who has lef
     start(["MEMBERS=kay@example.com", "CAPACITY=80"])
     expect report(eve, "10:00", rolls: 24).status() == 204
 
-    expect eve.call("DELETE", "/me", `{"password":"eve password"}`).status() == 204
+    expect leave(eve) == 204
     expect report(kay, "10:00", rolls: 3).status() == 204
     expect kay.get("/board").int_at("baths.0.charged") == 240
   })

@@ -1,27 +1,19 @@
 // Replacing a forgotten password.
-import json
 import tasks
 import server/scenarios {
-  Checkpoint, Reply, anonymous, as_user, checkpoint, count_writes_containing, last_as_reply,
-  move_clock, set_peer, start, wait,
+  Reply, as_user, checkpoint, count_writes_containing, move_clock, set_peer, start, wait,
 }
-import ./scenes { book, cancel, emails_to, join, mailed_code, set_password, sign_up, with_server }
+import ./scenes {
+  ask_for_code, book, cancel, emails_to, join, latest_code, mailed_code, password_of, set_password,
+  sign_up, try_log_in, with_server,
+}
 
 with scenarios
 
 fn ask_for_reset(email: Str) -> Reply {
-  reply = anonymous().post("/resets", json.object().put("email", email).finish())
+  reply = ask_for_code(email, :reset)
   wait(2s)  // Any email is sent in this time.
   reply
-}
-
-fn latest_code(name: Str, since: Checkpoint) -> Text {
-  last_as_reply(emails_to(name, since)).body.words().last() else panic("the email is empty")
-}
-
-fn log_in_with(password: Str) -> Reply {
-  form = json.object().put("email", "ann@example.com").put("password", password)
-  anonymous().post("/login", form.finish())
 }
 
 test "a member who has forgotten their password gets back in, and can cancel" {
@@ -33,35 +25,35 @@ test "a member who has forgotten their password gets back in, and can cancel" {
     expect anns.status() == 202 and nobodys.status() == 202 and anns.body == nobodys.body
     expect since.outgoing_calls("MAIL").size == 1
 
-    code = latest_code("ann", since)
-    expect set_password(code, "a new password") == 204
-    expect ann.get("/bookings").status() == 401 and log_in_with("ann password").status() == 401
-    expect cancel(as_user("ann").with_login(log_in_with("a new password")), made) == 204
-    expect set_password(code, "another password") == 403
+    code = latest_code("ann", since, :reset)
+    expect set_password(code, "a new password").status() == 204
+    expect ann.get("/bookings").status() == 401
+      and try_log_in("ann", password_of("ann")).status() == 401
+    expect cancel(as_user("ann").with_login(try_log_in("ann", "a new password")), made) == 204
+    expect set_password(code, "another password").status() == 403
   })
+}
+
+fn expect_bad_code(reply: Reply) {
+  expect reply.status() == 403
+  expect reply.body == `{"error":"bad_code","message":"that code is wrong or has expired"}`
 }
 
 test "a wrong, used or expired code is refused in the same words as for joining" {
   with_server(() => {
     _ = sign_up("ann")
-    refusal = (403, `{"error":"bad_code","message":"that code is wrong or has expired"}`)
-    code = mailed_code("ann", "/resets")
-    expect join("bo", "a guess").body == refusal.1
-    expect answer_to_code("a guess") == refusal
-    expect answer_to_code(code) == (204, "")
-    expect answer_to_code(code) == refusal
+    code = mailed_code("ann", :reset)
+    expect_bad_code(join("bo", "a guess"))
+    expect_bad_code(set_password("a guess", "a new password"))
+    accepted = set_password(code, "a new password")
+    expect accepted.status() == 204 and accepted.body == ""
+    expect_bad_code(set_password(code, "a new password"))
 
     move_clock(10m)
-    expired = mailed_code("ann", "/resets")
+    expired = mailed_code("ann", :reset)
     move_clock(1h)
-    expect answer_to_code(expired) == refusal
+    expect_bad_code(set_password(expired, "a new password"))
   })
-}
-
-fn answer_to_code(code: Str) -> (Int, Text) {
-  form = json.object().put("code", code).put("password", "a new password")
-  reply = anonymous().post("/password", form.finish())
-  (reply.status(), reply.body)
 }
 
 test "a password is refused exactly when joining would refuse it, and the code then still works" {
@@ -81,14 +73,12 @@ test "a password is refused exactly when joining would refuse it, and the code t
   ]
   password = passwords[each(0..passwords.size)]
   with_server(() => {
-    joining_code = mailed_code("annabella")
-    form = json.object().put("email", "annabella@example.com").put("code", joining_code)
-    joined = anonymous().post("/join", form.put("password", password).finish()).status()
+    joined = join("annabella", mailed_code("annabella"), password).status()
     if joined != 201 { _ = sign_up("annabella") }
 
-    code = mailed_code("annabella", "/resets")
-    expect (joined, set_password(code, password)) is (201, 204) | (400, 400)
-    expect set_password(code, "a new password") == if joined == 201 { 403 } else { 204 }
+    code = mailed_code("annabella", :reset)
+    expect (joined, set_password(code, password).status()) is (201, 204) | (400, 400)
+    expect set_password(code, "a new password").status() == if joined == 201 { 403 } else { 204 }
   })
 }
 
@@ -96,7 +86,7 @@ test "a stranger who keeps asking can't end a member's code, or tell that they h
   with_server(() => {
     _ = sign_up("ann")
     since = checkpoint()
-    first = mailed_code("ann", "/resets")
+    first = mailed_code("ann", :reset)
     for _ in 0..11 {
       move_clock(5m)
       (anns, nobodys) = (ask_for_reset("ann@example.com"), ask_for_reset("nobody@example.com"))
@@ -104,7 +94,7 @@ test "a stranger who keeps asking can't end a member's code, or tell that they h
     }
 
     expect emails_to("ann", since).size == 6
-    expect set_password(first, "silver halide") == 204
+    expect set_password(first, "silver halide").status() == 204
     expect since.places_reached(first) == [:mail("ann@example.com")]
     expect since.places_reached("silver halide").is_empty()
     expect count_writes_containing("silver halide") == 0
@@ -141,7 +131,7 @@ test "an email that the relay refuses uses up the ten minutes" {
     expect ask_for_reset("bob@example.com").status() == 202
     wait(1m)
     expect since.outgoing_calls("MAIL").size == 1
-    expect set_password(latest_code("bob", since), "a new password") == 204
+    expect set_password(latest_code("bob", since, :reset), "a new password").status() == 204
   })
 }
 
@@ -155,12 +145,14 @@ test "requests at the same time send one email, and only one of them can use its
 
     expect emails_to("ann", since).size == 1
 
-    code = latest_code("ann", since)
-    statuses =
-      simulate(only: [], () => tasks.map_index(2, i => set_password(code, "Ann's choice {i}")))
+    code = latest_code("ann", since, :reset)
+    statuses = simulate(only: [], () => {
+      tasks.map_index(2, i => set_password(code, "Ann's choice {i}").status())
+    })
+
     expect statuses.sorted() == [204, 403]
     for i, status in statuses {
-      expect log_in_with("Ann's choice {i}").status() == if status == 204 { 200 } else { 401 }
+      expect try_log_in("ann", "Ann's choice {i}").status() == if status == 204 { 200 } else { 401 }
     }
   })
 }
@@ -169,7 +161,7 @@ test "an account that isn't listed can still reset its password" {
   with_server(() => {
     _ = sign_up("ann")
     start(["MEMBERS=bo@example.com"])
-    expect set_password(mailed_code("ann", "/resets"), "a new password") == 204
+    expect set_password(mailed_code("ann", :reset), "a new password").status() == 204
   })
 }
 
@@ -194,7 +186,7 @@ data Mailed { code: Text, minute: Int, is_spent: Bool = false }
 
 fn play(steps: [Step]) {
   with_server(() => {
-    var ann = sign_up("ann"), password = "ann password", mailed = List<Mailed>(), minute = 0
+    var ann = sign_up("ann"), password = password_of("ann"), mailed = List<Mailed>(), minute = 0
     bo = sign_up("bo")
     for number, step in steps {
       match step {
@@ -205,19 +197,20 @@ fn play(steps: [Step]) {
           expect ask_for_reset(email).status() == 202
           expect since.outgoing_calls("MAIL").size == if is_due { 1 } else { 0 }
           if is_due {
-            mailed.push(Mailed { code: latest_code("ann", since), minute })
+            mailed.push(Mailed { code: latest_code("ann", since, :reset), minute })
           }
         }
         :use_code(position) => {
           chosen = mailed.get(mailed.size - 1 - position)
           works = chosen is some(mail) and not mail.is_spent and minute - mail.minute < 60
           new = "password number {number}"
-          expect set_password(chosen?.code else "a guess", new) == if works { 204 } else { 403 }
+          expect set_password(chosen?.code else "a guess", new).status()
+            == if works { 204 } else { 403 }
 
           (right, wrong) = if works { (new, password) } else { (password, new) }
           expect ann.get("/bookings").status() == if works { 401 } else { 200 }
-          expect log_in_with(wrong).status() == 401
-          ann = as_user("ann").with_login(log_in_with(right))
+          expect try_log_in("ann", wrong).status() == 401
+          ann = as_user("ann").with_login(try_log_in("ann", right))
           password = right
           if works {
             for edit mail in mailed { mail.is_spent = true }

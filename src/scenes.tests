@@ -1,6 +1,7 @@
 // The steps that several files' scenes share. A scene runs the real server on a simulated network,
 // disk and clock, and begins on 2027-03-01, just after 09:00 UTC.
 import json
+import smtp
 import time
 import server/scenarios {
   Checkpoint, OutgoingCall, Reply, TestClient, anonymous, as_user, becomes_true, checkpoint,
@@ -22,56 +23,73 @@ pub fn with_keeper(scene: fn()) {
   })
 }
 
-// Asks for a code for joining, or at "/resets" for a new password.
-pub fn mailed_code(name: Str, route: Str = "/codes") -> Text {
+// ## Accounts
+
+// In these steps, `who` is a name such as "ann", or a whole address where its spelling matters.
+fn address_of(who: Str) -> Text {
+  if who.has('@') { who } else { "{who}@example.com" }
+}
+
+pub fn password_of(who: Str) -> Text { "{who} password" }
+
+pub table CodeFor | route: Str | subject: Str {
+  joining         | "/codes"   | "Your darkroom code"
+  reset           | "/resets"  | "Reset your darkroom password"
+}
+
+// Sends `email` just as it's given, and doesn't wait for the code.
+pub fn ask_for_code(email: Str, purpose: CodeFor = :joining) -> Reply {
+  anonymous().post(purpose.route, json.object().put("email", email).finish())
+}
+
+fn code_emails(who: Str, since: Checkpoint, purpose: CodeFor) -> List<OutgoingCall> {
+  emails_to(who, since).filter(email => email.header("subject") == purpose.subject)
+}
+
+pub fn latest_code(who: Str, since: Checkpoint, purpose: CodeFor) -> Text {
+  last_as_reply(code_emails(who, since, purpose)).body.words().last() else panic("it's empty")
+}
+
+// Asks for a code, and waits for it.
+pub fn mailed_code(who: Str, purpose: CodeFor = :joining) -> Text {
   since = checkpoint()
-  form = json.object().put("email", "{name}@example.com")
-  expect anonymous().post(route, form.finish()).status() == 202
-  expect becomes_true(20s, () => not since.outgoing_calls("MAIL {name}@example.com").is_empty())
-  email = last_as_reply(since.outgoing_calls("MAIL {name}@example.com"))
-  email.body.words().last() else panic("the email is empty")
+  expect ask_for_code(address_of(who), purpose).status() == 202
+  expect becomes_true(20s, () => not code_emails(who, since, purpose).is_empty())
+  latest_code(who, since, purpose)
 }
 
-pub fn login_json(name: Str) -> json.Writer {
-  json.object().put("email", "{name}@example.com").put("password", "{name} password")
+// It has their usual password, unless another is given.
+pub fn login_json(who: Str, password: Str? = none) -> json.Writer {
+  usual = password_of(who)
+  json.object().put("email", address_of(who)).put("password", password else usual)
 }
 
-pub fn join(name: Str, code: Str) -> Reply {
-  anonymous().post("/join", login_json(name).put("code", code).finish())
+pub fn join(who: Str, code: Str, password: Str? = none) -> Reply {
+  anonymous().post("/join", login_json(who, password).put("code", code).finish())
 }
 
-pub fn sign_up(name: Str) -> TestClient { as_user(name).with_login(join(name, mailed_code(name))) }
-
-// Joins by an address that's spelled just so, with the password "a long password".
-pub fn join_as(email: Str, code: Str) -> Reply {
-  form = json.object().put("email", email).put("password", "a long password").put("code", code)
-  anonymous().post("/join", form.finish())
-}
-
-pub fn sign_up_as(email: Str) -> TestClient {
-  joined = join_as(email, code_for(email))
+pub fn sign_up(who: Str) -> TestClient {
+  joined = join(who, mailed_code(who))
   expect joined.status() == 201
-  as_user("member").with_login(joined)
+  as_user(who).with_login(joined)
 }
 
-pub fn code_for(email: Str) -> Text {
-  since = checkpoint()
-  expect anonymous().post("/codes", json.object().put("email", email).finish()).status() == 202
-  expect becomes_true(20s, () => since.outgoing_calls("MAIL").any(is_code))
-  email_sent = last_as_reply(since.outgoing_calls("MAIL").filter(is_code))
-  email_sent.body.words().last() else panic("the email is empty")
+pub fn try_log_in(who: Str, password: Str? = none) -> Reply {
+  anonymous().post("/login", login_json(who, password).finish())
 }
 
-fn is_code(email: OutgoingCall) -> Bool { email.header("subject") == "Your darkroom code" }
+pub fn log_in(who: Str) -> TestClient { as_user(who).with_login(try_log_in(who)) }
 
-pub fn log_in(name: Str) -> TestClient {
-  as_user(name).with_login(anonymous().post("/login", login_json(name).finish()))
+pub fn set_password(code: Str, password: Str) -> Reply {
+  anonymous().post("/password", json.object().put("code", code).put("password", password).finish())
 }
 
-pub fn set_password(code: Str, password: Str) -> Int {
-  form = json.object().put("code", code).put("password", password)
-  anonymous().post("/password", form.finish()).status()
+pub fn leave(member: TestClient) -> Int {
+  form = json.object().put("password", password_of(member.name))
+  member.call("DELETE", "/me", form.finish()).status()
 }
+
+// ## The ledger
 
 pub fn booking_json(start: Str, rolls: Int, minutes: Int = 60) -> Text {
   film = json.object().put("rolls_35mm", rolls)
@@ -119,8 +137,12 @@ pub fn discard(member: TestClient, bath: Int) -> Int {
   member.post("/baths/{bath}/discard", "").status()
 }
 
-pub fn emails_to(name: Str, since: Checkpoint) -> List<OutgoingCall> {
-  since.outgoing_calls("MAIL {name}@example.com")
+// ## Emails
+
+// The relay is given the address in lower case, with its domain in ASCII.
+pub fn emails_to(who: Str, since: Checkpoint) -> List<OutgoingCall> {
+  to = smtp.Address.parse_international(address_of(who)) else panic("that's an address")
+  since.outgoing_calls("MAIL {to.with_ascii_domain().as_str().lower_ascii()}")
 }
 
 // Waits for the emails that are owed, and lists whom each one about a move has gone to.
