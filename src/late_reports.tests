@@ -3,7 +3,7 @@ import tasks
 import server/scenarios { TestClient, checkpoint, kill, last_as_reply, move_clock, start, wait }
 import ./scenes {
   book, booking_json, bookings_of, discard, emails_to, report, set_clock, sign_up, today,
-  told_of_moves, with_keeper,
+  told_of_moves, with_keeper, with_server,
 }
 
 with scenarios
@@ -22,7 +22,7 @@ fn quotes(member: TestClient) -> List<Int> { column(member, "development_seconds
 fn charged(member: TestClient) -> Int { member.get("/board").int_at("baths.0.charged") }
 
 test "a late report corrects the charge and the quotes to come, and not those that have begun" {
-  with_keeper(() => {
+  with_server(() => {
     (ann, bob, cy) = (sign_up("ann"), sign_up("bob"), sign_up("cy"))
     _ = (book(ann, "10:00", rolls: 2), book(bob, "11:00", rolls: 1), book(cy, "18:00", rolls: 1))
     expect quotes(cy) == [480, 510, 525]
@@ -63,7 +63,7 @@ test "a keeper's late report of less film shortens the quotes to come" {
 }
 
 test "a late report has to fit beside later sessions, and may bring a replacement" {
-  with_keeper(() => {
+  with_server(() => {
     (ann, bob, cy) = (sign_up("ann"), sign_up("bob"), sign_up("cy"))
     _ = (book(ann, "10:00", rolls: 10), book(bob, "11:00", rolls: 10), book(cy, "12:00", rolls: 2))
     set_clock("11:30")
@@ -125,7 +125,7 @@ test "a discarded bath takes late reports until the next one's mixing begins" {
 }
 
 test "each session keeps the quote that it began with, through several late reports" {
-  with_keeper(() => {
+  with_server(() => {
     (ann, bob, cy, di) = (sign_up("ann"), sign_up("bob"), sign_up("cy"), sign_up("di"))
     _ = (book(ann, "10:00", rolls: 1), book(bob, "11:00", rolls: 1), book(cy, "12:00", rolls: 1))
     set_clock("11:30")
@@ -139,7 +139,7 @@ test "each session keeps the quote that it began with, through several late repo
 }
 
 test "a late report of less film never makes a bath's quotes drop, or a session too short" {
-  with_keeper(() => {
+  with_server(() => {
     (ann, bob, cy) = (sign_up("ann"), sign_up("bob"), sign_up("cy"))
     _ = (book(ann, "10:00", rolls: 4), book(bob, "11:00", rolls: 1), book(cy, "18:00", rolls: 1))
     set_clock("11:30")
@@ -210,7 +210,7 @@ test "a second more brings a fresh bath, until a later report makes it needless"
 }
 
 test "two reports at once can't both have the last of a bath" {
-  with_keeper(() => {
+  with_server(() => {
     (ann, bob) = (sign_up("ann"), sign_up("bob"))
     _ = (book(ann, "10:00", rolls: 10), book(bob, "11:00", rolls: 10))
     set_clock("11:30")

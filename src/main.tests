@@ -1,5 +1,4 @@
-// These tests run the real server on a simulated network, disk and clock. Each begins on
-// 2027-03-01, just after 09:00 UTC.
+// These tests run the real server on a simulated network, disk and clock.
 import tasks
 import time
 import server/access_test { Customer }
@@ -11,7 +10,7 @@ import server/scenarios {
 import server/two_worlds
 import ./scenes {
   book, booking_json, bookings_of, cancel, emails_to, join, leave, log_in, mailed_code, password_of,
-  report, set_password, sign_up, today, with_server,
+  report, set_clock, set_password, sign_up, today, with_server,
 }
 
 test "only the owner of an address can join with it" with scenarios {
@@ -71,12 +70,12 @@ test "film that has been developed stays charged as time passes" with scenarios 
   with_server(() => {
     ann = sign_up("ann")
     _ = book(ann, "11:00", rolls: 20)
-    move_clock(150m)
+    set_clock("11:30")
     expect book(ann, "11:45", rolls: 1).status() == 409
     expect book(ann, "12:00", rolls: 4).status() == 201
     expect book(ann, "13:00", rolls: 1).text_at("start") == today("14:00")
 
-    move_clock(1h)
+    set_clock("12:30")
     expect bookings_of(ann) == ["12:00 bath 1 780s", "14:00 bath 2 480s"]
   })
 }
@@ -90,7 +89,7 @@ test "a booking that can't be kept is refused, and changes nothing" with scenari
       (booking_json(today("12:59"), 1), 409, "room_in_use"),
       (booking_json(today("10:01"), 1), 409, "room_in_use"),  // The bath is mixed from 11:00.
       (booking_json(today("15:00"), 25), 400, "too_much_film"),
-      (booking_json(today("09:00"), 1), 400, "bad_start"),
+      (booking_json(today("07:00"), 1), 400, "bad_start"),
       (booking_json("2027-03-01T15:00:30Z", 1), 400, "bad_start"),
       (booking_json("2028-03-02T15:00:00Z", 1), 400, "bad_start"),
       (booking_json("9999-12-31T23:59:00Z", 1), 400, "bad_start"),
@@ -215,7 +214,7 @@ test "a session that has begun can't be canceled" with scenarios {
   with_server(() => {
     ann = sign_up("ann")
     made = book(ann, "11:00", rolls: 1)
-    move_clock(2h)
+    set_clock("11:00")
     expect cancel(ann, made) == 409
   })
 }
@@ -225,7 +224,7 @@ test "a bath that's being mixed is kept for the next member if its booking is ca
   with_server(() => {
     ann = sign_up("ann")
     made = book(ann, "11:00", rolls: 1)
-    move_clock(90m)
+    set_clock("10:30")
     expect cancel(ann, made) == 204
     expect book(ann, "10:45", rolls: 1).status() == 409
     expect book(ann, "11:00", rolls: 1).status() == 201
@@ -239,7 +238,7 @@ test "a member who leaves frees their later times, and their past film stays cha
     (ann, bo) = (sign_up("ann"), sign_up("bo"))
     for time in ["11:00", "13:00", "14:00"] { _ = book(ann, time, rolls: 4) }
     _ = book(bo, "15:00", rolls: 1)
-    move_clock(3h)
+    set_clock("12:00")
 
     expect ann.delete("/me").status() == 403
     expect leave(ann) == 204
@@ -320,7 +319,7 @@ test "an email outlasts a power loss and a long outage of the relay" with scenar
     ann = sign_up("ann")
     set_peer("smtp", :down)
     since = checkpoint()
-    expect book(ann, "09:30", rolls: 1).text_at("start") == today("10:01")
+    expect book(ann, "07:30", rolls: 1).text_at("start") == today("08:01")
     power_loss()
     start(["TIME_ZONE=America/New_York"])
     wait(4 * 24h)
@@ -328,7 +327,7 @@ test "an email outlasts a power loss and a long outage of the relay" with scenar
     set_peer("smtp", :ok)
     wait(1h)
     expect emails_to("ann", since).size == 1
-    expect last_as_reply(emails_to("ann", since)).contains("Starts: Mon 1 Mar 2027 05:01 EST")
+    expect last_as_reply(emails_to("ann", since)).contains("Starts: Mon 1 Mar 2027 03:01 EST")
   })
 }
 
@@ -377,8 +376,8 @@ test "an email that's still owed when its member leaves isn't sent, and others' 
     (ann, bo) = (sign_up("ann"), sign_up("bo"))
     set_peer("smtp", :down)
     since = checkpoint()
-    expect book(ann, "09:30", rolls: 24).text_at("start") == today("10:01")
-    expect book(bo, "11:01", rolls: 1).text_at("start") == today("12:01")
+    expect book(ann, "07:30", rolls: 24).text_at("start") == today("08:01")
+    expect book(bo, "09:01", rolls: 1).text_at("start") == today("10:01")
     expect ann.delete("/me").status() == 204
 
     set_peer("smtp", :ok)
@@ -475,11 +474,11 @@ test "an open board is told when the bath in the tank is replaced" with scenario
     live = ann.stream("/board/events")
     expect live.next(2s).contains("changed")
 
-    move_clock(179m)  // The second bath is mixed from 12:00.
+    set_clock("11:59")  // The second bath is mixed from 12:00.
     expect live.read_for(5s).is_empty()
     expect ann.get("/board").int_at("baths.0.number") == 1
 
-    move_clock(1m)
+    set_clock("12:00")
     expect ann.get("/board").int_at("baths.0.number") == 2
     expect live.read_for(5s).map(event => event.contains("changed")) == [true]
     live.close()
@@ -491,7 +490,7 @@ test "a new recipe applies from the next bath, is announced to those it pushes, 
   with_server(() => {
     ann = sign_up("ann")
     for time in ["11:00", "13:00"] { _ = book(ann, time, rolls: 20) }
-    move_clock(90m)
+    set_clock("10:30")
     since = checkpoint()
     send_sigterm()
     start(["CAPACITY=1600", "BASE_SECONDS=300", "EXTRA_SECONDS_PER_ROLL=10", "MIXING_MINUTES=90"])
@@ -530,7 +529,7 @@ test "if the clock is set back to before a session that no longer fits a bath, c
     _ = book(ann, "11:00", rolls: 20)
     _ = book(bo, "17:00", rolls: 1)
     small = book(ann, "15:00", rolls: 1)
-    move_clock(125m)
+    set_clock("11:05")
     send_sigterm()
     start(["CAPACITY=800"])
 

@@ -1,6 +1,6 @@
 // Who may join and book, when the club lists its members, and who its keepers are.
 import server/scenarios {
-  checkpoint, move_clock, run_command, send_sigterm, set_peer, start, start_command, wait,
+  checkpoint, run_command, send_sigterm, set_peer, start, start_command, wait,
 }
 import ./roster { Roster }
 import ./scenes {
@@ -161,7 +161,7 @@ test "an account that isn't listed can't book, and keeps everything else" {
     since = checkpoint()
     expect book(ann, "11:00", rolls: 1).status() == 201
     expect book(ann, "12:00", rolls: 23).status() == 201
-    move_clock(5h)
+    set_clock("14:00")
     wait(1m)
     expect emails_to("eve", since).map(email => email.header("subject")).sorted()
       == ["Your darkroom booking has moved", "Your development time"]

@@ -8,7 +8,7 @@ import server/scenarios {
 }
 import ./scenes {
   ask_for_code, book, booking_json, bookings_of, cancel, emails_to, join, leave, mailed_code,
-  report, set_clock, sign_up, with_keeper,
+  report, set_clock, sign_up, with_server,
 }
 
 with scenarios
@@ -28,7 +28,7 @@ fn start_of(member: TestClient) -> Moment {
 }
 
 test "leaving and joining again doesn't let a member go on pushing another's booking" {
-  with_keeper(() => {
+  with_server(() => {
     (ann, eve) = (sign_up("ann"), sign_up("eve"))
     _ = ann.post("/bookings", booking_json("2027-03-09T10:00:00Z", rolls: 1))
     day_before = booking_json("2027-03-08T10:00:00Z", rolls: 1)
@@ -59,7 +59,7 @@ test "leaving and joining again doesn't let a member go on pushing another's boo
 }
 
 test "a new account inherits its address's count, and nothing else" {
-  with_keeper(() => {
+  with_server(() => {
     eve = sign_up("eve")
     _ = book(eve, "10:00", rolls: 1)
     book_and_cancel(eve, times: 147)
@@ -78,7 +78,7 @@ test "a new account inherits its address's count, and nothing else" {
 }
 
 test "addresses that logging in takes for one share a count, though their domains differ" {
-  with_keeper(() => {
+  with_server(() => {
     eve = sign_up("kay@φωσ.com")
     book_and_cancel(eve, times: 200)
 
@@ -94,7 +94,7 @@ test "addresses that logging in takes for one share a count, though their domain
 }
 
 test "a code still works after its owner has left, and makes a new account" {
-  with_keeper(() => {
+  with_server(() => {
     code = mailed_code("ann")
     ann = as_user("ann").with_login(join("ann", code))
     anns = "/bookings/{book(ann, "10:00", rolls: 1).text_at("id")}"
@@ -108,7 +108,7 @@ test "a code still works after its owner has left, and makes a new account" {
 }
 
 test "bookings that are sent while their member leaves can't slip past the limit" {
-  with_keeper(() => {
+  with_server(() => {
     eve = sign_up("eve")
     book_and_cancel(eve, times: 199)
 
@@ -132,7 +132,7 @@ fn tables_with(text: Str) -> List<Text> {
 }
 
 test "the address of someone who has left is kept until 24 hours after their last booking" {
-  with_keeper(() => {
+  with_server(() => {
     eve = sign_up("eve")
     _ = book(eve, "10:00", rolls: 1)
     set_clock("12:00")

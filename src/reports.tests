@@ -5,13 +5,13 @@ import server/scenarios {
 }
 import ./scenes {
   book, booking_json, bookings_of, cancel, discard, emails_to, leave, report, set_clock, sign_up,
-  today, told_of_moves, with_keeper,
+  today, told_of_moves, with_keeper, with_server,
 }
 
 with scenarios
 
 test "a bath is charged the film that was last reported" {
-  with_keeper(() => {
+  with_server(() => {
     (ann, bob) = (sign_up("ann"), sign_up("bob"))
     anns = book(ann, "10:00", rolls: 2)
     expect anns.json_at("reported_film") == "null"
@@ -70,7 +70,7 @@ test "a keeper reports that nobody came, and the replacement goes" {
 }
 
 test "extra film can bring a replacement, and those it pushed stay put when it's taken back" {
-  with_keeper(() => {
+  with_server(() => {
     (ann, bob, cy) = (sign_up("ann"), sign_up("bob"), sign_up("cy"))
     _ = (book(ann, "10:00", rolls: 20), book(bob, "11:00", rolls: 2), book(cy, "12:00", rolls: 1))
     set_clock("10:30")
@@ -105,7 +105,7 @@ test "an accepted report counts toward its sender's 200 a day" {
 }
 
 test "refusals come in their order, and change nothing" {
-  with_keeper(() => {
+  with_server(() => {
     (ann, bob) = (sign_up("ann"), sign_up("bob"))
     for (time, rolls) in [("10:00", 4), ("11:00", 19), ("14:00", 2)] { _ = book(ann, time, rolls) }
     set_clock("11:30")
@@ -152,7 +152,7 @@ test "a member who isn't listed can report, and a keeper can for one who has lef
 }
 
 test "a report stands if the clock is set back to before its session" {
-  with_keeper(() => {
+  with_server(() => {
     (ann, bob) = (sign_up("ann"), sign_up("bob"))
     _ = book(ann, "10:00", rolls: 1)
     set_clock("10:05")
@@ -185,7 +185,7 @@ test "a report, a booking and two discards at once all count, whichever is first
 
 test "whatever fails, a report is saved with its push and its email, or not at all" {
   set_time_limit(5m)
-  with_keeper(() => {
+  with_server(() => {
     (ann, bob) = (sign_up("ann"), sign_up("bob"))
     anns = "/bookings/{book(ann, "10:00", rolls: 1).text_at("id")}"
     _ = book(bob, "14:00", rolls: 1)

@@ -1,5 +1,5 @@
 // The steps that several files' scenes share. A scene runs the real server on a simulated network,
-// disk and clock, and begins on 2027-03-01, just after 09:00 UTC.
+// disk and clock.
 import json
 import smtp
 import time
@@ -9,15 +9,24 @@ import server/scenarios {
 }
 import ./main
 
+// Starts a new ledger at 07:00 UTC on 2027-03-01, so there's time to mix a bath for the morning.
 pub fn with_server(scene: fn()) {
-  settings = ["SMTP={mail_relay_address("smtp")}", "MAIL_FROM=darkroom@example.com"]
-  scenarios.run(main.main, settings: settings.map(setting => setting[..]), scene)
+  relay = "SMTP={mail_relay_address("smtp")}"
+  scenarios.run(
+    main.main,
+    autostart: false,
+    settings: [relay, "MAIL_FROM=darkroom@example.com"],
+    () => {
+      set_clock("07:00")
+      scenarios.start([])
+      scene()
+    },
+  )
 }
 
-// The same, with Kay as the keeper. It's 07:00, so there's time to mix a bath for 10:00.
+// The same, with Kay as the keeper.
 pub fn with_keeper(scene: fn()) {
   with_server(() => {
-    set_clock("07:00")
     scenarios.start(["KEEPERS=kay@example.com"])
     scene()
   })

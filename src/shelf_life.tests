@@ -36,7 +36,7 @@ test "a session that would end after its bath expires gets a fresh one" {
 
 test "a shelf life applies from the next bath to be mixed" {
   (restart, second) = each(("08:00", "10:00 bath 2 480s"), ("12:00", "10:00 bath 1 495s"))
-  with_keeper(() => {
+  with_server(() => {
     ann = sign_up("ann")
     _ = book(ann, "10:00", rolls: 1)
     expect book_roll(ann, "12-26", "10:00").int_at("bath") == 1  // 300 days later

@@ -2,12 +2,12 @@
 import server/scenarios {
   anonymous, checkpoint, close, listen_at, run_command, send_sigterm, start, stored_rows,
 }
-import ./scenes { book, bookings_of, sign_up, today, told_of_moves, with_keeper }
+import ./scenes { book, bookings_of, sign_up, today, told_of_moves, with_server }
 
 with scenarios
 
 test "a start on a port that's in use moves nobody, and one that succeeds does so at once" {
-  with_keeper(() => {
+  with_server(() => {
     (ann, bob) = (sign_up("ann"), sign_up("bob"))
     _ = (book(ann, "10:00", rolls: 24), book(bob, "12:00", rolls: 1))
     send_sigterm()
@@ -45,7 +45,7 @@ test "however a start fails, it changes nothing that's stored" {
     ("MEMBERS=ann", "MEMBERS"),
     ("CAPACITY=1839", "too small for a booking"),
   )
-  with_keeper(() => {
+  with_server(() => {
     (ann, bob) = (sign_up("ann"), sign_up("bob"))
     _ = (book(ann, "10:00", rolls: 23), book(bob, "11:00", rolls: 1), book(bob, "13:00", rolls: 1))
     send_sigterm()
@@ -66,7 +66,7 @@ test "the service starts at either end of a number's range, and not just beyond 
     ("MIXING_MINUTES", 1, 1_440),
   )
   (allowed, beyond) = each((lowest, lowest - 1), (highest, highest + 1))
-  with_keeper(() => {
+  with_server(() => {
     start(["{name}={allowed}"])
     expect anonymous().get("/healthz").status() == 200
 
