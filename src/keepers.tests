@@ -1,10 +1,11 @@
 // Looks for leaks and broken rules once sessions have begun, and the club has a keeper.
 import server/access_test { Customer }
 import server/request_search
-import server/scenarios { checkpoint, move_clock }
+import server/scenarios { move_clock }
 import server/two_worlds
 import ./scenes {
-  book, booking_json, cancel, discard, log_in, report, report_json, set_clock, sign_up, with_keeper,
+  book, booking_json, cancel, discard, log_in, now, report, report_json, set_clock, sign_up,
+  with_keeper,
 }
 
 with scenarios
@@ -20,7 +21,7 @@ fn with_kay_joined(scene: fn()) {
 // then discarded.
 fn set_up_customer(name: Str) -> Customer {
   (member, kay) = (sign_up(name), log_in("kay"))
-  soon = Moment.from_ms(checkpoint().at).round_up(1m) + 3h
+  soon = now().round_up(1m) + 3h
   made = member.post("/bookings", booking_json("{soon}", rolls: 8))
   expect member.post("/bookings", booking_json("{soon + 48h}", rolls: 8)).status() == 201
 

@@ -1,6 +1,5 @@
 // These tests run the real server on a simulated network, disk and clock.
 import tasks
-import time
 import server/access_test { Customer }
 import server/request_search
 import server/scenarios {
@@ -9,8 +8,8 @@ import server/scenarios {
 }
 import server/two_worlds
 import ./scenes {
-  book, booking_json, bookings_of, cancel, emails_to, join, leave, log_in, mailed_code, password_of,
-  report, set_clock, set_password, sign_up, today, with_server,
+  book, booking_json, bookings_of, cancel, emails_to, join, leave, log_in, mailed_code, moment_of,
+  password_of, report, set_clock, set_password, sign_up, today, with_server,
 }
 
 test "only the owner of an address can join with it" with scenarios {
@@ -294,7 +293,7 @@ test "a member can't keep pushing another's booking by booking and canceling" wi
 
     // Bo uses up the bath just before Ann's session, and then takes that back.
     for round in 2..=201 {
-      anns_start = time.parse(ann.get(anns).text_at("start")) else panic("that's a time")
+      anns_start = moment_of(ann.get(anns).text_at("start"))
       made = bo.post("/bookings", booking_json("{anns_start - 9m}", rolls: 23, minutes: 9))
       expect made.status() == if round <= 200 { 201 } else { 429 }
       if round <= 200 { expect cancel(bo, made) == 204 }

@@ -1,36 +1,29 @@
 // The email that gives a member their development time as their session begins.
-import time
+import zone { Zone }
 import server/scenarios {
   Checkpoint, OutgoingCall, Reply, TestClient, becomes_true, checkpoint, kill, move_clock,
   send_sigterm, set_peer, start, wait,
 }
-import ./scenes { booking_json, cancel, emails_to, sign_up, with_server }
+import ./scenes {
+  book, booking_json, cancel, emails_to, moment_of, now, set_clock, sign_up, today, with_server,
+}
 
 with scenarios
 
-fn moment_of(text: Str) -> Moment { time.parse(text) else panic("that's a time") }
-
-// These scenes' sessions are on a day next week.
-fn at(hour_and_minute: Str) -> Moment { moment_of("2027-03-08T{hour_and_minute}:00Z") }
-
-fn book(member: TestClient, start: Moment, rolls: Int, minutes: Int = 60) -> Reply {
-  member.post("/bookings", booking_json("{start}", rolls, minutes))
-}
-
-fn now() -> Moment { Moment.from_ms(checkpoint().at) }
-
 // Sets the clock, and lets most of a minute pass.
-fn reach(moment: Moment) {
+fn reach_moment(moment: Moment) {
   move_clock(moment - now())
   wait(55s)
 }
+
+fn reach(time: Str) { reach_moment(moment_of(today(time))) }
 
 // The start, bath and time in each such email that the member has had.
 fn quotes_to(name: Str, since: Checkpoint) -> List<Text> {
   emails_to(name, since)
     .filter(email => email.header("subject") == "Your development time")
     .map(email => {
-      start = line_after("Starts: Mon 8 Mar 2027 ", email)
+      start = line_after("Starts: ", email)
       "{start}, bath {line_after("Bath: ", email)}, {line_after("Development time: ", email)}"
     })
 }
@@ -43,20 +36,20 @@ test "a member is emailed their real development time as their session begins" {
   with_server(() => {
     (ann, bo) = (sign_up("ann"), sign_up("bo"))
     since = checkpoint()
-    expect book(ann, at("18:00"), rolls: 1).int_at("development_seconds") == 480
-    _ = book(bo, at("10:00"), rolls: 23)
-    reach(at("09:59"))
+    expect book(ann, "18:00", rolls: 1).int_at("development_seconds") == 480
+    _ = book(bo, "10:00", rolls: 23)
+    reach("09:59")
     expect since.outgoing_calls("MAIL").is_empty()
 
-    reach(at("10:00"))
-    expect quotes_to("bo", since) == ["10:00 UTC, bath 1, 8 min 0 s"]
+    reach("10:00")
+    expect quotes_to("bo", since) == ["Mon 1 Mar 2027 10:00 UTC, bath 1, 8 min 0 s"]
 
-    reach(at("17:59"))
+    reach("17:59")
     expect emails_to("ann", since).is_empty()
-    reach(at("18:00"))
-    expect quotes_to("ann", since) == ["18:00 UTC, bath 1, 13 min 45 s"]
+    reach("18:00")
+    expect quotes_to("ann", since) == ["Mon 1 Mar 2027 18:00 UTC, bath 1, 13 min 45 s"]
 
-    reach(at("18:30"))
+    reach("18:30")
     start([])
     wait(5m)
     expect since.outgoing_calls("MAIL").size == 2
@@ -67,34 +60,34 @@ test "a pushed session gets its email at its real start, and a canceled one neve
   with_server(() => {
     (ann, bo, cy) = (sign_up("ann"), sign_up("bo"), sign_up("cy"))
     since = checkpoint()
-    _ = book(bo, at("17:00"), rolls: 23)
-    expect moment_of(book(ann, at("18:00"), rolls: 2).text_at("start")) == at("19:00")
-    expect cancel(cy, book(cy, at("21:00"), rolls: 1)) == 204
+    _ = book(bo, "17:00", rolls: 23)
+    expect book(ann, "18:00", rolls: 2).text_at("start") == today("19:00")
+    expect cancel(cy, book(cy, "21:00", rolls: 1)) == 204
 
-    reach(at("18:00"))
+    reach("18:00")
     expect emails_to("ann", since) is [moved] and moved.contains("has moved")
-    reach(at("19:00"))
-    expect quotes_to("ann", since) == ["19:00 UTC, bath 2, 8 min 0 s"]
-    reach(at("21:00"))
+    reach("19:00")
+    expect quotes_to("ann", since) == ["Mon 1 Mar 2027 19:00 UTC, bath 2, 8 min 0 s"]
+    reach("21:00")
     expect emails_to("cy", since).is_empty() and emails_to("ann", since).size == 2
   })
 }
 
 // Ann books an hour from 18:00, and it's now 17:50.
 fn await_anns_session() -> Checkpoint {
-  _ = book(sign_up("ann"), at("18:00"), rolls: 1)
-  reach(at("17:50"))
+  _ = book(sign_up("ann"), "18:00", rolls: 1)
+  reach("17:50")
   checkpoint()
 }
 
-const anns_quote = "18:00 UTC, bath 1, 8 min 0 s"
+const anns_quote = "Mon 1 Mar 2027 18:00 UTC, bath 1, 8 min 0 s"
 
 test "if the service was stopped, the email is sent late, unless the session has ended" {
   (back, count) = each(("18:30", 1), ("18:59", 1), ("19:00", 0), ("19:10", 0))
   with_server(() => {
     since = await_anns_session()
     send_sigterm()
-    move_clock(at(back) - now())
+    set_clock(back)
     start([])
     wait(5s)
     expect quotes_to("ann", since).size == count
@@ -113,7 +106,7 @@ test "once a relay is back, the email follows within a minute, unless the sessio
   with_server(() => {
     _ = await_anns_session()
     set_peer("smtp", trouble)
-    wait(at(back) - now())
+    wait(moment_of(today(back)) - now())
 
     since = checkpoint()
     set_peer("smtp", :ok, optional: count == 0)
@@ -130,7 +123,7 @@ test "if a relay takes the email and says nothing, it's sent again after ten min
   with_server(() => {
     _ = await_anns_session()
     set_peer("smtp", :stall)
-    reach(at("18:00"))
+    reach("18:00")
     since = checkpoint()
     set_peer("smtp", :ok)
     wait(9m)
@@ -145,7 +138,7 @@ test "whatever fails as a session begins, its member gets the one email" {
   set_time_limit(5m)
   with_server(() => {
     since = await_anns_session()
-    reach(at("17:59"))
+    reach("17:59")
     simulate(() => wait(7s))
     expect becomes_true(20m, () => not emails_to("ann", since).is_empty())
 
@@ -162,14 +155,14 @@ test "if the clock is set back, a session that begins again gets an email only i
     bo = sign_up("bo")
     since = await_anns_session()
     set_peer("smtp", relay)
-    reach(at("18:00"))
-    reach(at("12:00"))
-    if is_changed { expect book(bo, at("14:00"), rolls: 23).status() == 201 }
+    reach("18:00")
+    reach("12:00")
+    if is_changed { expect book(bo, "14:00", rolls: 23).status() == 201 }
 
     set_peer("smtp", :ok)
-    reach(at("18:00"))
+    reach("18:00")
     wait(1m)
-    new_quote = "18:00 UTC, bath 1, 13 min 45 s"
+    new_quote = "Mon 1 Mar 2027 18:00 UTC, bath 1, 13 min 45 s"
     expect quotes_to("ann", since)
       == if not is_changed {
         [anns_quote]
@@ -224,7 +217,7 @@ fn expect_told(members: [TestClient], since: Checkpoint) {
   for member in Member.all {
     begun = sessions_of(members[Int(member)]).filter(kept => kept.start <= present)
     expect quotes_to(member.name, since) == begun.map(kept => {
-      start = "{kept.start}"[11..16]
+      start = Zone.new_utc().format("%a %-d %b %Y %H:%M", kept.start)
       "{start} UTC, bath {kept.bath}, {kept.seconds / 60} min {kept.seconds % 60} s"
     })
   }
@@ -234,7 +227,7 @@ fn expect_told(members: [TestClient], since: Checkpoint) {
 fn reach_next_session(members: [TestClient], since: Checkpoint) -> Bool {
   starts = members.flat_map(member => sessions_of(member)).map(kept => kept.start)
   present = now()
-  reach(starts.filter(start => present < start).min() else return false)
+  reach_moment(starts.filter(start => present < start).min() else return false)
   expect_told(members, since)
   true
 }
@@ -246,14 +239,14 @@ test "whatever is booked, each session's member is told what the ledger keeps, o
   set_time_limit(120s)
   with_server(() => {
     members = Member.all.map(member => sign_up(member.name))
-    reach(at("00:00"))
     since = checkpoint()
     var made = List.filled(members.size, List<Reply>())
     opening: List<Step> = [:book(first.0, first.1, first.2)]
     for step in opening + steps {
       match step {
         :book(member, ahead, rolls) => {
-          reply = book(members[Int(member)], now().round_down(30m) + ahead * 30m, rolls, 30)
+          form = booking_json("{now().round_down(30m) + ahead * 30m}", rolls, minutes: 30)
+          reply = members[Int(member)].post("/bookings", form)
           if reply.status() != 409 { made[Int(member)].push(reply) }
         }
         :cancel_latest(member) => if made[Int(member)].pop() is some(latest) {

@@ -1,14 +1,13 @@
 // The 200 bookings and reports a day belong to an address, however often its owner leaves and
 // joins.
 import tasks
-import time
 import server/scenarios {
   TestClient, as_user, checkpoint, count_files_containing, kill, move_clock, start, stored_rows,
   wait,
 }
 import ./scenes {
   ask_for_code, book, booking_json, bookings_of, cancel, emails_to, join, leave, mailed_code,
-  report, set_clock, sign_up, with_server,
+  moment_of, report, set_clock, sign_up, with_server,
 }
 
 with scenarios
@@ -24,7 +23,7 @@ fn book_in_april(member: TestClient) -> Int {
 }
 
 fn start_of(member: TestClient) -> Moment {
-  time.parse(member.get("/bookings").text_at("bookings.0.start")) else panic("that's a time")
+  moment_of(member.get("/bookings").text_at("bookings.0.start"))
 }
 
 test "leaving and joining again doesn't let a member go on pushing another's booking" {

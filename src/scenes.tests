@@ -32,6 +32,19 @@ pub fn with_keeper(scene: fn()) {
   })
 }
 
+// ## Time
+
+// A time on the day that the scene begins, as the server writes it.
+pub fn today(time: Str) -> Text { "2027-03-01T{time}:00.000Z" }
+
+pub fn moment_of(text: Str) -> Moment { time.parse(text) else panic("that's a time") }
+
+// What the server's clock says.
+pub fn now() -> Moment { Moment.from_ms(checkpoint().at) }
+
+// Sets the clock to a time today, such as "10:30".
+pub fn set_clock(to: Str) { move_clock(moment_of(today(to)) - now()) }
+
 // ## Accounts
 
 // In these steps, `who` is a name such as "ann", or a whole address where its spelling matters.
@@ -103,14 +116,6 @@ pub fn leave(member: TestClient) -> Int {
 pub fn booking_json(start: Str, rolls: Int, minutes: Int = 60) -> Text {
   film = json.object().put("rolls_35mm", rolls)
   json.object().put("start", start).put("minutes", minutes).object("film", film).finish()
-}
-
-// A time on the day that the scene begins, as the server writes it.
-pub fn today(time: Str) -> Text { "2027-03-01T{time}:00.000Z" }
-
-// Sets the clock to a time today, such as "10:30".
-pub fn set_clock(to: Str) {
-  move_clock((time.parse(today(to)) else panic("that's a time")) - Moment.from_ms(checkpoint().at))
 }
 
 // Asks for an hour today.
