@@ -41,7 +41,7 @@ test "only a keeper discards a bath, or reports on another's session" {
     :shared_reply("GET /bookings"),
     :shared_reply("GET /bookings/:id"),
 
-    // main.tests tries these.
+    // access.tests tries these.
     :untested("DELETE /me"),
     :untested("POST /password"),
   ])
