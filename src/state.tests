@@ -232,7 +232,7 @@ test "a member makes or cancels one booking and keeps the rest, unless they have
   expect if is_allowed { rule == "none" } else { rule.contains("keeps the rest") }
 }
 
-test "a new booking counts toward its member's limit for the day" {
+test "a new booking counts toward its address's limit for the day" {
   (counted_before, counted_after, is_allowed) =
     each((0, 1, true), (199, 200, true), (0, 0, false), (199, 1, false), (200, 201, false))
   var accounts = Accounts()
