@@ -42,25 +42,41 @@ spec fn quote_by_use(earlier: [Session], recipe: Recipe) -> Int {
 }
 
 // The quote for the session that comes after `earlier` in a bath. A late report of less film leaves
-// their quotes as they were, so it may have to be held above the last of those.
-pub spec fn quote_after(earlier: [Session], recipe: Recipe) -> Int {
+// their quotes as they were, so it may have to be *held* above the last of those. A held quote has
+// two limits: it's within a tenth of the time by use, and within its session's length.
+spec fn quote_after(earlier: [Session], recipe: Recipe) -> Int {
   by_use = quote_by_use(earlier, recipe)
   previous = earlier.last() else return by_use
   max(by_use, previous.development_seconds + if previous.booking.area() > 0 { 1 } else { 0 })
 }
 
-// Whether `seconds` is at most a tenth over the time that the charge for `earlier` gives.
-pub spec fn is_safe_for_film(seconds: Int, earlier: [Session], recipe: Recipe) -> Bool {
+// The first limit, which keeps film from being overdeveloped. A Bath can't claim it, since a late
+// report lowers the time by use of sessions that have begun, and their quotes stand.
+spec fn is_held_within_a_tenth(seconds: Int, earlier: [Session], recipe: Recipe) -> Bool {
   10 * seconds <= 11 * quote_by_use(earlier, recipe)
 }
 
-// Whether the sessions from `first` on are quoted by what's now charged for those before them.
+// The second limit. A session that's too short anyway, as after a change of recipe, is let off if
+// its quote is within the most that its booked film could be quoted by use.
+fn is_held_within_session(session: Session, recipe: Recipe) -> Bool {
+  booking = session.booking
+  used = recipe.capacity - booking.film.area()
+  booking.reported_film is not none
+    or session.development_seconds <= booking.minutes * 60
+    or session.development_seconds
+      <= recipe.base_seconds + used * recipe.extra_seconds_per_roll / 80
+}
+
+// Whether the session at `place` is quoted by what's now charged for those before it.
+pub spec fn is_quote_current(sessions: [Session], place: Int, recipe: Recipe) -> Bool {
+  seconds = sessions[place].development_seconds
+  seconds == quote_after(sessions[..place], recipe)
+    and is_held_within_a_tenth(seconds, sessions[..place], recipe)
+}
+
 pub spec fn are_quoted_from(sessions: [Session], first: Int, recipe: Recipe) -> Bool {
   every i in 0..sessions.size {
-    if first <= i {
-      sessions[i].development_seconds == quote_after(sessions[..i], recipe)
-        and is_safe_for_film(sessions[i].development_seconds, sessions[..i], recipe)
-    }
+    if first <= i { is_quote_current(sessions, i, recipe) }
   }
 }
 
@@ -78,17 +94,6 @@ pub proof fn only_late_reports_hold_quotes(sessions: [Session], recipe: Recipe) 
 fn is_next_quote(seconds: Int, previous: Session) -> Bool {
   seconds > previous.development_seconds
     or seconds == previous.development_seconds and previous.booking.reported_film is not none
-}
-
-// Whether its quote is within its length, or else within the most that its booked film could be
-// quoted by use. That's for a session that's too short anyway, as after a change of recipe.
-fn is_never_held_too_long(session: Session, recipe: Recipe) -> Bool {
-  booking = session.booking
-  used = recipe.capacity - booking.film.area()
-  booking.reported_film is not none
-    or session.development_seconds <= booking.minutes * 60
-    or session.development_seconds
-      <= recipe.base_seconds + used * recipe.extra_seconds_per_roll / 80
 }
 
 // A bath keeps the recipe that it was mixed by.
@@ -109,7 +114,7 @@ pub type Bath {
     is_next_quote(@sessions[i].development_seconds, @sessions[i - 1])
   }
 
-  claim every session in @sessions { is_never_held_too_long(session, @recipe) }
+  claim every session in @sessions { is_held_within_session(session, @recipe) }
 
   // The whole mixing period comes first, and then one session at a time.
   claim @mixing.end == @mixing.start + @recipe.mixing_minutes * 1m
@@ -145,7 +150,22 @@ fn Bath.next_quote(self) -> Int {
 
   by_use = @recipe.development_seconds(@charged)
   previous = @sessions.last() else return by_use
-  max(by_use, previous.development_seconds + min(previous.booking.area(), 1))
+  max(by_use, least_quote_after(previous))
+}
+
+// Film ages the developer, so the next quote has to be longer. After none, it may be the same.
+fn least_quote_after(previous: Session) -> Int {
+  had_film = previous.booking.area() > 0
+  if had_film { previous.development_seconds + 1 } else { previous.development_seconds }
+}
+
+// Whether the next quote would be held past either of its limits, in a session of `minutes`.
+fn Bath.would_hold_too_long(self, minutes: Minutes) -> Bool {
+  (quote, by_use) = (@next_quote(), @recipe.development_seconds(@charged))
+  is_held = quote > by_use
+  is_over_a_tenth = quote - by_use > by_use / 10
+  outlasts_session = quote > minutes * 60
+  is_held and (is_over_a_tenth or outlasts_session)
 }
 
 // Whether the developer will do for this booking, at the start that it has.
@@ -153,13 +173,9 @@ pub fn Bath.can_take(self, booking: Booking) -> Bool {
   claim result == is_usable_for(self, booking)
 
   is_too_old = @expires_at() is some(expiry) and expiry < booking.end()
-
-  // A held quote has to be within a tenth of what the film needs, and within the session.
-  by_use = @recipe.development_seconds(@charged)
-  is_held_too_long = @next_quote() > max(by_use, min(by_use + by_use / 10, booking.minutes * 60))
   booking.area() <= @remaining()
     and not is_too_old
-    and not is_held_too_long
+    and not @would_hold_too_long(booking.minutes)
     and @discarded_at is none
 }
 
@@ -169,7 +185,7 @@ pub spec fn is_usable_for(bath: Bath, booking: Booking) -> Bool {
   bath.discarded_at is none
     and bath.charged + booking.area() <= bath.recipe.capacity
     and (days == 0 or booking.end() <= bath.mixing.end + days * 24h)
-    and is_safe_for_film(quote, bath.sessions, bath.recipe)
+    and is_held_within_a_tenth(quote, bath.sessions, bath.recipe)
     and (quote <= booking.minutes * 60 or quote == quote_by_use(bath.sessions, bath.recipe))
 }
 

@@ -1,7 +1,6 @@
 // What claims say about a run of baths, be it a plan or the whole ledger. Nothing here runs.
 import ./bath {
-  Amendment, Bath, Booking, Session, is_safe_for_film, periods_are_in_turn, periods_of, quote_after,
-  with_report,
+  Amendment, Bath, Booking, Session, is_quote_current, periods_are_in_turn, periods_of, with_report,
 }
 
 // A bath isn't mixed until the one before it is finished with.
@@ -21,14 +20,7 @@ pub spec fn upcoming(baths: [Bath], now: Moment) -> [Session] {
 pub spec fn are_quotes_current(baths: [Bath], now: Moment) -> Bool {
   every bath in baths {
     every i in 0..bath.sessions.size {
-      if now < bath.sessions[i].booking.start {
-        bath.sessions[i].development_seconds == quote_after(bath.sessions[..i], bath.recipe)
-          and is_safe_for_film(
-            bath.sessions[i].development_seconds,
-            bath.sessions[..i],
-            bath.recipe,
-          )
-      }
+      if now < bath.sessions[i].booking.start { is_quote_current(bath.sessions, i, bath.recipe) }
     }
   }
 }
@@ -37,10 +29,11 @@ pub spec fn bookings_of(sessions: [Session]) -> [Booking] {
   sessions.map(session => session.booking)
 }
 
-// Whether `now` is `was`, in the same order, with each booking changed at most by a later start.
-pub spec fn are_pushed(was: [Booking], now: [Booking]) -> Bool {
-  was.size == now.size and every i in 0..was.size {
-    was[i].start <= now[i].start and now[i] == Booking { ..was[i], start: now[i].start }
+// Whether `after` is `before`, in the same order, with each booking changed at most by a later
+// start.
+pub spec fn are_pushed(before: [Booking], after: [Booking]) -> Bool {
+  before.size == after.size and every i in 0..before.size {
+    before[i].start <= after[i].start and after[i] == Booking { ..before[i], start: after[i].start }
   }
 }
 
