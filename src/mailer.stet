@@ -2,7 +2,9 @@
 import error
 import settings
 import smtp
+import server/jobs
 import server/mail
+import server/members { Member }
 
 pub type Mailer { relay: mail.Relay, sender: smtp.Address }
 
@@ -15,6 +17,12 @@ pub fn from_settings() -> Mailer {
   } else {
     Mailer { relay, sender }
   }
+}
+
+// For a job that emails a member. Trying again wouldn't mend a bad address, so the job is given up.
+pub fn address_of(member: Member) -> smtp.Address {
+  smtp.Address.parse_international(member.name)
+    else fail jobs.give_up(error.other("the member's name isn't an email address"))
 }
 
 // Makes one attempt. Attempts that have the same `key` get the same Message-ID, so pass one only if

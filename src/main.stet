@@ -15,13 +15,13 @@ import server/saved_state
 import ./accounts
 import ./amendments
 import ./board
+import ./booking_mail
 import ./bookings
 import ./mailer
-import ./notice_mail
 import ./notices
 import ./passwords
 import ./privacy
-import ./quotes
+import ./quote_emails
 import ./recipe_settings
 import ./roster
 import ./state { database }
@@ -30,18 +30,18 @@ import ./state { database }
 claim never uses state.State.save_baths except [state.State.replan]
 claim never uses notices.queue except [state.State.replan]
 claim never uses notices.post except [notices.queue]
-claim before jobs.Queue.add<notices.Outbox>(_, _, _, _) inside notices.post { true }
+claim before jobs.Queue.add<notices.MoveOutbox>(_, _, _, _) inside notices.post { true }
 
 // The same goes for `announce_quote` and the emails that give a development time.
-claim never uses quotes.post except [state.State.announce_quote]
-claim before jobs.Queue.add<quotes.Outbox>(_, _, _, _) inside quotes.post { true }
+claim never uses quote_emails.post except [state.State.announce_quote]
+claim before jobs.Queue.add<quote_emails.QuoteOutbox>(_, _, _, _) inside quote_emails.post { true }
 
 fn add_routes(edit router: http.Router<Text>) {
   accounts.add_routes(edit router)
   amendments.add_routes(edit router)
   board.add_routes(edit router)
   bookings.add_routes(edit router)
-  notice_mail.add_senders(edit router)
+  booking_mail.add_senders(edit router)
   passwords.add_routes(edit router)
   router.health("/healthz", () => true)
 }
@@ -68,7 +68,7 @@ fn main() {
   recipe = recipe_settings.read()
   core_count = config.core_count(port)
   with settings.Given = settings.give(mailer.from_settings()),
-      settings.Given = settings.give(notice_mail.zone_from_settings()),
+      settings.Given = settings.give(booking_mail.zone_from_settings()),
       settings.Given = settings.give(roster.from_settings()) {
     take_port(host, port)
     with saved_state.Store = database.open(saved_state.Options { members: accounts.options }) {

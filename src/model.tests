@@ -4,9 +4,9 @@ import settings
 import zone { Zone }
 import server/jobs { Queue }
 import server/saved_state { Tx }
+import ./booking_mail
 import ./chemistry { Film, Recipe }
-import ./notice_mail
-import ./notices { Outbox }
+import ./notices { MoveOutbox }
 import ./samples { Accounts, at }
 import ./state { State }
 
@@ -345,9 +345,9 @@ fn caller_of(step: Step) -> Sender? {
 
 // Expects one email to the member with just these paragraphs, or no email if there are none.
 fn expect_email(tx: Tx, member_id: Str, paragraphs: [Text]) {
-  expect Outbox {}.count_for(tx, member_id) == min(paragraphs.size, 1)
-  job = Outbox {}.first_for(tx, member_id) else return
-  text = notice_mail.body(job.value.moves, Zone.new_utc())
+  expect MoveOutbox {}.count_for(tx, member_id) == min(paragraphs.size, 1)
+  job = MoveOutbox {}.first_for(tx, member_id) else return
+  text = booking_mail.move_email_body(job.value.moves, Zone.new_utc())
   expect job.value.member_id == member_id
   expect text.contains(paragraphs.join("\n\n")) and text.count("has moved") == paragraphs.size
 }

@@ -1,4 +1,4 @@
-// Decides who has to be told that their bookings moved. notice_mail.stet sends the emails.
+// Decides who has to be told that their bookings moved. booking_mail.stet sends the emails.
 import json { Json }
 import server/jobs
 import server/saved_state { Tx }
@@ -18,9 +18,9 @@ pub data Move {
 pub data Notice { member_id: Text, moves: List<Move> }
 pub Notice is Json { is_saved = true }
 
-pub data Outbox {}
+pub data MoveOutbox {}
 
-pub Outbox is jobs.Queue {
+pub MoveOutbox is jobs.Queue {
   name = "notices"
   Value = Notice
 }
@@ -46,9 +46,9 @@ pub fn queue(edit tx: Tx, placements: [Placement]) {
 
 // A claim can't read the value that's given to `add`, so the claims about emails name this call.
 fn post(edit tx: Tx, notice: Notice) {
-  claim jobs.Queue.add<Outbox>.calls.size == 1
+  claim jobs.Queue.add<MoveOutbox>.calls.size == 1
 
-  Outbox {}.add(edit tx, notice.member_id, notice)
+  MoveOutbox {}.add(edit tx, notice.member_id, notice)
 }
 
 pub spec fn is_posted_to(member_id: Str) -> Bool {

@@ -5,7 +5,7 @@ import server/jobs { Queue }
 import server/saved_state { Tx }
 import ./bath { Booking }
 import ./chemistry { Film }
-import ./notices { Outbox }
+import ./notices { MoveOutbox }
 import ./roster { Roster }
 import ./samples { Accounts, at, recipe }
 import ./state { State }
@@ -65,14 +65,14 @@ fn expect_at_most_400_emails_each(rounds: Rounds) {
     now += round.pause * 1s + 1ms  // Each change needs a time of its own, to get a new id.
     var tx = accounts.tx(bo, now)
     play(edit state, edit tx, round)
-    to_ann += Outbox {}.count_for(tx, "ann")
-    to_bo += Outbox {}.count_for(tx, bo)
+    to_ann += MoveOutbox {}.count_for(tx, "ann")
+    to_bo += MoveOutbox {}.count_for(tx, bo)
 
     if round.rejoins {
       accounts.leave(bo)
       tx = accounts.tx(bo, now)
       state.remove_member(edit tx, bo)
-      to_ann += Outbox {}.count_for(tx, "ann")
+      to_ann += MoveOutbox {}.count_for(tx, "ann")
       bo = accounts.join("bo@example.com")
     }
   }

@@ -1,7 +1,6 @@
 // Replacing a forgotten password, by a code that's emailed to the member.
 import error
 import json { Json }
-import smtp
 import unicode
 import server/account
 import server/http { Anyone, NoLimit, Request, Response }
@@ -37,8 +36,7 @@ fn request_reset(_: Anyone<NoLimit>, request: Request, form: ResetRequest) -> Re
 }
 
 fn send_code(member: Member, code: Str) {
-  to = smtp.Address.parse_international(member.name)
-    else fail jobs.give_up(error.other("the member's name isn't an email address"))
+  to = mailer.address_of(member)
   database.change(rules.no_caller(), (state, tx) => state.note_reset_sent(member.id, tx.now))
   text = """
     If you didn't ask for a new password, you can ignore this email.
@@ -67,4 +65,7 @@ fn set_password(_: Anyone<NoLimit>, request: Request, form: NewPassword) -> Resp
   }
 }
 
+// This is how joining compares a password with a name, and it isn't `roster.login_key`. That keeps
+// a lookalike such as the Kelvin sign apart from a k, since they're different accounts. Here they
+// have to match, or a reset would allow a password that joining refuses.
 fn folded(text: Str) -> Text { unicode.fold_simple(unicode.nfc(unicode.trim(text))) }

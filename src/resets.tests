@@ -82,6 +82,15 @@ test "a password is refused exactly when joining would refuse it, and the code t
   })
 }
 
+test "neither joining nor a reset takes a password that's a lookalike of the address" {
+  password = each("\u{212a}ris@example.com", "kri\u{17f}@example.com")
+  with_server(() => {
+    code = mailed_code("kris")
+    expect join("kris", code, password).status() == 400 and join("kris", code).status() == 201
+    expect set_password(mailed_code("kris", :reset), password).status() == 400
+  })
+}
+
 test "a stranger who keeps asking can't end a member's code, or tell that they have an account" {
   with_server(() => {
     _ = sign_up("ann")

@@ -17,7 +17,7 @@ import ./bath { Amendment, Bath, Booking, Period, Session, is_amended, is_long_e
 import ./chemistry { BookedFilm, Film, Minutes, Recipe }
 import ./notices
 import ./plan
-import ./quotes { Quote }
+import ./quote_emails { QuoteEmail }
 import ./roster { Roster }
 import ./timeline {
   are_in_turn, are_pushed, bookings_of, earlier_baths_are_over, is_current, is_in_tank,
@@ -58,7 +58,7 @@ pub type State {
   pub readonly revision: Int = 0,  // goes up with each new plan, which tells open boards to refresh
   made_by_login: store.Table<Text, Made, store.InMemory, MadeIndexes> = store.Table(),
   made_by_account: store.Table<Text, Made> = store.Table(),  // only in an older build's data
-  quoted: store.Table<Text, Quote> = store.Table(),          // what was queued, by the booking's id
+  quoted: store.Table<Text, QuoteEmail> = store.Table(),     // each that was queued, by booking id
   resets_sent: store.Table<Text, Moment> = store.Table(),    // the latest, by the member's id
 }
 

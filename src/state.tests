@@ -125,7 +125,7 @@ fn broken_rule(before: State, after: State, take tx: Tx) -> Text {
 }
 
 fn with_email_to(member_id: Str, take tx: Tx) -> Tx {
-  notices.Outbox {}.add(edit tx, member_id, notices.Notice { member_id, moves: [] })
+  notices.MoveOutbox {}.add(edit tx, member_id, notices.Notice { member_id, moves: [] })
   tx
 }
 

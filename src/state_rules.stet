@@ -222,7 +222,7 @@ fn are_moves_announced(before: [Booking], after: [Booking], tx: Tx) -> Bool {
   old_starts = Map.of(before, booking => (booking.id, booking.start))
   after.all(booking => {
     has_moved = old_starts.get(booking.id) is some(old_start) and old_start != booking.start
-    not has_moved or notices.Outbox {}.count_for(tx, booking.member_id) > 0
+    not has_moved or notices.MoveOutbox {}.count_for(tx, booking.member_id) > 0
   })
 }
 

@@ -1,14 +1,13 @@
 // Writes and sends the emails that tell a member of a move, or of their development time.
 import error
 import settings
-import smtp
 import tzdata
 import zone { Zone }
 import server/http
 import server/jobs { Queue }
 import ./mailer
-import ./notices { Move, Notice, Outbox }
-import ./quotes { Quote }
+import ./notices { Move, MoveOutbox, Notice }
+import ./quote_emails { QuoteEmail, QuoteOutbox }
 import ./state { database, State }
 
 // The darkroom's time zone, in which the emails give their times.
@@ -18,9 +17,10 @@ pub fn zone_from_settings() -> Zone {
 }
 
 pub fn add_senders(edit router: http.Router<Text>) {
-  // However long the relay is down, the member is still owed their email.
+  // However long the relay is down, the member is still owed their email about a move.
   router.background(() => {
-    Outbox {}.run_calls(database, :one_peer, send_notice, jobs.Options { give_up: :not_ever })
+    options = jobs.Options { give_up: :not_ever }
+    MoveOutbox {}.run_calls(database, :one_peer, send_move_email, options)
   })
 
   // Sessions begin on the minute. Their emails are only of use until they end, so the tries stay
@@ -30,21 +30,25 @@ pub fn add_senders(edit router: http.Router<Text>) {
     options = jobs.Options { waits: jobs.doubling(1s, 30s) }
 
     // allow(mass-assignment): only `announce_quote` writes these jobs.
-    quotes.Outbox {}.run_calls(database, :exact, send_quote, options)
+    QuoteOutbox {}.run_calls(database, :exact, send_quote_email, options)
   })
 }
 
-fn send_notice(job: jobs.Job<Notice>) {
-  text = body(job.value.moves, settings.Given<Zone>.get())
+fn send_move_email(job: jobs.Job<Notice>) {
+  text = move_email_body(job.value.moves, settings.Given<Zone>.get())
   send(job, job.value.member_id, "Your darkroom booking has moved", text)
 }
 
-fn send_quote(job: jobs.Job<Quote>) {
-  quote = job.value
+fn send_quote_email(job: jobs.Job<QuoteEmail>) {
+  email = job.value
 
   // Only a clock that's set back lets the session change while its email waits.
-  if quote.end <= Clock.now() or database.state().quote_at(quote.start) != some(quote) { return }
-  send(job, quote.member_id, "Your development time", quote_body(quote, settings.Given<Zone>.get()))
+  if email.end <= Clock.now() or database.state().quote_email_at(email.start) != some(email) {
+    return
+  }
+
+  text = quote_email_body(email, settings.Given<Zone>.get())
+  send(job, email.member_id, "Your development time", text)
 }
 
 // A relay that's at its sending limit may answer as it would for a bad address. A member's address
@@ -53,9 +57,7 @@ const refusal_grace = 7 * 24h
 
 fn send<T>(job: jobs.Job<T>, member_id: Str, subject: Str, text: Str) {
   member = database.members().get(member_id) else return  // They have since left.
-  to = smtp.Address.parse_international(member.name)
-    else fail jobs.give_up(error.other("the member's name isn't an email address"))
-  verdict = mailer.try_send(to, subject, text, key: job.idempotency_key)
+  verdict = mailer.try_send(mailer.address_of(member), subject, text, key: job.idempotency_key)
 
   if verdict is :give_up(refusal, _) and Clock.now() < job.added_at + refusal_grace {
     fail error.other("{refusal}")  // The queue tries this again, unlike the refusal itself.
@@ -64,8 +66,8 @@ fn send<T>(job: jobs.Job<T>, member_id: Str, subject: Str, text: Str) {
   jobs.require_sent(verdict)
 }
 
-pub fn body(moves: [Move], local: Zone) -> Text {
-  paragraphs = moves.map(move => describe(move, local))
+pub fn move_email_body(moves: [Move], local: Zone) -> Text {
+  paragraphs = moves.map(move => describe_move(move, local))
   """
     The developer has to be replaced, and the room is out of use while a fresh bath is mixed.
 
@@ -76,7 +78,7 @@ pub fn body(moves: [Move], local: Zone) -> Text {
     """
 }
 
-fn describe(move: Move, local: Zone) -> Text {
+fn describe_move(move: Move, local: Zone) -> Text {
   """
     Your booking for {show(move.old_start, local)} has moved.
       Starts: {show(move.start, local)}
@@ -86,12 +88,12 @@ fn describe(move: Move, local: Zone) -> Text {
     """
 }
 
-fn quote_body(quote: Quote, local: Zone) -> Text {
+fn quote_email_body(email: QuoteEmail, local: Zone) -> Text {
   """
     Your session has begun, so its development time is now final.
-      Starts: {show(quote.start, local)}
-      Bath: {quote.bath}
-      Development time: {minutes_and_seconds(quote.development_seconds)}
+      Starts: {show(email.start, local)}
+      Bath: {email.bath}
+      Development time: {minutes_and_seconds(email.development_seconds)}
     """
 }
 

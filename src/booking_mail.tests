@@ -11,7 +11,7 @@ test "an email gives the old and new times in the darkroom's zone" {
     mixing_end: at(1_260),
   }
 
-  expect body([move], berlin).contains("""
+  expect move_email_body([move], berlin).contains("""
     Your booking for Thu 1 Jan 1970 23:00 CET has moved.
       Starts: Fri 2 Jan 1970 00:00 CET
       Ends: Fri 2 Jan 1970 00:45 CET
