@@ -12,6 +12,8 @@ import ./state { State }
 
 with settings.Given = settings.give(samples.club())
 
+// ## The model
+
 // `member` is an account's id. A mixing period has none, and has the recipe that it's mixed by and
 // any discard.
 data Use {
@@ -37,6 +39,11 @@ fn Model.minute(self) -> Int { @now_ms / 60_000 }
 fn Model.waiting(self) -> List<Use> {
   @uses.filter(use => use.member != "" and use.start > @minute())
 }
+
+fn Model.mixings(self) -> List<Use> { @uses.filter(use => use.member == "") }
+
+// The number of the bath in the tank, or 0 if there's none.
+fn Model.tank_number(self) -> Int { @mixings().count(use => use.start <= @minute()) }
 
 fn Model.made_in_last_day(self, sender: Sender) -> Int {
   @made.count(((maker, ms)) => maker == sender and @now_ms - ms < 86_400_000)
@@ -135,6 +142,82 @@ fn Model.reschedule(edit self, waiting: [Use]) -> List<News> {
   news
 }
 
+// ## What the model refuses
+// Each gives the refusal's code or status, or none if the request is accepted.
+
+fn Model.booking_refusal(self, sender: Sender, wanted: Use) -> Str? {
+  if wanted.start <= @minute() { return "bad_start" }
+  if wanted.area > @recipe.capacity { return "too_much_film" }
+  if wanted.end - wanted.start < @fewest_minutes(wanted.area) { return "too_short" }
+  if @uses.any(use => use.start < wanted.end and wanted.start < use.end) { return "room_in_use" }
+  if @waiting().count(use => use.member == wanted.member) >= 100 { return "too_many_bookings" }
+  if @made_in_last_day(sender) >= 200 { return "too_many_today" }
+  none
+}
+
+fn Model.cancel_refusal(self, member_id: Str, target: Use) -> Int? {
+  if target.member != member_id { return 404 }
+  if target.start <= @minute() { return 409 }
+  none
+}
+
+fn Model.recipe_refusal(self, recipe: Recipe) -> Int? {
+  if @waiting().any(use => use.area > recipe.capacity) { 409 } else { none }
+}
+
+fn Model.report_refusal(self, sender: Sender, sender_id: Str, place: Int, area: Int) -> Int? {
+  if @uses[place].member == "" { return 404 }
+  if sender != :kay and sender_id != @uses[place].member { return 403 }
+  if not @is_open(place) or area > @room_for(place) { return 409 }
+  if @made_in_last_day(sender) >= 200 { return 429 }
+  none
+}
+
+fn Model.discard_refusal(self, sender: Sender, number: Int) -> Int? {
+  if sender != :kay { return 403 }
+  mixing = @mixings().get(number - 1) else return 404
+  if number != @tank_number() or mixing.discarded_ms is not none { return 409 }
+  none
+}
+
+// ## What the model does with a request that it accepts
+// Each returns what the emails have to tell.
+
+fn Model.book(edit self, sender: Sender, wanted: Use) -> List<News> {
+  @made.push((sender, @now_ms))
+  @reschedule(@waiting() + [wanted])
+}
+
+fn Model.cancel(edit self, target: Use) -> List<News> {
+  @reschedule(@waiting().filter(use => use != target))
+}
+
+fn Model.leave(edit self, member_id: Str) -> List<News> {
+  @reschedule(@waiting().filter(use => use.member != member_id))
+}
+
+fn Model.change_recipe(edit self, recipe: Recipe) -> List<News> {
+  @recipe = recipe
+  @reschedule(@waiting())
+}
+
+fn Model.report(edit self, sender: Sender, place: Int, area: Int) -> List<News> {
+  @made.push((sender, @now_ms))
+  @uses[place].area = area
+  @reschedule(@waiting())
+}
+
+fn Model.discard(edit self, number: Int) -> List<News> {
+  mixing = @mixings()[number - 1]
+  for edit use in @uses {
+    if use == mixing { use.discarded_ms = @now_ms }
+  }
+
+  @reschedule(@waiting())
+}
+
+// ## The ledger, in the model's terms
+
 fn minute_of(moment: Moment) -> Int {
   expect moment == moment.round_down(1m)
   (moment - at(0)) / 1m
@@ -222,6 +305,8 @@ fn Sender.address(self) -> Text {
   "{if self is :member(member) { member.name } else { "kay" }}@example.com"
 }
 
+data Request { member: Member, when: When, spare: Spare, pieces: Pieces }
+
 type Step =
   | book(Member, When, Spare, Pieces)
   | cancel(Member, Position)
@@ -231,108 +316,100 @@ type Step =
   | discard(Sender, Nudge)          // from the number of the bath in the tank
   | wait_until(When)
 
-// Takes the step in both, and returns what the model says that its emails have to tell.
+// ## Taking a step in both
+
+// Returns what the model says that the step's emails have to tell. Each `try_` function asks the
+// model first, and expects the ledger to refuse the request or accept it in the same way.
 fn take_step(edit state: State, edit tx: Tx, edit model: Model, step: Step) -> List<News> {
   match step {
-    :book(member, when, spare, pieces) => {
-      (start, area) = (model.minute_for(when), pieces.sum(piece => piece.area))
-      minutes = (model.fewest_minutes(area) + spare).clamp(1, 1_440)
-      refusal = if start <= model.minute() {
-        "bad_start"
-      } else if area > model.recipe.capacity {
-        "too_much_film"
-      } else if minutes < model.fewest_minutes(area) {
-        "too_short"
-      } else if model.uses.any(use => use.start < start + minutes and start < use.end) {
-        "room_in_use"
-      } else if model.waiting().count(use => use.member == tx.user_id) >= 100 {
-        "too_many_bookings"
-      } else if model.made_in_last_day(:member(member)) >= 200 {
-        "too_many_today"
-      } else {
-        model.made.push((:member(member), model.now_ms))
-        id = state.book(edit tx, at(start), minutes, film_of(pieces))
-        new = Use { member: tx.user_id, id, start, end: start + minutes, area }
-        return model.reschedule(model.waiting() + [new])
-      }
-
-      expect state.book(edit tx, at(start), minutes, film_of(pieces)) fails e and e.code == refusal
-      []
-    }
-    :cancel(_, position) => {
-      target = model.use_at(position) else return []
-      if target.member != tx.user_id or target.start <= model.minute() {
-        status = if target.member != tx.user_id { 404 } else { 409 }
-        expect state.cancel(edit tx, target.id) fails e and e.status == status
-        return []
-      }
-
-      state.cancel(edit tx, target.id)
-      model.reschedule(model.waiting().filter(use => use != target))
-    }
+    :book(member, when, spare, pieces) =>
+      try_booking(edit state, edit tx, edit model, Request { member, when, spare, pieces })
+    :cancel(_, position) => try_cancel(edit state, edit tx, edit model, position)
     :leave(_) => {
       state.remove_member(edit tx, copy tx.user_id)
-      model.reschedule(model.waiting().filter(use => use.member != tx.user_id))
+      model.leave(tx.user_id)
     }
-    :change_recipe(recipe) => {
-      if model.waiting().any(use => use.area > recipe.capacity) {
-        expect state.change_recipe(edit tx, recipe) fails e and e.status == 409
-        return []
-      }
-
-      state.change_recipe(edit tx, recipe)
-      model.recipe = recipe
-      model.reschedule(model.waiting())
-    }
-    :report(sender, back, pieces) => {
-      place = model.uses.count(use => use.start <= model.minute()) - 1 - back
-      target = copy (model.uses.get(place) else return [])
-      area = pieces.sum(piece => piece.area)
-      status = if target.member == "" {
-        404
-      } else if sender != :kay and tx.user_id != target.member {
-        403
-      } else if not model.is_open(place) or area > model.room_for(place) {
-        409
-      } else if model.made_in_last_day(sender) >= 200 {
-        429
-      } else {
-        state.report(edit tx, at(target.start), film_of(pieces))
-        model.made.push((sender, model.now_ms))
-        model.uses[place].area = area
-        return model.reschedule(model.waiting())
-      }
-
-      expect state.report(edit tx, at(target.start), film_of(pieces)) fails e and e.status == status
-      []
-    }
-    :discard(sender, nudge) => {
-      mixings = model.uses.filter(use => use.member == "")
-      in_tank = mixings.count(use => use.start <= model.minute())
-      number = in_tank + nudge
-      status = if sender != :kay {
-        403
-      } else if number < 1 or number > mixings.size {
-        404
-      } else if number != in_tank or mixings[number - 1].discarded_ms is not none {
-        409
-      } else {
-        state.discard(edit tx, number)
-        for edit use in model.uses {
-          if use == mixings[number - 1] { use.discarded_ms = model.now_ms }
-        }
-
-        return model.reschedule(model.waiting())
-      }
-
-      expect state.discard(edit tx, number) fails e and e.status == status
-      []
-    }
+    :change_recipe(recipe) => try_recipe(edit state, edit tx, edit model, recipe)
+    :report(sender, back, pieces) =>
+      try_report(edit state, edit tx, edit model, sender, back, pieces)
+    :discard(sender, nudge) => try_discard(edit state, edit tx, edit model, sender, nudge)
     :wait_until(when) => {
       model.now_ms = max(model.now_ms, model.minute_for(when) * 60_000)
       []
     }
   }
+}
+
+fn try_booking(edit state: State, edit tx: Tx, edit model: Model, request: Request) -> List<News> {
+  (sender, start) = (Sender.member(request.member), model.minute_for(request.when))
+  (film, area) = (film_of(request.pieces), request.pieces.sum(piece => piece.area))
+  minutes = (model.fewest_minutes(area) + request.spare).clamp(1, 1_440)
+  wanted = Use { member: tx.user_id, start, end: start + minutes, area }
+  if model.booking_refusal(sender, wanted) is some(code) {
+    expect state.book(edit tx, at(start), minutes, film) fails e and e.code == code
+    return []
+  }
+
+  id = state.book(edit tx, at(start), minutes, film)
+  model.book(sender, Use { ..wanted, id })
+}
+
+fn try_cancel(edit state: State, edit tx: Tx, edit model: Model, position: Position) -> List<News> {
+  target = model.use_at(position) else return []
+  if model.cancel_refusal(tx.user_id, target) is some(status) {
+    expect state.cancel(edit tx, target.id) fails e and e.status == status
+    return []
+  }
+
+  state.cancel(edit tx, target.id)
+  model.cancel(target)
+}
+
+fn try_recipe(edit state: State, edit tx: Tx, edit model: Model, recipe: Recipe) -> List<News> {
+  if model.recipe_refusal(recipe) is some(status) {
+    expect state.change_recipe(edit tx, recipe) fails e and e.status == status
+    return []
+  }
+
+  state.change_recipe(edit tx, recipe)
+  model.change_recipe(recipe)
+}
+
+fn try_report(
+  edit state: State,
+  edit tx: Tx,
+  edit model: Model,
+  sender: Sender,
+  back: Back,
+  pieces: Reported,
+) -> List<News> {
+  place = model.uses.count(use => use.start <= model.minute()) - 1 - back
+  start = at(model.uses.get(place)?.start else return [])
+  (film, area) = (film_of(pieces), pieces.sum(piece => piece.area))
+  if model.report_refusal(sender, tx.user_id, place, area) is some(status) {
+    expect state.report(edit tx, start, film) fails e and e.status == status
+    return []
+  }
+
+  state.report(edit tx, start, film)
+  model.report(sender, place, area)
+}
+
+fn try_discard(
+  edit state: State,
+  edit tx: Tx,
+  edit model: Model,
+  sender: Sender,
+  nudge: Nudge,
+) -> List<News> {
+  number = model.tank_number() + nudge
+  if model.discard_refusal(sender, number) is some(status) {
+    expect state.discard(edit tx, number) fails e and e.status == status
+    return []
+  }
+
+  state.discard(edit tx, number)
+  model.discard(number)
 }
 
 fn caller_of(step: Step) -> Sender? {
@@ -401,6 +478,8 @@ fn play(recipe: SmallRecipe, steps: [Step]) {
   }
 }
 
+// ## The tests
+
 test "the ledger and its emails agree with the model, and keep the store's rules" (
   recipe: SmallRecipe,
   steps: List<Step>,
@@ -408,9 +487,7 @@ test "the ledger and its emails agree with the model, and keep the store's rules
   play(recipe, steps)
 }
 
-data Request { member: Member, when: When, spare: Spare, pieces: Pieces }
-
-test "so do they on a busy board" (
+test "the ledger agrees with the model on a busy board" (
   recipe: SmallRecipe,
   requests: [Request; 20],
   steps: List<Step>,
@@ -424,7 +501,7 @@ type Gap = Int where 0 <= it <= 120
 // Steps that are drawn freely seldom come while a session is the latest, and others are waiting.
 data Visit { gap: Gap, sender: Sender, reported: Reported, is_spoiled: Bool, step: Step? }
 
-test "so do they as a busy board's sessions are reported on, and its baths discarded" (
+test "the ledger agrees with the model as a busy board has reports and discards" (
   recipe: SmallRecipe,
   requests: [Request; 12],
   visits: [Visit; 12],
@@ -444,7 +521,7 @@ test "so do they as a busy board's sessions are reported on, and its baths disca
 data Turn { member: Member, spare: Spare, piece: Format }
 data Hindsight { back: Back, reported: Reported, step: Step? }
 
-test "so do they as a busy evening's sessions are reported on late" (
+test "the ledger agrees with the model as a busy evening's sessions are reported on late" (
   recipe: SmallRecipe,
   turns: [Turn; 10],
   reports: [Hindsight; 10],
@@ -460,7 +537,7 @@ test "so do they as a busy evening's sessions are reported on late" (
 }
 
 // A held quote only outlasts a session that has few minutes to spare.
-test "so do they when short sessions follow a late report" (
+test "the ledger agrees with the model when short sessions follow a late report" (
   reported: Reported,
   films: [Pieces; 3],
 ) {
@@ -479,7 +556,7 @@ test "so do they when short sessions follow a late report" (
   }
 }
 
-test "so do they as a session closes to reports" {
+test "the ledger agrees with the model as a session closes to reports" {
   play(samples.recipe, [
     :book(:ann, :after(100), 1, [:sheet_4x5]),
     :book(:bo, :near_end(0, 0), 1, [:sheet_4x5]),
@@ -489,18 +566,18 @@ test "so do they as a session closes to reports" {
   ])
 }
 
-test "so do they once a member has 100 bookings to come" {
+test "the ledger agrees with the model once a member has 100 bookings to come" {
   play(samples.recipe, List.filled(101, Step.book(:ann, :near_end(0, 1), 1, [:sheet_4x5])))
 }
 
-test "so do they once a member has made 200 bookings in a day" {
+test "the ledger agrees with the model once a member has made 200 bookings in a day" {
   round: List<Step> = [:book(:ann, :after(100), 1, [:sheet_4x5]), :cancel(:ann, 0)]
   play(samples.recipe, List.filled(201, round).flat_map(steps => steps))
 }
 
 type Few = Int where 0 <= it <= 3
 
-test "so do they whatever a member does near their 200, such as leaving" (
+test "the ledger agrees with the model whatever a member does near their 200, such as leaving" (
   short_by: Few,
   steps: [Step; 8],
 ) {
@@ -509,7 +586,7 @@ test "so do they whatever a member does near their 200, such as leaving" (
   play(samples.recipe, opening + steps.flat_map(step => [step, booking, :leave(:ann)]))
 }
 
-test "so do they once a keeper has made 200 reports in a day" {
+test "the ledger agrees with the model once a keeper has made 200 reports in a day" {
   opening: List<Step> = [:book(:ann, :after(100), 1, [:sheet_4x5]), :wait_until(:after(100))]
   play(samples.recipe, opening + List.filled(201, Step.report(:kay, 0, [])))
 }

@@ -88,4 +88,8 @@ test "no round that a member repeats for a day sends anyone over 400 emails" {
   ])
 }
 
-test "nor does a mix of them" (rounds: Rounds) { expect_at_most_400_emails_each(rounds) }
+test "no mix of rounds that a member repeats for a day sends anyone over 400 emails" (
+  rounds: Rounds,
+) {
+  expect_at_most_400_emails_each(rounds)
+}
