@@ -28,6 +28,9 @@ pub fn add_routes(edit router: http.Router<Text>) {
   })
 
   router.background(() => email_codes.send_codes(database, send_code))
+
+  // allow(slow-guard): `remove_member` requires that the change is the leaver's, and that they're
+  // gone, which the library doesn't claim. Checking it takes one comparison of ids and one lookup.
   members.on_removed(edit router, database, State.remove_member)
   router.background(() => jobs.when_due(database, State.count_expiries, State.forget_count))
 }
