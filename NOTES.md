@@ -22,30 +22,36 @@ None.
 
 ## Other rules
 
-### Baths and quotes
-- Sessions use a bath in the order of their times, and not the order that they were booked in. So a booking can change the quote, the bath and the start of those after it. If it's canceled, their quotes drop to match, since "never decreases" means from each session to the next.
-- A bath is mixed as late as it can be, just before the first session that needs it, and a new ledger's tank is empty. If there's a long enough gap there, nobody moves. A cancellation can put the mixing off to where there's none, and so can push other bookings.
+### Baths and bookings
+- "Never decreases" means from each session to the next in a bath. If an earlier session is canceled, the later quotes drop to match.
+- A new ledger's tank is empty, so the first booking has a mixing period before it.
 - A planned mixing period can't be booked over, even by a booking that would have moved it.
 - A session isn't split between baths. What's left of the old one is thrown away.
-- A pushed booking stays put when the cause goes, as when a cancellation or a report makes a planned bath needless.
-- A bath that has expired or been discarded stays on the board until the next one's mixing begins. Until then its sessions can be reported on, and an expired one can be discarded.
-- A quote goes by the film that its bath has developed, and not by its age. It's held above that time only where rule 2 needs it, and by no more than that needs. If it would then be over the tenth, or too long for its session, the session gets a fresh bath, even though its film would fit.
-- A new recipe applies from the next bath to be mixed, and may push bookings. The service won't start with a capacity that's too small for a waiting booking.
+- A cancellation can put a mixing off to where there's no gap for it, and so can push other bookings. A pushed booking stays put when the cause goes, as when a cancellation or a report makes a planned bath needless.
+- No session is ever lengthened, or checked again for its length. So one can be too short if the recipe has changed, its film was reported, or an older build booked it.
+- A bath's age decides only whether it has expired, and a session's end is compared with that after any push. A bath that has expired or been discarded stays on the board until the next one's mixing begins. Until then its sessions can be reported on, and an expired one can be discarded.
+- A start applies its recipe once it has its port, and before it answers any request. It fails if the capacity is too small for a waiting booking.
 
-### Reports and the 200 a day
-- Until it's reported on, a session is charged for the film that was booked, whether or not its member comes. A session with no film still has the room.
-- A report that repeats the last one is accepted, and counts toward the 200. A discard neither counts nor is refused for it, since the time that a bath takes to mix bounds discards.
-- Two addresses that logging in takes for the same one share their 200, even if their email goes to different domains.
+### Reports and discards
+- A session is charged whether or not its member comes, and one that's reported to have had no film still has the room.
+- A report gets 404 if no session has that start, then 403 for anyone but its member or a keeper, 409 if it hasn't begun, is closed or has no room for the film, and 429 past the sender's 200. One that repeats the last is accepted, and counted.
+- A discard gets 403 for anyone but a keeper, then 404 for an unknown bath, and 409 for a second discard or a bath that isn't in the tank or being mixed. It neither counts toward the 200 nor is refused for it, since the time that a bath takes to mix bounds discards.
+- Every `area` shows what's charged, and a booking's `film` stays as it was booked. Its `reported_film`, and a bath's `expires_at` and `discarded_at`, are null where they don't apply.
 
 ### Emails
 - A new booking that starts later than was asked counts as moved, so its member gets the email as well as the reply.
 - Emails about different changes can arrive out of order, so each says to go by the latest start.
-- An email about a move is tried until the relay takes it. If the relay refuses the address or the message, it's given up once it's a week old, with a line in the log. One with a development time is tried again within half a minute of each failure or refusal, until its session ends. A member who has left gets neither.
+- An email about a move is tried until the relay takes it. If the relay refuses the address or the message, it's given up once it's a week old, with a line in the log. A member who has left isn't sent it.
+- An email with a development time is sent late if the service was stopped, and is tried again within half a minute of each failure or refusal, until its session ends or its member leaves.
 
 ### Accounts and lists
-- A stray comma in `MEMBERS` or `KEEPERS` is an entry that isn't an address, so the service won't start.
-- A domain that the mailer can't put in ASCII, such as one with an emoji, matches an entry only if it's spelled the same, but for the case of ASCII letters.
-- A newer reset code doesn't end an older one, but using one ends all of that member's others. An account that isn't listed can reset its password too, since it needs that to cancel.
+- An address that isn't in `MEMBERS` is sent no code, and gets 403 for joining or for a new booking. If it has an account, it keeps its bookings and their emails, and can still log in, read, cancel, report, reset its password and leave.
+- The service won't start if `MEMBERS` or `KEEPERS` is set but empty, or has an entry that isn't an address, as a stray comma makes.
+- An address matches an entry if logging in takes them for the same one, and their email goes to the same domain. So spaces around it don't matter, and nor does case, unless that changes the domain: KAY@φως.COM matches kay@φως.com, but KAY@ΦΩΣ.COM, whose email goes to φωσ.com, doesn't. A domain that has no ASCII form, such as one with an emoji, has to be spelled the same, but for the case of ASCII letters.
+- Two addresses that logging in takes for the same one, such as kay@φως.com and kay@φωσ.com, share their 200 a day, and can't both have accounts. The second to join gets 409 until the first has left. A reset for either is emailed to the one that has the account, which gets none of the other's rights.
+- Joining again makes a new account, which inherits only the address's count. A code for joining works for its whole hour, even after its owner has left, and it and its address are stored only as hashes.
+- `POST /resets` answers 202 whether or not the address has an account. An email that the relay refuses uses up the ten minutes. Like `POST /codes`, it takes 600 requests an hour from one IP address.
+- A reset code works once, for an hour, and a newer one doesn't end it. Using one ends the account's other codes and its tokens. A wrong, used or expired code gets 403, with the same message as for joining.
 
 ### The clock
 - The machine's clock decides what has begun and what's a day old. If it's set back by over a minute, or at all while the service is stopped:

@@ -1,5 +1,5 @@
-// A ledger for a community darkroom's one tank of developer. NOTES.md lists the rules that it
-// keeps, and README.md says what enforces each.
+// A ledger for a community darkroom's one tank of developer. README.md and NOTES.md give the rules
+// that it keeps, and README.md says which are proved.
 
 import cores
 import net
